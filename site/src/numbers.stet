@@ -1,0 +1,49 @@
+// The arithmetic of the game: primes, factors and products.
+
+pub const largest_number = 144
+
+// The number on an egg or a card. There is no 1, since it would fit into every group for free.
+pub type Number = Int where 2 <= it <= largest_number
+
+pub fn is_prime(number: Number) -> Bool {
+  claim result == every factor in 2..number { number % factor != 0 }
+
+  for factor in 2..number {
+    if number % factor == 0 { return false }
+  }
+
+  true
+}
+
+// Each way to write a number as two factors above 1, with the smaller factor first.
+pub fn factor_pairs(number: Number) -> List<(Number, Number)> {
+  claim every pair in result { pair.0 * pair.1 == number }
+
+  var pairs = List<(Number, Number)>()
+  for factor in 2..number {
+    other = number / factor
+    if factor <= other and factor * other == number { pairs.push((factor, other)) }
+  }
+
+  pairs
+}
+
+// The exact product, however large it is. Only claims use it.
+pub spec fn product(numbers: [Number]) -> Int {
+  claim result >= 1
+
+  if numbers.is_empty() { return 1 }
+  product(numbers[..numbers.size - 1]) * numbers[numbers.size - 1]
+}
+
+pub const product_limit = 1_000_000
+
+// A nest's worth of eggs can multiply to more than an Int holds, so this gives up past the limit.
+pub fn multiply(numbers: [Number]) -> Int? {
+  claim (result is none) == (product(numbers) > product_limit)
+  claim if result is some(answer) { answer == product(numbers) }
+
+  last = numbers.last() else return 1
+  total = (try multiply(numbers[..numbers.size - 1])) * last
+  if total <= product_limit { total } else { none }
+}
