@@ -1,0 +1,136 @@
+// A whole game: the deal, the turns and who wins.
+import random
+import ./levels { Level, basket_size, deck_size }
+import ./moves { Hand, Move, Slot, hand_size, is_stuck }
+import ./nest { Egg, Nest, chicks_in }
+import ./numbers { Number, is_prime, product }
+
+// After a capture, the hen lays until the nest has this many eggs.
+const full_nest = 6
+
+pub type Seat = first | second
+
+pub fn Seat.other(self) -> Seat {
+  if self == :first { :second } else { :first }
+}
+
+pub data Player { hand: Hand, brood: List<Number> = [] }
+
+pub type Deed =
+  | captured(card: Number, eggs: List<Egg>)
+  | cracked(left: Egg, right: Egg)
+  | laid(card: Number)
+
+pub data Turn { seat: Seat, deed: Deed }
+
+pub type Foul = game_over | not_stuck
+
+pub type Game {
+  pub readonly level: Level,
+  pub readonly nest: Nest = Nest(),
+  pub readonly to_move: Seat = :first,
+  pub readonly turns: List<Turn> = [],
+  players: [Player; 2],
+  pile: List<Number>,
+  basket: [Number; basket_size],
+}
+
+pub fn Game.new(level: Level, seed: Int) -> Game {
+  var rng = random.new(seed), cards = level.cards(), basket = level.basket()
+  rng.shuffle(edit cards)
+  rng.shuffle(edit basket)
+  deal(level, cards, basket)
+}
+
+fn deal(level: Level, cards: [Number; deck_size], basket: [Number; basket_size]) -> Game {
+  first = Player { hand: [cards[0], cards[1], cards[2], cards[3]] }
+  second = Player { hand: [cards[4], cards[5], cards[6], cards[7]] }
+  var game = Game { level, players: [first, second], pile: cards[2 * hand_size..], basket }
+  fill(edit game.nest, edit game.basket)
+  game
+}
+
+// The hen goes round and round her basket, so she never runs out.
+fn fill(edit table: Nest, edit basket: [Number; basket_size]) {
+  while table.eggs.size < full_nest {
+    table.lay(basket[0])
+    basket.rotate_left(1)
+  }
+}
+
+pub fn Game.hand(self, seat: Seat) -> Hand { @players[Int(seat)].hand }
+pub fn Game.brood(self, seat: Seat) -> [Number] { @players[Int(seat)].brood }
+pub fn Game.cards_left(self) -> Int { @pile.size }
+pub fn Game.is_over(self) -> Bool { @pile.is_empty() }
+
+// This is none for a tie, and while the game goes on.
+pub fn Game.winner(self) -> Seat? {
+  claim every seat: Seat {
+    (result == seat) == (@is_over() and @brood(seat).size > @brood(seat.other()).size)
+  }
+
+  lead = @brood(:first).size - @brood(:second).size
+  if not @is_over() or lead == 0 { return none }
+  if lead > 0 { :first } else { :second }
+}
+
+pub fn Game.play(edit self, move: Move) {
+  spec mover = old @to_move
+  spec eggs = old @nest.eggs
+  claim if move is :capture(slot, ids) {
+    chosen = eggs.filter(egg => ids.has(egg.id)).map(egg => egg.number)
+    succeeds == (not old @is_over() and product(chosen) == old @hand(mover)[slot])
+  }
+
+  claim if succeeds and move is :capture(_, ids) {
+    chosen = eggs.filter(egg => ids.has(egg.id)).map(egg => egg.number)
+    @brood(mover) == old @brood(mover) + chosen.filter(is_prime)
+  }
+
+  claim if move is :crack(_, _) {
+    product(@nest.eggs.map(egg => egg.number)) == product(eggs.map(egg => egg.number))
+  }
+
+  claim if succeeds and move is :crack(id, _) {
+    every egg in eggs { egg.id != id or not is_prime(egg.number) }
+  }
+
+  // A mistake costs nothing, only a capture wins chicks, and nobody loses any to the other player.
+  claim if fails { identical(self, old self) } else { @to_move != mover }
+  claim move is :capture(_, _) or @brood(mover) == old @brood(mover)
+  claim @players[Int(mover.other())] == old @players[Int(mover.other())]
+
+  if @is_over() { fail Foul.game_over }
+  deed = match move {
+    :capture(slot, ids) => @capture(slot, ids)
+    :crack(id, factor) => @crack(id, factor)
+    :lay(slot) => @lay(slot)
+  }
+
+  @turns.push(Turn { seat: @to_move, deed })
+  @to_move = @to_move.other()
+}
+
+fn Game.capture(edit self, slot: Slot, ids: [Int]) -> Deed {
+  card = @hand(@to_move)[slot]
+  eggs = @nest.capture(card, ids)
+  @players[Int(@to_move)].brood.extend(chicks_in(eggs))
+  @replace_card(slot)
+  fill(edit @nest, edit @basket)
+  :captured(card, eggs)
+}
+
+fn Game.crack(edit self, id: Int, factor: Number) -> Deed {
+  (left, right) = @nest.crack(id, factor)
+  :cracked(left, right)
+}
+
+fn Game.lay(edit self, slot: Slot) -> Deed {
+  if not is_stuck(@hand(@to_move), @nest.eggs) { fail Foul.not_stuck }
+  card = @hand(@to_move)[slot]
+  @nest.lay(card)
+  @replace_card(slot)
+  :laid(card)
+}
+
+fn Game.replace_card(edit self, slot: Slot) { @players[Int(@to_move)].hand[slot] = @pile.remove(0) }

@@ -1,0 +1,63 @@
+import ./moves { legal_moves }
+import ./nest { Refusal, numbers_on }
+
+// The second player holds four 25s, the pile is a 30 and then 9s, and the hen lays a 10 and 8s.
+fn staged(hand: Hand, eggs: [Number; 6]) -> Game {
+  var cards: [Number; 24] = [9; 24], basket: [Number; 20] = [8; 20]
+  for at, card in hand {
+    cards[at] = card
+    cards[at + 4] = 25
+  }
+
+  cards[8] = 30
+  for at, egg in eggs { basket[at] = egg }
+  basket[6] = 10
+  deal(:small, cards, basket)
+}
+
+test "a capture hatches its primes, draws a card, refills the nest and ends the turn" {
+  var game = staged([4, 24, 6, 8], [2, 3, 4, 5, 6, 12])
+  game.play(:capture(1, [0, 1, 2]))
+  expect game.brood(:first) == [2, 3] and game.brood(:second).is_empty()
+  expect game.hand(:first) == [4, 30, 6, 8] and game.cards_left() == 15
+  expect numbers_on(game.nest.eggs) == [5, 6, 12, 10, 8, 8]
+  expect game.to_move == :second
+}
+
+test "a crack costs the turn, but no card" {
+  var game = staged([4, 24, 6, 8], [2, 3, 4, 5, 6, 12])
+  game.play(:crack(5, 3))
+  expect numbers_on(game.nest.eggs) == [2, 3, 4, 5, 6, 3, 4]
+  expect game.hand(:first) == [4, 24, 6, 8] and game.cards_left() == 16
+  expect game.to_move == :second
+}
+
+test "a crack can be a gift" {
+  var game = staged([4, 24, 6, 8], [5, 15, 4, 4, 6, 12])
+  game.play(:crack(1, 3))
+  expect game.play(:capture(0, [0, 6])) fails Refusal.wrong_product
+  game.play(:capture(0, [0, 7]))
+  expect game.brood(:second) == [5, 5]
+}
+
+test "only a player who is stuck may lay" {
+  var free = staged([4, 24, 6, 8], [3, 3, 3, 5, 5, 9])
+  expect free.play(:lay(1)) fails Foul.not_stuck
+
+  var stuck = staged([4, 24, 6, 8], [3, 3, 3, 5, 5, 5])
+  stuck.play(:lay(1))
+  expect numbers_on(stuck.nest.eggs) == [3, 3, 3, 5, 5, 5, 24]
+  expect stuck.hand(:first) == [4, 30, 6, 8]
+}
+
+test "any legal moves bring a game to its end" (level: Level, seed: Int) {
+  var game = Game(level, seed), rng = random.new(seed)
+  while not game.is_over() {
+    expect game.winner() is none and game.turns.size < 200 and game.nest.eggs.size >= 6
+    choices = legal_moves(game.hand(game.to_move), game.nest.eggs)
+    game.play(choices[rng.below(choices.size)])
+  }
+
+  expect game.turns.count(turn => turn.deed is not :cracked(_, _)) == 16
+  expect game.play(:lay(0)) fails Foul.game_over
+}
