@@ -4,6 +4,7 @@ import ./levels { Level, basket_size, deck_size }
 import ./moves { Hand, Move, Slot, hand_size, is_stuck }
 import ./nest { Egg, Nest, chicks_in }
 import ./numbers { Number, is_prime, product }
+import ./risk { Sight }
 
 // After a capture, the hen lays until the nest has this many eggs.
 const full_nest = 6
@@ -134,3 +135,32 @@ fn Game.lay(edit self, slot: Slot) -> Deed {
 }
 
 fn Game.replace_card(edit self, slot: Slot) { @players[Int(@to_move)].hand[slot] = @pile.remove(0) }
+
+// Works out the unseen cards as a person would, by crossing cards off the level's list.
+pub fn Game.sight(self, seat: Seat) -> Sight {
+  played = @turns.filter_map(played_card)
+  unseen = cross_off(cross_off(@level.cards(), played), @hand(seat))
+  Sight { nest: @nest, hand: @hand(seat), unseen }
+}
+
+fn cross_off(take cards: List<Number>, seen: [Number]) -> List<Number> {
+  for card in seen {
+    if cards.find(card) is some(at) { cards.remove(at) }
+  }
+
+  cards
+}
+
+fn played_card(turn: Turn) -> Number? {
+  match turn.deed {
+    :captured(card, _) | :laid(card) => card
+    :cracked(_, _) => none
+  }
+}
+
+// A sight is the same whatever is in the other hand, the pile and the hen's basket.
+pub proof fn nobody_peeks(one: Game, other: Game, seat: Seat) {
+  require one.level == other.level and one.hand(seat) == other.hand(seat)
+  require one.nest == other.nest and one.turns == other.turns
+  claim one.sight(seat) == other.sight(seat)
+}

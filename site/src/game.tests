@@ -61,3 +61,11 @@ test "any legal moves bring a game to its end" (level: Level, seed: Int) {
   expect game.turns.count(turn => turn.deed is not :cracked(_, _)) == 16
   expect game.play(:lay(0)) fails Foul.game_over
 }
+
+test "the unseen cards are the other hand and the pile" (level: Level, seed: Int, seat: Seat) {
+  var game = Game(level, seed)
+  while not game.is_over() {
+    game.play(legal_moves(game.hand(game.to_move), game.nest.eggs)[0])
+    expect game.sight(seat).unseen == (game.pile + game.hand(seat.other())).sorted()
+  }
+}
