@@ -64,13 +64,15 @@ pub fn Game.brood(self, seat: Seat) -> [Number] { @players[Int(seat)].brood }
 pub fn Game.cards_left(self) -> Int { @pile.size }
 pub fn Game.is_over(self) -> Bool { @pile.is_empty() }
 
+fn Game.lead(self, seat: Seat) -> Int { @brood(seat).size - @brood(seat.other()).size }
+
 // This is none for a tie, and while the game goes on.
 pub fn Game.winner(self) -> Seat? {
   claim every seat: Seat {
     (result == seat) == (@is_over() and @brood(seat).size > @brood(seat.other()).size)
   }
 
-  lead = @brood(:first).size - @brood(:second).size
+  lead = @lead(:first)
   if not @is_over() or lead == 0 { return none }
   if lead > 0 { :first } else { :second }
 }
@@ -140,7 +142,7 @@ fn Game.replace_card(edit self, slot: Slot) { @players[Int(@to_move)].hand[slot]
 pub fn Game.sight(self, seat: Seat) -> Sight {
   played = @turns.filter_map(played_card)
   unseen = cross_off(cross_off(@level.cards(), played), @hand(seat))
-  Sight { nest: @nest, hand: @hand(seat), unseen }
+  Sight { nest: @nest, hand: @hand(seat), unseen, lead: @lead(seat) }
 }
 
 fn cross_off(take cards: List<Number>, seen: [Number]) -> List<Number> {
@@ -161,6 +163,6 @@ fn played_card(turn: Turn) -> Number? {
 // A sight is the same whatever is in the other hand, the pile and the hen's basket.
 pub proof fn nobody_peeks(one: Game, other: Game, seat: Seat) {
   require one.level == other.level and one.hand(seat) == other.hand(seat)
-  require one.nest == other.nest and one.turns == other.turns
+  require one.nest == other.nest and one.turns == other.turns and one.lead(seat) == other.lead(seat)
   claim one.sight(seat) == other.sight(seat)
 }

@@ -3,8 +3,14 @@ import ./moves { Hand, groups_making, hand_size }
 import ./nest { Egg, Nest, chicks_in }
 import ./numbers { Number }
 
-// The unseen cards are in the other hand or in the pile, and a sight doesn't say which.
-pub data Sight { nest: Nest, hand: Hand, unseen: List<Number> }
+pub data Sight {
+  nest: Nest,
+  hand: Hand,
+  // Each of these is in the other hand or in the pile, and a sight doesn't say which.
+  unseen: List<Number>,
+  // How many more chicks this player has than the other.
+  lead: Int = 0,
+}
 
 pub fn most_chicks(card: Number, eggs: [Egg]) -> Int {
   groups_making(card, eggs).map(group => chicks_in(group).size).max() else 0

@@ -1,0 +1,50 @@
+// How the page chooses a move. It's given a Sight and never the Game, so it can't peek.
+import ./moves { Move, hand_size, legal_moves }
+import ./nest { Nest, chicks_in }
+import ./numbers { Number }
+import ./risk { Sight, expected_gift, most_chicks }
+
+// Caution is how much a chick for the other player counts, against one of your own.
+pub table Style | largest_group: Int | caution: F64 {
+  eager         | 2                  | 0.4
+  sly           | 7                  | 1.0
+}
+
+// A chick that's only prepared counts for half, since the other player moves first.
+const hope = 0.5
+
+// How things would stand after a move, before a card is drawn or the hen lays.
+data Outlook { nest: Nest, kept: List<Number>, hatched: Int = 0 }
+
+pub fn choose_move(sight: Sight, style: Style) -> Move {
+  choices = legal_moves(sight.hand, sight.nest.eggs)
+  ranks = choices.map(move => (style.notices(move), score(sight, move, style)))
+  choices[ranks.find_max_by(rank => rank) else panic("there is always a legal move")]
+}
+
+fn Style.notices(self, move: Move) -> Bool {
+  :capture(_, ids) = move else return true
+  ids.size <= @largest_group
+}
+
+fn score(sight: Sight, move: Move, style: Style) -> F64 {
+  after = imagine(sight, move) catch _ { panic("a legal move was refused") }
+  draws_last_card = after.kept.size < hand_size and sight.unseen.size == hand_size + 1
+  if draws_last_card { return 100.0 * F64(sight.lead + after.hatched) }
+
+  prepared = after.kept.map(card => most_chicks(card, after.nest.eggs)).max() else 0
+  gift = expected_gift(after.nest.eggs, sight.unseen)
+  F64(after.hatched) + hope * F64(prepared) - style.caution * gift
+}
+
+fn imagine(sight: Sight, move: Move) -> Outlook {
+  var after = Outlook { nest: sight.nest, kept: sight.hand }
+  match move {
+    :capture(slot, ids) =>
+      after.hatched = chicks_in(after.nest.capture(after.kept.remove(slot), ids)).size
+    :crack(id, factor) => _ = after.nest.crack(id, factor)
+    :lay(slot) => after.nest.lay(after.kept.remove(slot))
+  }
+
+  after
+}

@@ -1,0 +1,53 @@
+import ./game { Game, Seat }
+import ./helpers { nest_of }
+import ./levels { Level }
+
+// Nothing can be captured, and the hand gains nothing from cracking either the 4 or the 9.
+fn forced_to_crack(unseen: List<Number>) -> Sight {
+  Sight { nest: nest_of([4, 9, 5]), hand: [49, 49, 49, 49], unseen }
+}
+
+test "the unseen cards decide which egg is safe to crack" (style: Style) {
+  expect choose_move(forced_to_crack([10, 10, 49, 49, 49, 49]), style) == :crack(1, 3)
+  expect choose_move(forced_to_crack([15, 15, 49, 49, 49, 49]), style) == :crack(0, 2)
+}
+
+test "of two risks, the less likely is taken" (style: Style) {
+  expect choose_move(forced_to_crack([10, 10, 15, 49, 49, 49]), style) == :crack(1, 3)
+  expect choose_move(forced_to_crack([10, 15, 15, 49, 49, 49]), style) == :crack(0, 2)
+}
+
+test "a sly player cracks to prepare a capture, unless the other player would get there first" {
+  safe = Sight { nest: nest_of([6]), hand: [6, 49, 49, 49], unseen: [25, 25, 25, 25, 25, 25] }
+  expect choose_move(safe, :sly) == :crack(0, 2)
+  expect choose_move(Sight { ..safe, unseen: [6, 6, 25, 25, 25, 25] }, :sly) == :capture(0, [0])
+}
+
+test "an eager player overlooks a group of three" {
+  sight = Sight { nest: nest_of([2, 2, 3, 4]), hand: [12, 49, 49, 49], unseen: [25; 6] }
+  expect choose_move(sight, :sly) == :capture(0, [0, 1, 2])
+  expect choose_move(sight, :eager) != :capture(0, [0, 1, 2])
+}
+
+test "a player draws the last card to win, and not to lose" {
+  ahead = Sight { nest: nest_of([6]), hand: [6, 49, 49, 49], unseen: [25; 5], lead: 1 }
+  expect choose_move(ahead, :sly) == :capture(0, [0])
+  expect choose_move(Sight { ..ahead, unseen: [6; 5], lead: -1 }, :sly) == :crack(0, 2)
+}
+
+test "the sly style wins two games in three against the eager one" {
+  level = each(Level.small, Level.medium, Level.jumbo)
+  var wins = 0
+  for seed in 0..100 {
+    sly_seat = if seed % 2 == 0 { Seat.first } else { Seat.second }
+    var game = Game(level, seed)
+    while not game.is_over() {
+      style = if game.to_move == sly_seat { Style.sly } else { Style.eager }
+      game.play(choose_move(game.sight(game.to_move), style))
+    }
+
+    if game.winner() == sly_seat { wins += 1 }
+  }
+
+  expect wins >= 67
+}
