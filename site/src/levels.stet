@@ -1,4 +1,5 @@
 // The cards and eggs for each stage of learning the times tables.
+import json { Json }
 import ./numbers { Number }
 
 pub table Level | title: Str | detail: Str {
@@ -6,6 +7,8 @@ pub table Level | title: Str | detail: Str {
   medium        | "Medium"   | "Times tables to 9"
   jumbo         | "Jumbo"    | "Times tables to 12"
 }
+
+pub Level is Json
 
 pub const deck_size = 24
 pub const basket_size = 20

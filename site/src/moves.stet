@@ -1,4 +1,5 @@
 // What a player can do with a hand and a nest.
+import json { Json }
 import ./nest { Egg }
 import ./numbers { Number, factor_pairs }
 
@@ -12,6 +13,8 @@ pub type Move =
   | capture(slot: Slot, ids: List<Int>)
   | crack(id: Int, factor: Number)
   | lay(slot: Slot)
+
+pub Move is Json
 
 // The groups of eggs that multiply to a card. Of groups with the same numbers, only one is listed.
 pub fn groups_making(card: Number, eggs: [Egg]) -> List<List<Egg>> {
