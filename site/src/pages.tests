@@ -1,0 +1,21 @@
+// Helpers for the page tests.
+import json
+import test_tabs { BrowserTab, css, open_blank_tab }
+import ./cast { Rival }
+import ./record { Record }
+
+pub fn open_saved(saved: Record) -> BrowserTab {
+  tab = open_blank_tab()
+  tab.store(:local, "game", json.encode(saved))
+  tab.visit("/")
+  tab
+}
+
+// The nest has 2, 9, 3, 5, 15 and 6, and the hen goes on with 4, 6 and 15. The hands are
+// 24, 18, 12, 9 and 15, 6, 12, 8, and the pile begins with 25, 8 and 30.
+pub fn open_game(rival: Rival) -> BrowserTab {
+  open_saved(Record { rival, level: :small, seed: 0 })
+}
+
+pub fn eggs(tab: BrowserTab) -> Text { tab.texts(css(".egg")).join(" ") }
+pub fn cards(tab: BrowserTab) -> Text { tab.texts(css(".hand button.playing-card")).join(" ") }

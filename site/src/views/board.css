@@ -1,0 +1,55 @@
+.board {
+  --card-width: clamp(2.6rem, min(14.5vw, 11dvh), 6.5rem);
+  display: grid;
+  grid-template:
+    "header header header" auto
+    "news news news" auto
+    "first middle second" minmax(14rem, 1fr)
+    "bench bench bench" auto
+    "cards cards cards" auto
+    / minmax(0, 1fr) minmax(0, 2.9fr) minmax(0, 1fr);
+  gap: 0.7rem 1.25rem;
+  max-width: 80rem;
+  min-height: min(100dvh, 64rem);
+  margin: auto;
+  padding: 0.6rem 1.25rem 1rem;
+}
+
+header {
+  grid-area: header;
+  display: flex;
+  align-items: center;
+  gap: 0.5rem;
+}
+
+h1 {
+  margin: 0 auto 0 0;
+  font-size: clamp(1rem, 3vw, 1.5rem);
+  font-weight: 800;
+}
+
+.middle { grid-area: middle }
+
+.cards {
+  grid-area: cards;
+  display: flex;
+  align-items: end;
+  justify-content: center;
+  gap: clamp(0.5rem, 3vw, 3rem);
+  padding-top: 0.4rem;
+}
+
+@media (max-width: 52rem) {
+  .board {
+    grid-template:
+      "header header" auto
+      "first second" auto
+      "news news" auto
+      "middle middle" minmax(13rem, 1fr)
+      "bench bench" auto
+      "cards cards" auto
+      / minmax(0, 1fr) minmax(0, 1fr);
+    gap: 0.5rem;
+    padding-inline: 0.6rem;
+  }
+}

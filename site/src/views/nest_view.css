@@ -1,0 +1,28 @@
+.nest {
+  position: relative;
+  height: 100%;
+}
+
+.hollow {
+  position: absolute;
+  inset: 12% 14%;
+}
+
+.egg {
+  position: absolute;
+  padding: 0;
+  border-radius: 1.5rem;
+  background: none;
+  opacity: 1;
+  transition: left 0.45s, top 0.45s, width 0.45s, height 0.45s;
+}
+
+.tilt {
+  position: absolute;
+  inset: 5%;
+  transition: scale 0.35s var(--spring), translate 0.2s, filter 0.2s;
+
+  @starting-style {
+    scale: 0;
+  }
+}

@@ -1,0 +1,32 @@
+import ../art/shell { Shell }
+import ../art/straw { Straw }
+import ../layout { Place, place_of }
+import ../nest { Egg }
+import ../numbers { is_prime }
+import ../session
+
+pub view NestView() {
+  eggs = session.game.nest.eggs
+
+  <section class="nest" aria-label="Nest">
+    <Straw/>
+    <div class="hollow">
+      for index, egg in eggs {
+        <EggButton egg={egg} place={place_of(index, eggs.size)}/>
+      }
+    </div>
+  </section>
+}
+
+view EggButton(egg: Egg, place: Place) {
+  <button
+    class="plain egg"
+    aria-label={if is_prime(egg.number) { "Prime egg {egg.number}" } else { "Egg {egg.number}" }}
+    style.left="{place.left}%"
+    style.top="{place.top}%"
+    style.width="{place.width}%"
+    style.height="{place.height}%"
+  >
+    <span class="tilt" style.rotate="{egg.id * 7 % 15 - 7}deg"><Shell number={egg.number}/></span>
+  </button>
+}
