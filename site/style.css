@@ -39,6 +39,25 @@ button {
   -webkit-tap-highlight-color: transparent;
 }
 
+.chunky {
+  min-height: 3rem;
+  padding: 0 clamp(0.7rem, 2.5vw, 1.3rem);
+  border: 3px solid var(--ink);
+  border-radius: 1rem;
+  background: var(--paper);
+  box-shadow: 0 4px 0 var(--ink);
+  color: var(--ink);
+  font-size: 1.15rem;
+  font-weight: 800;
+  transition: translate 0.08s, box-shadow 0.08s, opacity 0.2s;
+
+  &.go { background: var(--leaf); color: white }
+  &.bold { background: var(--barn); color: white }
+  &:hover { filter: brightness(1.06) }
+  &:active { translate: 0 3px; box-shadow: 0 1px 0 var(--ink) }
+  &[aria-disabled="true"] { opacity: 0.45 }
+}
+
 .farm :focus-visible {
   outline: 3px solid #1459c7;
   outline-offset: 2px;

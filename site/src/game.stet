@@ -114,6 +114,13 @@ pub fn Game.play(edit self, move: Move) {
   @to_move = @to_move.other()
 }
 
+// What a move would do, or none if it would be refused.
+pub fn Game.preview(self, move: Move) -> Deed? {
+  var trial = copy self
+  trial.play(move) catch _ { return none }
+  trial.turns.last()?.deed
+}
+
 fn Game.capture(edit self, slot: Slot, ids: [Int]) -> Deed {
   card = @hand(@to_move)[slot]
   eggs = @nest.capture(card, ids)

@@ -19,3 +19,10 @@ pub fn open_game(rival: Rival) -> BrowserTab {
 
 pub fn eggs(tab: BrowserTab) -> Text { tab.texts(css(".egg")).join(" ") }
 pub fn cards(tab: BrowserTab) -> Text { tab.texts(css(".hand button.playing-card")).join(" ") }
+pub fn equation(tab: BrowserTab) -> Text { tab.texts(css(".equation")).join(" ") }
+pub fn news(tab: BrowserTab) -> Text { tab.texts(css(".news")).join(" ") }
+pub fn prompt(tab: BrowserTab) -> Text { tab.texts(css(".prompt")).join(" ") }
+
+pub fn click_all(tab: BrowserTab, targets: [Str]) {
+  for target in targets { tab.click(target) }
+}

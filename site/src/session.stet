@@ -1,10 +1,21 @@
 // The game that this tab is playing.
 import storage
-import ./game { Game }
+import ./game { Game, Seat }
+import ./moves { Move }
 import ./record { Record }
 
 const first_visit = Record { rival: :duck, level: :small, seed: 0 }
 
 live saved = storage.slot("game", first_visit)
 
-pub var game = @saved.value.replay() else Game(first_visit.level, first_visit.seed)
+var record = @saved.value
+pub var game = @record.replay() else Game(first_visit.level, first_visit.seed)
+
+pub fn name_at(seat: Seat) -> Text { @record.rival.name_at(seat) }
+
+// The move has to be one that the game allows.
+pub fn play(move: Move) {
+  @game.play(move) catch _ { panic("a move was played without being tried") }
+  @record.moves.push(move)
+  @saved.set(@record)
+}

@@ -28,6 +28,34 @@ h1 {
   font-weight: 800;
 }
 
+.speech {
+  grid-area: news;
+  display: grid;
+  align-content: center;
+  justify-self: center;
+  width: min(46rem, 100%);
+  min-height: 4rem;
+  padding: 0.3rem 1rem;
+  border-radius: 1.2rem;
+  background: var(--paper);
+  box-shadow: 0 4px 0 #3c641e22;
+  line-height: 1.3;
+  text-align: center;
+  text-wrap: balance;
+}
+
+.news {
+  margin: 0;
+  color: var(--soft-ink);
+  font-size: clamp(0.8rem, 2.4vw, 1rem);
+}
+
+.prompt {
+  margin: 0;
+  font-size: clamp(0.95rem, 2.6vw, 1.2rem);
+  font-weight: 700;
+}
+
 .middle { grid-area: middle }
 
 .cards {
@@ -51,5 +79,10 @@ h1 {
       / minmax(0, 1fr) minmax(0, 1fr);
     gap: 0.5rem;
     padding-inline: 0.6rem;
+  }
+
+  .speech {
+    min-height: 5.3rem;
+    padding-inline: 0.5rem;
   }
 }

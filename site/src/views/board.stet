@@ -1,11 +1,26 @@
 // The screen on which a game is played.
+import ../session
+import ../turn
+import ../words
+import ./bench { Bench }
 import ./hand_view { HandView, Pile }
 import ./nest_view { NestView }
 
 pub view Board() {
   <main class="board">
     <header><h1>"Crack the Number Eggs"</h1></header>
+    <Speech/>
     <div class="middle"><NestView/></div>
+    <Bench/>
     <div class="cards"><HandView/><Pile/></div>
   </main>
+}
+
+view Speech() {
+  <div class="speech" role="status">
+    if session.game.turns.last() is some(last) {
+      <p class="news">{words.report(session.name_at(last.seat), last.deed)}</p>
+    }
+    <p class="prompt">{turn.prompt}</p>
+  </div>
 }

@@ -35,6 +35,12 @@
   border-radius: calc(var(--card-width) * 0.09);
 }
 
+.playing-card[aria-pressed="true"] {
+  translate: 0 -0.7rem;
+  background: #ffefc4;
+  box-shadow: 0 0 0 4px white, 0 10px 8px #3c641e66;
+}
+
 .face-down {
   background: repeating-linear-gradient(45deg, #b93b1a 0 7px, var(--barn) 7px 14px);
   color: white;

@@ -1,16 +1,25 @@
+import ../moves { Slot }
 import ../numbers { Number }
 import ../session
+import ../turn
 
 pub view HandView() {
   <section class="hand" aria-label="Hand">
-    for slot, card in session.game.hand(:first) key slot {
-      <Card key={card} card={card}/>
+    for slot, card in turn.hand key slot {
+      <Card key={card} card={card} place={slot}/>
     }
   </section>
 }
 
-view Card(card: Number) {
-  <button class="plain playing-card" aria-label="Card {card}"><span>"{card}"</span></button>
+view Card(card: Number, place: Slot) {
+  <button
+    class="plain playing-card"
+    aria-label="Card {card}"
+    aria-pressed={turn.picked_slot == place}
+    on.click={turn.pick_card(place)}
+  >
+    <span>"{card}"</span>
+  </button>
 }
 
 pub view Pile() {

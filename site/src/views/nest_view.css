@@ -26,3 +26,15 @@
     scale: 0;
   }
 }
+
+@media (hover: hover) {
+  .egg:not([aria-disabled="true"]):hover .tilt {
+    scale: 1.05;
+  }
+}
+
+.egg[aria-pressed="true"] .tilt {
+  translate: 0 -7%;
+  filter: drop-shadow(4px 0 white) drop-shadow(-4px 0 white) drop-shadow(0 4px white)
+    drop-shadow(0 -4px white) drop-shadow(0 0 10px #fff3b8);
+}

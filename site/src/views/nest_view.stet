@@ -4,6 +4,7 @@ import ../layout { Place, place_of }
 import ../nest { Egg }
 import ../numbers { is_prime }
 import ../session
+import ../turn
 
 pub view NestView() {
   eggs = session.game.nest.eggs
@@ -22,6 +23,8 @@ view EggButton(egg: Egg, place: Place) {
   <button
     class="plain egg"
     aria-label={if is_prime(egg.number) { "Prime egg {egg.number}" } else { "Egg {egg.number}" }}
+    aria-pressed={turn.picked_ids.has(egg.id)}
+    on.click={turn.pick_egg(egg.id)}
     style.left="{place.left}%"
     style.top="{place.top}%"
     style.width="{place.width}%"

@@ -1,0 +1,33 @@
+import test_tabs { css }
+import ./pages { cards, click_all, eggs, equation, news, open_game, prompt }
+
+with test_tabs
+
+test "a capture takes the eggs, and the nest and the hand are filled again" {
+  tab = open_game(:fox)
+  click_all(tab, ["Card 18", "Egg 9", "Prime egg 2"])
+  expect equation(tab) == "9 × 2 = 18"
+  tab.click("Capture")
+  expect news(tab) == "You captured 2 × 9 = 18. 1 chick hatched!"
+  expect eggs(tab) == "3 5 15 6 4 6" and equation(tab) == "? × ? = ?"
+  expect tab.texts(css(".pile")) == ["15 cards left"]
+}
+
+test "a wrong product is explained, costs nothing and can be put right" {
+  tab = open_game(:fox)
+  click_all(tab, ["Card 12", "Egg 9", "Prime egg 3", "Capture"])
+  expect prompt(tab) == "9 × 3 makes 27, not 12. Multiply, don't add!"
+  click_all(tab, ["Egg 9", "Egg 6", "Capture"])
+  expect prompt(tab) == "3 × 6 makes 18, not 12. Try again!"
+  expect eggs(tab) == "2 9 3 5 15 6" and cards(tab) == "24 18 12 9"
+  click_all(tab, ["Card 18", "Capture"])
+  expect news(tab) == "You captured 3 × 6 = 18. 1 chick hatched!"
+}
+
+test "a capture that's half made says what's missing" {
+  tab = open_game(:fox)
+  click_all(tab, ["Card 12", "Capture"])
+  expect prompt(tab) == "Now pick eggs that multiply to make 12."
+  click_all(tab, ["Card 12", "Egg 6", "Capture"])
+  expect prompt(tab) == "First pick a card from your hand."
+}

@@ -1,0 +1,68 @@
+.bench {
+  grid-area: bench;
+  display: flex;
+  flex-wrap: wrap;
+  place-content: center;
+  align-items: center;
+  gap: 0.5rem 1rem;
+  min-height: 5.6rem;
+}
+
+.equation {
+  display: flex;
+  flex-wrap: wrap;
+  align-items: center;
+  justify-content: center;
+  gap: 0.25em;
+  min-width: min(20rem, 100%);
+  min-height: 3.6rem;
+  margin: 0;
+  padding: 0.25rem 1rem;
+  border-radius: 1.8rem;
+  background: var(--paper);
+  box-shadow: 0 4px 0 #3c641e33;
+  font-size: 1.4rem;
+  font-weight: 800;
+}
+
+.equation.long {
+  font-size: 0.95rem;
+}
+
+.factor,
+.target {
+  display: grid;
+  place-items: center;
+  min-width: 1.75em;
+  height: 2.1em;
+  padding-inline: 0.15em;
+  border: 2px solid var(--ink);
+}
+
+.factor {
+  border-radius: 50% / 60% 60% 42% 42%;
+  background: #ffefc4;
+}
+
+.target {
+  border-radius: 0.3em;
+  background: white;
+  color: var(--barn);
+}
+
+.blank {
+  border: 2px dashed #c7ab8b;
+  background: none;
+  color: #8d7052;
+}
+
+.actions {
+  display: flex;
+  gap: 0.5rem;
+}
+
+@media (max-width: 52rem) {
+  .bench {
+    min-height: 7.4rem;
+  }
+}

@@ -1,0 +1,30 @@
+// The strip under the nest, where a move is put together.
+import ../turn
+
+pub view Bench() {
+  <section class="bench" aria-label="Your move" tabindex="-1">
+    <Equation/>
+    <div class="actions">
+      <button class="chunky go" on.click={turn.capture()}>"Capture"</button>
+    </div>
+  </section>
+}
+
+// The product isn't shown, since working it out is the player's job.
+view Equation() {
+  <p class="equation" class.long={turn.picked_eggs.size > 4}>
+    for index, egg in turn.picked_eggs {
+      if index > 0 { " × " }
+      <span class="factor">"{egg.number}"</span>
+    }
+    if turn.picked_eggs.is_empty() {
+      <span class="factor blank">"?"</span> " × " <span class="factor blank">"?"</span>
+    }
+    " = "
+    if turn.picked_card is some(card) {
+      <span class="target">"{card}"</span>
+    } else {
+      <span class="target blank">"?"</span>
+    }
+  </p>
+}

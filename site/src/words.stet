@@ -1,0 +1,45 @@
+// The sentences that the page says about a game.
+import ./game { Deed }
+import ./nest { chicks_in, numbers_on }
+import ./numbers { Number, multiply }
+
+pub fn times(factors: [Number]) -> Text { factors.map(factor => "{factor}").join(" × ") }
+
+pub fn report(name: Str, deed: Deed) -> Text {
+  match deed {
+    :captured(card, eggs) => {
+      group = if eggs.size == 1 {
+        "the {card}"
+      } else {
+        "{times(numbers_on(eggs).sorted())} = {card}"
+      }
+
+      "{name} captured {group}. {hatching(chicks_in(eggs).size)}"
+    }
+    :cracked(left, right) =>
+      "{name} cracked {left.number * right.number} into {left.number} × {right.number}."
+    :laid(card) => "{name} laid the {card} card as a new egg."
+  }
+}
+
+fn hatching(chicks: Int) -> Text {
+  if chicks == 0 { "No primes, so no chicks." } else { "{count_chicks(chicks)} hatched!" }
+}
+
+pub fn count_chicks(count: Int) -> Text { count.with_noun("chick", "chicks") }
+
+// Says what a group really makes, and notices a child who has added in place of multiplying.
+pub fn wrong_product(factors: [Number], card: Number) -> Text {
+  if factors is [only] {
+    return "That egg is {only}, and your card is {card}. Try again!"
+  }
+
+  product = multiply(factors) else return "Those eggs make more than a million! Try fewer."
+  advice = if factors.sum(factor => Int(factor)) == card {
+    "Multiply, don't add!"
+  } else {
+    "Try again!"
+  }
+
+  "{times(factors)} makes {product.with_commas()}, not {card}. {advice}"
+}

@@ -1,0 +1,8 @@
+import ./helpers { nest_of }
+
+expect report("Dot", :captured(9, nest_of([9]).eggs))
+  == "Dot captured the 9. No primes, so no chicks."
+
+expect wrong_product([6], 12) == "That egg is 6, and your card is 12. Try again!"
+expect wrong_product([20, 15, 12], 12) == "20 × 15 × 12 makes 3,600, not 12. Try again!"
+expect wrong_product([20; 20], 12) == "Those eggs make more than a million! Try fewer."
