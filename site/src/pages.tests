@@ -2,7 +2,10 @@
 import json
 import test_tabs { BrowserTab, css, open_blank_tab }
 import ./cast { Rival }
+import ./game { Game }
+import ./levels { Level }
 import ./record { Record }
+import ./strategy { choose_move }
 
 pub fn open_saved(saved: Record) -> BrowserTab {
   tab = open_blank_tab()
@@ -15,6 +18,21 @@ pub fn open_saved(saved: Record) -> BrowserTab {
 // 24, 18, 12, 9 and 15, 6, 12, 8, and the pile begins with 25, 8 and 30.
 pub fn open_game(rival: Rival) -> BrowserTab {
   open_saved(Record { rival, level: :small, seed: 0 })
+}
+
+// Lets the page play both sides of one deal after another, until it comes to a wanted position.
+pub fn first_record(rival: Rival, level: Level, is_wanted: fn(Game) -> Bool) -> Record {
+  for seed in 0..200 {
+    var trial = Game(level, seed), found = Record { rival, level, seed }
+    while not trial.is_over() {
+      move = choose_move(trial.sight(trial.to_move), :eager)
+      trial.play(move)
+      found.moves.push(move)
+      if is_wanted(trial) { return found }
+    }
+  }
+
+  panic("no game came to that position")
 }
 
 pub fn eggs(tab: BrowserTab) -> Text { tab.texts(css(".egg")).join(" ") }

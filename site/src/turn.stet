@@ -1,9 +1,13 @@
 // The turn that's being taken: what has been picked so far, and what the page says about it.
-import ./moves { Move, Slot }
-import ./nest { numbers_on }
+import ./moves { Move, Slot, is_stuck }
+import ./nest { Egg, numbers_on }
+import ./numbers { Number, is_prime }
 import ./session
 import ./words
 
+pub type Stage = picking | splitting(Egg)
+
+pub var stage = Stage.picking
 pub var picked_slot: Slot? = none
 pub var picked_ids: List<Int> = []
 
@@ -11,24 +15,40 @@ pub var picked_ids: List<Int> = []
 var notice: Text? = none
 
 pub live hand = session.game.hand(session.game.to_move)
+pub live sight = session.game.sight(session.game.to_move)
+pub live must_lay = is_stuck(@hand, session.game.nest.eggs)
 pub live picked_card = @picked_slot.map(slot => @hand[slot])
 pub live picked_eggs = @picked_ids.flat_map(id => session.game.nest.group([id]))
-pub live prompt = @notice else "Pick a card and eggs that multiply to make it."
+pub live prompt = @notice else usual_prompt()
+
+fn usual_prompt() -> Text {
+  other = session.name_at(session.game.to_move.other())
+  match @stage {
+    :picking if @must_lay => "Nothing to capture or crack! Pick a card to lay as an egg."
+    :picking => "Pick a card and eggs that multiply to make it, or crack an egg."
+    :splitting(egg) => "How will you crack {egg.number}? Risk is the chance that it helps {other}."
+  }
+}
 
 pub fn begin() {
   @picked_slot = none
   @picked_ids = []
+  back_out()
+}
+
+pub fn back_out() {
+  @stage = :picking
   @notice = none
 }
 
 pub fn pick_card(slot: Slot) {
   @picked_slot = if @picked_slot == slot { none } else { slot }
-  @notice = none
+  back_out()
 }
 
 pub fn pick_egg(id: Int) {
   if @picked_ids.has(id) { @picked_ids.retain(other => other != id) } else { @picked_ids.push(id) }
-  @notice = none
+  back_out()
 }
 
 pub fn capture() {
@@ -43,6 +63,23 @@ pub fn capture() {
   }
 
   perform(move)
+}
+
+pub fn start_crack() {
+  [egg] = @picked_eggs else return say("Pick just one egg to crack.")
+  if is_prime(egg.number) { return say(words.uncrackable(egg.number)) }
+  @stage = :splitting(egg)
+  @notice = none
+}
+
+pub fn crack_into(factor: Number) {
+  :splitting(egg) = @stage else return
+  perform(:crack(egg.id, factor))
+}
+
+pub fn lay() {
+  slot = @picked_slot else return say("First pick a card from your hand.")
+  perform(:lay(slot))
 }
 
 fn say(sentence: Str) { @notice = sentence }

@@ -43,3 +43,14 @@ pub fn wrong_product(factors: [Number], card: Number) -> Text {
 
   "{times(factors)} makes {product.with_commas()}, not {card}. {advice}"
 }
+
+pub fn uncrackable(prime: Number) -> Text {
+  "{prime} is prime: only 1 × {prime} makes it. It won't crack, but it can hatch!"
+}
+
+// Only a certainty is called 100%.
+pub fn risk_label(chance: F64) -> Text {
+  if chance == 0.0 { return "No risk" }
+  percent = if chance < 1.0 { min(100.0 * chance, 99.0) } else { 100.0 }
+  "{percent.to_fixed(0)}% risk"
+}

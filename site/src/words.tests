@@ -6,3 +6,4 @@ expect report("Dot", :captured(9, nest_of([9]).eggs))
 expect wrong_product([6], 12) == "That egg is 6, and your card is 12. Try again!"
 expect wrong_product([20, 15, 12], 12) == "20 × 15 × 12 makes 3,600, not 12. Try again!"
 expect wrong_product([20; 20], 12) == "Those eggs make more than a million! Try fewer."
+expect [0.0, 0.2, 0.999, 1.0].map(risk_label) == ["No risk", "20% risk", "99% risk", "100% risk"]

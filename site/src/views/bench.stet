@@ -1,13 +1,27 @@
 // The strip under the nest, where a move is put together.
 import ../turn
+import ./splits { Splits }
 
 pub view Bench() {
   <section class="bench" aria-label="Your move" tabindex="-1">
-    <Equation/>
-    <div class="actions">
-      <button class="chunky go" on.click={turn.capture()}>"Capture"</button>
-    </div>
+    if turn.stage is :splitting(egg) {
+      <Splits egg={egg}/>
+    } else {
+      <Equation/>
+      <Actions/>
+    }
   </section>
+}
+
+view Actions() {
+  <div class="actions">
+    if turn.must_lay {
+      <button class="chunky go" on.click={turn.lay()}>"Lay an egg"</button>
+    } else {
+      <button class="chunky go" on.click={turn.capture()}>"Capture"</button>
+      <button class="chunky bold" on.click={turn.start_crack()}>"Crack"</button>
+    }
+  </div>
 }
 
 // The product isn't shown, since working it out is the player's job.

@@ -1,0 +1,64 @@
+import test_tabs { css }
+import ./moves { is_stuck }
+import ./pages {
+  cards, click_all, eggs, equation, first_record, news, open_game, open_saved, prompt,
+}
+import ./record { Record }
+
+with test_tabs
+
+test "a crack puts two factors in the egg's place, and uses no card" {
+  tab = open_game(:fox)
+  click_all(tab, ["Egg 15", "Crack", css(".way")])
+  expect eggs(tab) == "2 9 3 5 3 5 6" and news(tab) == "You cracked 15 into 3 × 5."
+  expect tab.texts(css(".pile")) == ["16 cards left"]
+}
+
+// The nest is 10, 18, 6, 4, 2 and 20, and the hand is 9, 30, 15 and 16, so 20 cards are unseen.
+// 2 × 9 helps the 4, both 18s and both 24s, and 1 - C(15, 4) / C(20, 4) is 72%.
+// 3 × 6 helps three 6s, both 18s, both 24s and one 30, and 1 - C(12, 4) / C(20, 4) is 90%.
+test "each way to crack an egg has its dots and its risk" {
+  tab = open_saved(Record { rival: :fox, level: :small, seed: 2 })
+  click_all(tab, ["Egg 18", "Crack"])
+  expect tab.texts(css(".way")) == ["2 × 9 72% risk", "3 × 6 90% risk"]
+  expect tab.count(css(".way:nth-child(2) circle")) == 18
+  expect tab.count(css(`.way:nth-child(2) circle[cy="2"]`)) == 6
+  tab.click(css(".way:nth-child(2)"))
+  expect eggs(tab) == "10 3 6 6 4 2 20"
+}
+
+test "a prime won't crack, and nor will no egg or two" {
+  tab = open_game(:fox)
+  tab.click("Crack")
+  expect prompt(tab) == "Pick just one egg to crack."
+  click_all(tab, ["Prime egg 5", "Crack"])
+  expect prompt(tab) == "5 is prime: only 1 × 5 makes it. It won't crack, but it can hatch!"
+  click_all(tab, ["Egg 6", "Crack"])
+  expect prompt(tab) == "Pick just one egg to crack."
+  expect eggs(tab) == "2 9 3 5 15 6" and tab.count(css(".way")) == 0
+}
+
+test "a player can think better of a crack" {
+  tab = open_game(:fox)
+  click_all(tab, ["Egg 6", "Crack", "Back", "Crack"])
+  tab.press("escape")
+  click_all(tab, ["Crack", "Prime egg 2"])
+  expect equation(tab) == "6 × 2 = ?" and eggs(tab) == "2 9 3 5 15 6"
+}
+
+test "a player who is stuck lays a card as an egg" {
+  tab = open_saved(
+    first_record(
+      :fox,
+      :jumbo,
+      game => game.to_move == :first and is_stuck(game.hand(:first), game.nest.eggs),
+    )
+  )
+  expect eggs(tab) == "3 5 5 2 3 3 3 3 7 3" and cards(tab) == "60 28 132 108"
+  expect prompt(tab) == "Nothing to capture or crack! Pick a card to lay as an egg."
+  tab.click("Lay an egg")
+  expect prompt(tab) == "First pick a card from your hand."
+  click_all(tab, ["Card 132", "Lay an egg"])
+  expect eggs(tab) == "3 5 5 2 3 3 3 3 7 3 132"
+  expect news(tab) == "You laid the 132 card as a new egg."
+}

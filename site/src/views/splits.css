@@ -1,0 +1,54 @@
+.splits {
+  display: flex;
+  flex-wrap: wrap;
+  align-items: center;
+  justify-content: center;
+  gap: 0.5rem;
+}
+
+.way {
+  display: grid;
+  grid-template: "dots factors" auto "dots risk" auto / auto auto;
+  place-content: center;
+  place-items: center;
+  gap: 0.15rem 0.7rem;
+  height: auto;
+  padding: 0.5rem 0.7rem;
+  line-height: 1.15;
+}
+
+svg {
+  grid-area: dots;
+  width: 6rem;
+  height: 3rem;
+  fill: #d98a1f;
+}
+
+b {
+  grid-area: factors;
+  font-size: 1.35rem;
+}
+
+small {
+  grid-area: risk;
+  padding: 0.15rem 0.45rem;
+  border-radius: 1rem;
+  background: #d3efc6;
+  color: var(--ink);
+  font-size: 0.8rem;
+}
+
+.some-risk { background: #ffe9a3 }
+.high-risk { background: #ffc9b8 }
+
+@media (max-width: 52rem) {
+  .way {
+    grid-template: "dots" "factors" "risk";
+    padding: 0.4rem 0.3rem;
+  }
+
+  svg {
+    width: 4.2rem;
+    height: 2.3rem;
+  }
+}
