@@ -31,3 +31,13 @@ test "a capture that's half made says what's missing" {
   click_all(tab, ["Card 12", "Egg 6", "Capture"])
   expect prompt(tab) == "First pick a card from your hand."
 }
+
+test "only the primes hatch, and they join their captor's brood" {
+  tab = open_game(:fox)
+  expect tab.texts(css(".score")) == ["0 chicks", "0 chicks"]
+  expect tab.texts(css(".has-turn h2")) == ["You"]
+  click_all(tab, ["Card 18", "Egg 6", "Prime egg 3", "Capture"])
+  expect tab.texts(css(".score")) == ["1 chick", "0 chicks"]
+  expect tab.texts(css(".coop.first .chick")) == ["3"]
+  expect tab.texts(css(".has-turn h2")) == ["Fennel"]
+}

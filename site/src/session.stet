@@ -10,8 +10,9 @@ live saved = storage.slot("game", first_visit)
 
 var record = @saved.value
 pub var game = @record.replay() else Game(first_visit.level, first_visit.seed)
+pub live rival = @record.rival
 
-pub fn name_at(seat: Seat) -> Text { @record.rival.name_at(seat) }
+pub fn name_at(seat: Seat) -> Text { @rival.name_at(seat) }
 
 // The move has to be one that the game allows.
 pub fn play(move: Move) {

@@ -67,6 +67,15 @@ h1 {
   padding-top: 0.4rem;
 }
 
+.hen {
+  width: calc(var(--card-width) * 1.25);
+  margin-left: calc(var(--card-width) * -0.25);
+
+  @media (max-width: 46rem) {
+    display: none;
+  }
+}
+
 @media (max-width: 52rem) {
   .board {
     grid-template:

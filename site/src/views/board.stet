@@ -1,18 +1,22 @@
 // The screen on which a game is played.
+import ../art/birds { Hen }
 import ../session
 import ../turn
 import ../words
 import ./bench { Bench }
+import ./coop { Coop }
 import ./hand_view { HandView, Pile }
 import ./nest_view { NestView }
 
 pub view Board() {
   <main class="board">
     <header><h1>"Crack the Number Eggs"</h1></header>
+    <Coop seat={:first}/>
+    <Coop seat={:second}/>
     <Speech/>
     <div class="middle"><NestView/></div>
     <Bench/>
-    <div class="cards"><HandView/><Pile/></div>
+    <div class="cards"><div class="hen"><Hen/></div><HandView/><Pile/></div>
   </main>
 }
 

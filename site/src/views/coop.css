@@ -1,0 +1,110 @@
+.first { grid-area: first }
+.second { grid-area: second }
+
+.coop {
+  align-self: center;
+  overflow: hidden;
+  border: 3px solid var(--ink);
+  border-radius: 1.3rem;
+  background: #e4f3c8;
+  box-shadow: 0 5px 0 #3c641e44;
+  transition: box-shadow 0.3s;
+}
+
+.has-turn {
+  box-shadow: 0 0 0 6px var(--yolk), 0 0 24px 8px #fff8d0;
+}
+
+header {
+  display: grid;
+  grid-template-columns: 4rem auto;
+  gap: 0 0.6rem;
+  padding: 0.5rem 0.7rem;
+  border-bottom: 3px solid var(--ink);
+  background: var(--paper);
+}
+
+.portrait {
+  display: flex;
+  grid-row: span 2;
+}
+
+.has-turn .portrait {
+  animation: sway 1.2s ease-in-out infinite alternate;
+}
+
+h2 {
+  align-self: end;
+  margin: 0;
+  color: var(--soft-ink);
+  font-size: 1rem;
+}
+
+.score {
+  margin: 0;
+  font-size: clamp(1.05rem, 1.9vw, 1.55rem);
+  font-weight: 800;
+  line-height: 1.15;
+  white-space: nowrap;
+}
+
+.brood {
+  display: grid;
+  grid-template-columns: repeat(4, 1fr);
+  align-content: center;
+  gap: 0.15rem;
+  min-height: 7.5rem;
+  padding: 0.5rem;
+}
+
+.crowded {
+  grid-template-columns: repeat(6, 1fr);
+}
+
+small {
+  grid-column: 1 / -1;
+  color: #4b6830;
+  text-align: center;
+}
+
+.chick span {
+  display: block;
+  animation: hop 4s infinite;
+  transition: scale 0.5s var(--spring);
+
+  @starting-style {
+    scale: 0;
+  }
+}
+
+@keyframes sway {
+  from { rotate: -5deg }
+  to { rotate: 5deg }
+}
+
+@keyframes hop {
+  0%, 10%, 100% { translate: 0 0; rotate: 0deg }
+  5% { translate: 0 -18%; rotate: 6deg }
+}
+
+@media (max-width: 68rem) {
+  header {
+    grid-template-columns: 2.5rem auto;
+    padding: 0.2rem 0.5rem;
+  }
+}
+
+/* On a phone the chicks huddle in one row, however many there are. */
+@media (max-width: 52rem) {
+  .brood {
+    display: flex;
+    align-items: center;
+    justify-content: center;
+    gap: 0;
+    min-height: 2.4rem;
+    padding: 0.2rem 0.4rem;
+  }
+
+  .chick:not(:last-child) { min-width: 0 }
+  .chick span { width: 1.9rem }
+}
