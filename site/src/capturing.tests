@@ -1,5 +1,5 @@
 import test_tabs { css }
-import ./pages { cards, click_all, eggs, equation, news, open_game, prompt }
+import ./pages { cards, click_all, eggs, equation, news, open_game, prompt, take_turn }
 
 with test_tabs
 
@@ -7,8 +7,8 @@ test "a capture takes the eggs, and the nest and the hand are filled again" {
   tab = open_game(:fox)
   click_all(tab, ["Card 18", "Egg 9", "Prime egg 2"])
   expect equation(tab) == "9 × 2 = 18"
-  tab.click("Capture")
-  expect news(tab) == "You captured 2 × 9 = 18. 1 chick hatched!"
+  take_turn(tab, ["Capture"])
+  expect news(tab) == "You captured 2 × 9 = 18 and hatched 1 chick!"
   expect eggs(tab) == "3 5 15 6 4 6" and equation(tab) == "? × ? = ?"
   expect tab.texts(css(".pile")) == ["15 cards left"]
 }
@@ -20,8 +20,8 @@ test "a wrong product is explained, costs nothing and can be put right" {
   click_all(tab, ["Egg 9", "Egg 6", "Capture"])
   expect prompt(tab) == "3 × 6 makes 18, not 12. Try again!"
   expect eggs(tab) == "2 9 3 5 15 6" and cards(tab) == "24 18 12 9"
-  click_all(tab, ["Card 18", "Capture"])
-  expect news(tab) == "You captured 3 × 6 = 18. 1 chick hatched!"
+  take_turn(tab, ["Card 18", "Capture"])
+  expect news(tab) == "You captured 3 × 6 = 18 and hatched 1 chick!"
 }
 
 test "a capture that's half made says what's missing" {
@@ -36,8 +36,16 @@ test "only the primes hatch, and they join their captor's brood" {
   tab = open_game(:fox)
   expect tab.texts(css(".score")) == ["0 chicks", "0 chicks"]
   expect tab.texts(css(".has-turn h2")) == ["You"]
-  click_all(tab, ["Card 18", "Egg 6", "Prime egg 3", "Capture"])
+  take_turn(tab, ["Card 18", "Egg 6", "Prime egg 3", "Capture"])
   expect tab.texts(css(".score")) == ["1 chick", "0 chicks"]
   expect tab.texts(css(".coop.first .chick")) == ["3"]
   expect tab.texts(css(".has-turn h2")) == ["Fennel"]
+}
+
+test "presses are ignored while eggs hatch" {
+  tab = open_game(:fox)
+  click_all(tab, ["Card 18", "Egg 6", "Prime egg 3", "Capture", "Egg 9", "Card 9"])
+  expect equation(tab) == "6 × 3 = 18" and tab.count(css(".hatchling")) == 1
+  take_turn(tab, ["Capture", "Crack"])
+  expect eggs(tab) == "2 9 5 15 4 6" and tab.texts(css(".score")) == ["1 chick", "0 chicks"]
 }

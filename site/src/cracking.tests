@@ -1,7 +1,7 @@
 import test_tabs { css }
 import ./moves { is_stuck }
 import ./pages {
-  cards, click_all, eggs, equation, first_record, news, open_game, open_saved, prompt,
+  cards, click_all, eggs, equation, first_record, news, open_game, open_saved, prompt, take_turn,
 }
 import ./record { Record }
 
@@ -9,7 +9,7 @@ with test_tabs
 
 test "a crack puts two factors in the egg's place, and uses no card" {
   tab = open_game(:fox)
-  click_all(tab, ["Egg 15", "Crack", css(".way")])
+  take_turn(tab, ["Egg 15", "Crack", css(".way")])
   expect eggs(tab) == "2 9 3 5 3 5 6" and news(tab) == "You cracked 15 into 3 × 5."
   expect tab.texts(css(".pile")) == ["16 cards left"]
 }
@@ -23,7 +23,7 @@ test "each way to crack an egg has its dots and its risk" {
   expect tab.texts(css(".way")) == ["2 × 9 72% risk", "3 × 6 90% risk"]
   expect tab.count(css(".way:nth-child(2) circle")) == 18
   expect tab.count(css(`.way:nth-child(2) circle[cy="2"]`)) == 6
-  tab.click(css(".way:nth-child(2)"))
+  take_turn(tab, [css(".way:nth-child(2)")])
   expect eggs(tab) == "10 3 6 6 4 2 20"
 }
 
@@ -58,7 +58,7 @@ test "a player who is stuck lays a card as an egg" {
   expect prompt(tab) == "Nothing to capture or crack! Pick a card to lay as an egg."
   tab.click("Lay an egg")
   expect prompt(tab) == "First pick a card from your hand."
-  click_all(tab, ["Card 132", "Lay an egg"])
+  take_turn(tab, ["Card 132", "Lay an egg"])
   expect eggs(tab) == "3 5 5 2 3 3 3 3 7 3 132"
   expect news(tab) == "You laid the 132 card as a new egg."
 }

@@ -1,6 +1,6 @@
 // Helpers for the page tests.
 import json
-import test_tabs { BrowserTab, css, open_blank_tab }
+import test_tabs { BrowserTab, css, open_blank_tab, wait }
 import ./cast { Rival }
 import ./game { Game }
 import ./levels { Level }
@@ -43,4 +43,10 @@ pub fn prompt(tab: BrowserTab) -> Text { tab.texts(css(".prompt")).join(" ") }
 
 pub fn click_all(tab: BrowserTab, targets: [Str]) {
   for target in targets { tab.click(target) }
+}
+
+// Makes a move, and waits until it has played out.
+pub fn take_turn(tab: BrowserTab, targets: [Str]) {
+  click_all(tab, targets)
+  wait(1450ms)
 }

@@ -1,11 +1,12 @@
 // The turn that's being taken: what has been picked so far, and what the page says about it.
+import ./game { Deed }
 import ./moves { Move, Slot, is_stuck }
 import ./nest { Egg, numbers_on }
 import ./numbers { Number, is_prime }
 import ./session
 import ./words
 
-pub type Stage = picking | splitting(Egg)
+pub type Stage = picking | splitting(Egg) | showing(Deed)
 
 pub var stage = Stage.picking
 pub var picked_slot: Slot? = none
@@ -14,6 +15,7 @@ pub var picked_ids: List<Int> = []
 // This is shown in place of the usual prompt, until the player does something else.
 var notice: Text? = none
 
+pub live can_pick = @stage is not :showing(_)
 pub live hand = session.game.hand(session.game.to_move)
 pub live sight = session.game.sight(session.game.to_move)
 pub live must_lay = is_stuck(@hand, session.game.nest.eggs)
@@ -27,6 +29,7 @@ fn usual_prompt() -> Text {
     :picking if @must_lay => "Nothing to capture or crack! Pick a card to lay as an egg."
     :picking => "Pick a card and eggs that multiply to make it, or crack an egg."
     :splitting(egg) => "How will you crack {egg.number}? Risk is the chance that it helps {other}."
+    :showing(deed) => words.cheer(deed)
   }
 }
 
@@ -42,16 +45,19 @@ pub fn back_out() {
 }
 
 pub fn pick_card(slot: Slot) {
+  if not @can_pick { return }
   @picked_slot = if @picked_slot == slot { none } else { slot }
   back_out()
 }
 
 pub fn pick_egg(id: Int) {
+  if not @can_pick { return }
   if @picked_ids.has(id) { @picked_ids.retain(other => other != id) } else { @picked_ids.push(id) }
   back_out()
 }
 
 pub fn capture() {
+  if not @can_pick { return }
   slot = @picked_slot else return say("First pick a card from your hand.")
   if @picked_ids.is_empty() {
     return say("Now pick eggs that multiply to make {@hand[slot]}.")
@@ -66,6 +72,7 @@ pub fn capture() {
 }
 
 pub fn start_crack() {
+  if not @can_pick { return }
   [egg] = @picked_eggs else return say("Pick just one egg to crack.")
   if is_prime(egg.number) { return say(words.uncrackable(egg.number)) }
   @stage = :splitting(egg)
@@ -78,13 +85,27 @@ pub fn crack_into(factor: Number) {
 }
 
 pub fn lay() {
+  if not @can_pick { return }
   slot = @picked_slot else return say("First pick a card from your hand.")
   perform(:lay(slot))
 }
 
 fn say(sentence: Str) { @notice = sentence }
 
-fn perform(move: Move) {
+table time_to_show(deed: Deed) -> Duration {
+  :captured(_, _) => 1400ms
+  :cracked(_, _)  => 750ms
+  :laid(_)        => 500ms
+}
+
+// The game changes only after the eggs have been seen to break.
+action perform(move: Move) {
+  skip if running
+
+  deed = session.game.preview(move) else panic("only a legal move can be performed")
+  @stage = :showing(deed)
+  @notice = none
+  await sleep(time_to_show(deed))
   session.play(move)
   begin()
 }

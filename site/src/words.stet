@@ -14,7 +14,7 @@ pub fn report(name: Str, deed: Deed) -> Text {
         "{times(numbers_on(eggs).sorted())} = {card}"
       }
 
-      "{name} captured {group}. {hatching(chicks_in(eggs).size)}"
+      "{name} captured {group}{hatching(chicks_in(eggs).size)}"
     }
     :cracked(left, right) =>
       "{name} cracked {left.number * right.number} into {left.number} × {right.number}."
@@ -23,7 +23,7 @@ pub fn report(name: Str, deed: Deed) -> Text {
 }
 
 fn hatching(chicks: Int) -> Text {
-  if chicks == 0 { "No primes, so no chicks." } else { "{count_chicks(chicks)} hatched!" }
+  if chicks == 0 { ", but only primes hatch." } else { " and hatched {count_chicks(chicks)}!" }
 }
 
 pub fn count_chicks(count: Int) -> Text { count.with_noun("chick", "chicks") }
@@ -53,4 +53,10 @@ pub fn risk_label(chance: F64) -> Text {
   if chance == 0.0 { return "No risk" }
   percent = if chance < 1.0 { min(100.0 * chance, 99.0) } else { 100.0 }
   "{percent.to_fixed(0)}% risk"
+}
+
+pub table cheer(deed: Deed) -> Str {
+  :captured(_, _) => "It's a match!"
+  :cracked(_, _)  => "Crack!"
+  :laid(_)        => "Plop!"
 }

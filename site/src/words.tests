@@ -1,7 +1,7 @@
 import ./helpers { nest_of }
 
 expect report("Dot", :captured(9, nest_of([9]).eggs))
-  == "Dot captured the 9. No primes, so no chicks."
+  == "Dot captured the 9, but only primes hatch."
 
 expect wrong_product([6], 12) == "That egg is 6, and your card is 12. Try again!"
 expect wrong_product([20, 15, 12], 12) == "20 × 15 × 12 makes 3,600, not 12. Try again!"

@@ -10,7 +10,6 @@ pub view Shell(number: Number) {
     viewBox="0 0 100 122"
     aria-hidden="true"
   >
-    <ellipse cx="50" cy="113" rx="36" ry="9" opacity="0.2"/>
     <path class="eggshell" d={outline}/>
     <path
       d="M88 56C98 96 74 113 50 113C34 113 20 106 13 93C44 112 88 100 88 56Z"

@@ -16,10 +16,16 @@ pub view Bench() {
 view Actions() {
   <div class="actions">
     if turn.must_lay {
-      <button class="chunky go" on.click={turn.lay()}>"Lay an egg"</button>
+      <button class="chunky go" aria-disabled={not turn.can_pick} on.click={turn.lay()}>
+        "Lay an egg"
+      </button>
     } else {
-      <button class="chunky go" on.click={turn.capture()}>"Capture"</button>
-      <button class="chunky bold" on.click={turn.start_crack()}>"Crack"</button>
+      <button class="chunky go" aria-disabled={not turn.can_pick} on.click={turn.capture()}>
+        "Capture"
+      </button>
+      <button class="chunky bold" aria-disabled={not turn.can_pick} on.click={turn.start_crack()}>
+        "Crack"
+      </button>
     }
   </div>
 }

@@ -16,6 +16,7 @@ view Card(card: Number, place: Slot) {
     class="plain playing-card"
     aria-label="Card {card}"
     aria-pressed={turn.picked_slot == place}
+    aria-disabled={not turn.can_pick}
     on.click={turn.pick_card(place)}
   >
     <span>"{card}"</span>

@@ -20,6 +20,7 @@
 .tilt {
   position: absolute;
   inset: 5%;
+  filter: drop-shadow(0 5px 2px #3b220d77);
   transition: scale 0.35s var(--spring), translate 0.2s, filter 0.2s;
 
   @starting-style {
