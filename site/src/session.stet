@@ -11,6 +11,10 @@ live saved = storage.slot("game", first_visit)
 var record = @saved.value
 pub var game = @record.replay() else Game(first_visit.level, first_visit.seed)
 pub live rival = @record.rival
+pub live is_pages_turn = @rival != :person and @game.to_move == :second and not @game.is_over()
+
+// The player whose cards are on the screen.
+pub live viewer = if @rival == :person { @game.to_move } else { Seat.first }
 
 pub fn name_at(seat: Seat) -> Text { @rival.name_at(seat) }
 

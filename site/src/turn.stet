@@ -4,6 +4,7 @@ import ./moves { Move, Slot, is_stuck }
 import ./nest { Egg, numbers_on }
 import ./numbers { Number, is_prime }
 import ./session
+import ./strategy { choose_move }
 import ./words
 
 pub type Stage = picking | splitting(Egg) | showing(Deed)
@@ -15,10 +16,12 @@ pub var picked_ids: List<Int> = []
 // This is shown in place of the usual prompt, until the player does something else.
 var notice: Text? = none
 
-pub live can_pick = @stage is not :showing(_)
-pub live hand = session.game.hand(session.game.to_move)
+pub live can_pick =
+  @stage is not :showing(_) and not session.is_pages_turn and not session.game.is_over()
+
+live hand = session.game.hand(session.game.to_move)
 pub live sight = session.game.sight(session.game.to_move)
-pub live must_lay = is_stuck(@hand, session.game.nest.eggs)
+pub live must_lay = not session.is_pages_turn and is_stuck(@hand, session.game.nest.eggs)
 pub live picked_card = @picked_slot.map(slot => @hand[slot])
 pub live picked_eggs = @picked_ids.flat_map(id => session.game.nest.group([id]))
 pub live prompt = @notice else usual_prompt()
@@ -26,6 +29,7 @@ pub live prompt = @notice else usual_prompt()
 fn usual_prompt() -> Text {
   other = session.name_at(session.game.to_move.other())
   match @stage {
+    :picking if session.is_pages_turn => "{session.rival.title} is thinking…"
     :picking if @must_lay => "Nothing to capture or crack! Pick a card to lay as an egg."
     :picking => "Pick a card and eggs that multiply to make it, or crack an egg."
     :splitting(egg) => "How will you crack {egg.number}? Risk is the chance that it helps {other}."
@@ -108,4 +112,35 @@ action perform(move: Move) {
   await sleep(time_to_show(deed))
   session.play(move)
   begin()
+}
+
+// Picks a move's card and eggs, as a player would.
+fn point_out(move: Move) {
+  begin()
+  match move {
+    :capture(slot, ids) => {
+      @picked_slot = slot
+      @picked_ids = ids
+    }
+    :crack(id, _) => @picked_ids = [id]
+    :lay(slot) => @picked_slot = slot
+  }
+}
+
+// The page takes its turn slowly enough for a child to follow.
+task take_pages_turn {
+  run while session.is_pages_turn and @stage is not :showing(_)
+
+  style = session.rival.style else return
+  await sleep(1s)
+  move = choose_move(@sight, style)
+  point_out(move)
+  if move is :crack(id, factor) {
+    helped = @sight.cards_helped_by(id, factor)
+    say(words.musing(session.rival.title, helped.size, @sight.unseen.size))
+    await sleep(1500ms)
+  }
+
+  await sleep(1500ms)
+  perform(move)
 }

@@ -60,3 +60,8 @@ pub table cheer(deed: Deed) -> Str {
   :cracked(_, _)  => "Crack!"
   :laid(_)        => "Plop!"
 }
+
+pub fn musing(name: Str, helped: Int, unseen: Int) -> Text {
+  count = if helped == 0 { "none" } else { "{helped}" }
+  "{name}: “This crack helps {count} of the {unseen} cards I haven't seen.”"
+}

@@ -7,7 +7,11 @@ pub view Bench() {
     if turn.stage is :splitting(egg) {
       <Splits egg={egg}/>
     } else {
-      <Equation/>
+      if turn.stage is :showing(:cracked(left, right)) {
+        <CrackEquation left={left.number} right={right.number}/>
+      } else {
+        <Equation/>
+      }
       <Actions/>
     }
   </section>
@@ -46,5 +50,15 @@ view Equation() {
     } else {
       <span class="target blank">"?"</span>
     }
+  </p>
+}
+
+view CrackEquation(left: Int, right: Int) {
+  <p class="equation">
+    <span class="factor">"{left * right}"</span>
+    " = "
+    <span class="factor">"{left}"</span>
+    " × "
+    <span class="factor">"{right}"</span>
   </p>
 }

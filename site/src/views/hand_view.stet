@@ -5,7 +5,7 @@ import ../turn
 
 pub view HandView() {
   <section class="hand" aria-label="Hand">
-    for slot, card in turn.hand key slot {
+    for slot, card in session.game.hand(session.viewer) key slot {
       <Card key={card} card={card} place={slot}/>
     }
   </section>
@@ -15,7 +15,7 @@ view Card(card: Number, place: Slot) {
   <button
     class="plain playing-card"
     aria-label="Card {card}"
-    aria-pressed={turn.picked_slot == place}
+    aria-pressed={turn.picked_slot == place and not session.is_pages_turn}
     aria-disabled={not turn.can_pick}
     on.click={turn.pick_card(place)}
   >

@@ -1,0 +1,37 @@
+import test_tabs { becomes_true, css, wait }
+import ./pages { cards, click_all, eggs, equation, news, open_game, open_saved, prompt, take_turn }
+import ./record { Record }
+
+with test_tabs
+
+test "the page shows its capture, keeps its hand hidden and can't be interrupted" {
+  tab = open_game(:fox)
+  take_turn(tab, ["Card 18", "Egg 9", "Prime egg 2", "Capture"])
+  expect prompt(tab) == "Fennel is thinking…"
+  wait(1500ms)
+  click_all(tab, ["Egg 15", "Card 9", "Capture", "Crack"])
+  expect equation(tab) == "3 × 5 = 15" and cards(tab) == "24 25 12 9"
+  expect tab.texts(css(`.board [aria-pressed="true"]`)) == ["3", "5"]
+  wait(3s)
+  expect news(tab) == "Fennel captured 3 × 5 = 15 and hatched 2 chicks!"
+  expect tab.texts(css(".score")) == ["1 chick", "2 chicks"]
+  expect tab.texts(css(".coop.second .chick")) == ["3", "5"]
+}
+
+test "a reload in the page's turn carries on from there" {
+  tab = open_game(:fox)
+  take_turn(tab, ["Card 18", "Egg 9", "Prime egg 2", "Capture"])
+  wait(3s)
+  tab.reload()
+  wait(20s)
+  expect tab.texts(css(".score")) == ["1 chick", "2 chicks"] and eggs(tab) == "15 6 4 6 15 10"
+}
+
+// Dot holds 10, 4, 6 and 16, and has seen a 15. The nest has 9, 10, 6, 20, 5 and 18, so a 2 would
+// help one 10, three 12s, two 18s and two 20s.
+test "the page says how it judged a crack" {
+  tab = open_saved(Record { rival: :duck, level: :small, seed: 7, moves: [:capture(1, [1])] })
+  wait(2s)
+  expect prompt(tab) == "Dot: “This crack helps 8 of the 19 cards I haven't seen.”"
+  expect becomes_true(3s, () => equation(tab) == "20 = 2 × 10")
+}
