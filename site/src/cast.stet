@@ -4,10 +4,10 @@ import ./game { Seat }
 import ./strategy { Style }
 
 // A rival with no style is a second person at the same screen.
-pub table Rival | title: Str    | detail: Str         | style: Style? {
-  duck          | "Dot"         | "An eager duck"     | Style.eager
-  fox           | "Fennel"      | "A sly fox"         | Style.sly
-  person        | "Two players" | "Share this screen" | none
+pub table Rival | title: Str    | detail: Str    | style: Style? {
+  duck          | "Dot"         | "Easy to beat" | Style.eager
+  fox           | "Fennel"      | "Hard to beat" | Style.sly
+  person        | "Two players" | "One screen"   | none
 }
 
 pub Rival is Json

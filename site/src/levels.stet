@@ -2,10 +2,10 @@
 import json { Json }
 import ./numbers { Number }
 
-pub table Level | title: Str | detail: Str {
-  small         | "Small"    | "Times tables to 6"
-  medium        | "Medium"   | "Times tables to 9"
-  jumbo         | "Jumbo"    | "Times tables to 12"
+pub table Level | title: Str | top_table: Number {
+  small         | "Small"    | 6
+  medium        | "Medium"   | 9
+  jumbo         | "Jumbo"    | 12
 }
 
 pub Level is Json

@@ -1,9 +1,9 @@
 import ./numbers { factor_pairs, is_prime }
 
-test "each card is in the times tables that its level names" {
-  (level, top) = each((Level.small, 6), (Level.medium, 9), (Level.jumbo, 12))
-  expect level.detail == "Times tables to {top}"
-  for card in level.cards() { expect factor_pairs(card).any(pair => pair.1 <= top) }
+test "each card is in the times tables that its level names" (level: Level) {
+  for card in level.cards() {
+    expect factor_pairs(card).any(pair => pair.1 <= level.top_table)
+  }
 }
 
 test "the cards and the eggs are made of the same primes" (level: Level) {

@@ -1,22 +1,38 @@
-// The game that this tab is playing.
+// The game that this tab is playing, which is saved after every move.
 import storage
+import ./cast { Rival }
 import ./game { Game, Seat }
+import ./levels { Level }
 import ./moves { Move }
 import ./record { Record }
 
-const first_visit = Record { rival: :duck, level: :small, seed: 0 }
+// This stands in until the first deal, and gives the menu its first choices.
+const no_game = Record { rival: :duck, level: :small, seed: -1 }
 
-live saved = storage.slot("game", first_visit)
+live saved = storage.slot("game", no_game)
 
-var record = @saved.value
-pub var game = @record.replay() else Game(first_visit.level, first_visit.seed)
+var record = if @saved.value.replay() is none { no_game } else { @saved.value }
+pub var game = @record.replay() else panic("the record was just replayed")
+pub var is_on_board = @record != no_game
+
 pub live rival = @record.rival
+pub live can_carry_on = @record != no_game and not @game.is_over()
 pub live is_pages_turn = @rival != :person and @game.to_move == :second and not @game.is_over()
 
 // The player whose cards are on the screen.
 pub live viewer = if @rival == :person { @game.to_move } else { Seat.first }
 
 pub fn name_at(seat: Seat) -> Text { @rival.name_at(seat) }
+
+pub fn open_menu() { @is_on_board = false }
+pub fn open_board() { @is_on_board = true }
+
+pub fn deal(against: Rival, level: Level) {
+  @record = Record { rival: against, level, seed: Random.below(1_000_000_000) }
+  @game = Game(level, @record.seed)
+  @saved.set(@record)
+  open_board()
+}
 
 // The move has to be one that the game allows.
 pub fn play(move: Move) {

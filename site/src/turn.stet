@@ -1,5 +1,7 @@
 // The turn that's being taken: what has been picked so far, and what the page says about it.
+import ./cast { Rival }
 import ./game { Deed }
+import ./levels { Level }
 import ./moves { Move, Slot, is_stuck }
 import ./nest { Egg, numbers_on }
 import ./numbers { Number, is_prime }
@@ -37,7 +39,13 @@ fn usual_prompt() -> Text {
   }
 }
 
-pub fn begin() {
+pub fn start_game(rival: Rival, level: Level) {
+  perform.stop()
+  session.deal(rival, level)
+  begin()
+}
+
+fn begin() {
   @picked_slot = none
   @picked_ids = []
   back_out()
@@ -129,7 +137,7 @@ fn point_out(move: Move) {
 
 // The page takes its turn slowly enough for a child to follow.
 task take_pages_turn {
-  run while session.is_pages_turn and @stage is not :showing(_)
+  run while session.is_on_board and session.is_pages_turn and @stage is not :showing(_)
 
   style = session.rival.style else return
   await sleep(1s)

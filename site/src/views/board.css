@@ -22,6 +22,14 @@ header {
   gap: 0.5rem;
 }
 
+header button {
+  border: 2px solid var(--ink);
+  border-radius: 2rem;
+  background: var(--paper);
+  color: var(--ink);
+  font-weight: 700;
+}
+
 h1 {
   margin: 0 auto 0 0;
   font-size: clamp(1rem, 3vw, 1.5rem);

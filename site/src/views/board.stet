@@ -1,4 +1,5 @@
 // The screen on which a game is played.
+import icons { Icon }
 import ../art/birds { Hen }
 import ../session
 import ../turn
@@ -10,7 +11,10 @@ import ./nest_view { NestView }
 
 pub view Board() {
   <main class="board">
-    <header><h1>"Crack the Number Eggs"</h1></header>
+    <header>
+      <h1>"Crack the Number Eggs"</h1>
+      <button on.click={session.open_menu()}><Icon name={icons.house}/>"Menu"</button>
+    </header>
     <Coop seat={:first}/>
     <Coop seat={:second}/>
     <Speech/>

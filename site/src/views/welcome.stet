@@ -1,0 +1,90 @@
+// The first screen, which teaches the game and sets one up.
+import ../art/birds { Chick, Hen }
+import ../art/faces { Face }
+import ../art/shell { Shell }
+import ../cast { Rival }
+import ../levels { Level }
+import ../session
+import ../turn
+import ./lessons { Lessons }
+
+pub view Welcome() {
+  var rival = session.rival
+  var level = session.game.level
+
+  <main class="welcome">
+    <header>
+      <div class="hen"><Hen/></div>
+      <h1>"Crack the " <em>"Number Eggs"</em></h1>
+      <div class="chicks"><Chick prime={2}/><Chick prime={7}/></div>
+    </header>
+    <form on.submit={turn.start_game(@rival, @level)}>
+      <RivalChoice rival={edit @rival}/>
+      <LevelChoice level={edit @level}/>
+      <div class="start">
+        if session.can_carry_on {
+          <button type="button" class="chunky go" autofocus on.click={session.open_board()}>
+            "Carry on"
+          </button>
+          <button class="chunky">"New game"</button>
+        } else {
+          <button class="chunky go">"Let's play!"</button>
+        }
+      </div>
+    </form>
+    <Lessons/>
+  </main>
+}
+
+view RivalChoice(edit rival: Rival) {
+  <fieldset>
+    <legend>"Who will you play?"</legend>
+    for choice in Rival.all {
+      <Tile
+        group="rival"
+        title={choice.title}
+        detail={choice.detail}
+        is_chosen={@rival == choice}
+        on.choose={@rival = choice}
+      >
+        if choice == :person { <Face rival={choice} seat={:first}/> }
+        <Face rival={choice} seat={:second}/>
+      </Tile>
+    }
+  </fieldset>
+}
+
+view LevelChoice(edit level: Level) {
+  <fieldset>
+    <legend>"How big are the numbers?"</legend>
+    for choice in Level.all {
+      <Tile
+        group="level"
+        title={choice.title}
+        detail="Tables to {choice.top_table}"
+        is_chosen={@level == choice}
+        on.choose={@level = choice}
+      >
+        <span class="sample" style.height="{66 + 17 * Int(choice)}%">
+          <Shell number={choice.top_table}/>
+        </span>
+      </Tile>
+    }
+  </fieldset>
+}
+
+view Tile(group: Literal, title: Str, detail: Str, is_chosen: Bool, children: view(), on.choose) {
+  <label>
+    <input
+      type="radio"
+      name={group}
+      aria-label={title}
+      aria-description={detail}
+      checked={is_chosen}
+      on.change={on.choose()}
+    />
+    <span class="picture">children()</span>
+    <b>{title}</b>
+    <small>{detail}</small>
+  </label>
+}

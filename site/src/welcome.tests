@@ -1,0 +1,61 @@
+import json
+import test_tabs { css, open_blank_tab, open_tab, wait }
+import ./pages { cards, click_all, eggs, equation, news, open_game, take_turn }
+import ./record { Record }
+
+with test_tabs
+
+test "a game starts with the chosen rival and level, and outlasts a reload" {
+  tab = open_tab("/")
+  click_all(tab, ["Fennel", "Jumbo", "Let's play!"])
+  dealt = (eggs(tab), cards(tab))
+  expect json.decode<Record>(tab.stored(:local, "game") else "").level == :jumbo
+  tab.reload()
+  expect tab.texts(css(".coop h2")) == ["You", "Fennel"] and (eggs(tab), cards(tab)) == dealt
+  tab.click("Menu")
+  expect tab.is_checked("Fennel") and tab.is_checked("Jumbo")
+}
+
+test "the page waits while the menu is open" {
+  tab = open_game(:fox)
+  click_all(tab, ["Card 18", "Egg 9", "Prime egg 2", "Capture", "Menu", "Dot"])
+  wait(1m)
+  tab.click("Carry on")
+  expect tab.texts(css(".score")) == ["1 chick", "0 chicks"]
+  wait(10s)
+  expect news(tab) == "Fennel captured 3 × 5 = 15 and hatched 2 chicks!"
+}
+
+test "no move from an old game lands in a new one" {
+  tab = open_game(:fox)
+  click_all(tab, ["Card 18", "Egg 9", "Prime egg 2", "Capture"])
+  wait(each(100ms, 2s, 3s, 4500ms))
+  click_all(tab, ["Menu", "New game"])
+  wait(10s)
+  expect tab.texts(css(".pile")) == ["16 cards left"] and equation(tab) == "? × ? = ?"
+  expect tab.texts(css(".has-turn h2")) == ["You"]
+}
+
+test "a damaged save leads to the menu" {
+  tab = open_blank_tab()
+  illegal = `{"rival":"fox","level":"small","seed":0,"moves":[{"crack":[0,2]}]}`
+  tab.store(:local, "game", each("nonsense", illegal))
+  tab.visit("/")
+  tab.click("Let's play!")
+  expect tab.texts(css(".pile")) == ["16 cards left"]
+}
+
+test "a game goes on when it can't be saved" {
+  tab = open_game(:fox)
+  tab.set_storage_full(true)
+  take_turn(tab, ["Card 18", "Egg 9", "Prime egg 2", "Capture"])
+  wait(10s)
+  expect tab.texts(css(".score")) == ["1 chick", "2 chicks"]
+}
+
+test "two tabs that move at once each keep their own game" {
+  (one, other) = (open_game(:fox), open_tab("/"))
+  click_all(one, ["Card 18", "Egg 9", "Prime egg 2", "Capture"])
+  take_turn(other, ["Egg 15", "Crack", css(".way")])
+  expect eggs(one) == "3 5 15 6 4 6" and eggs(other) == "2 9 3 5 3 5 6"
+}
