@@ -9,9 +9,10 @@ import ./session
 import ./strategy { choose_move }
 import ./words
 
-pub type Stage = picking | splitting(Egg) | showing(Deed)
+// When two people share the screen, each turn starts with the cards covered.
+pub type Stage = covered | picking | splitting(Egg) | showing(Deed)
 
-pub var stage = Stage.picking
+pub var stage = first_stage()
 pub var picked_slot: Slot? = none
 pub var picked_ids: List<Int> = []
 
@@ -19,7 +20,7 @@ pub var picked_ids: List<Int> = []
 var notice: Text? = none
 
 pub live can_pick =
-  @stage is not :showing(_) and not session.is_pages_turn and not session.game.is_over()
+  (@stage is :picking | :splitting(_)) and not session.is_pages_turn and not session.game.is_over()
 
 live hand = session.game.hand(session.game.to_move)
 pub live sight = session.game.sight(session.game.to_move)
@@ -31,6 +32,7 @@ pub live prompt = @notice else usual_prompt()
 fn usual_prompt() -> Text {
   other = session.name_at(session.game.to_move.other())
   match @stage {
+    :covered => "{session.name_at(session.game.to_move)}'s turn. No peeking, {other}!"
     :picking if session.is_pages_turn => "{session.rival.title} is thinking…"
     :picking if @must_lay => "Nothing to capture or crack! Pick a card to lay as an egg."
     :picking => "Pick a card and eggs that multiply to make it, or crack an egg."
@@ -48,10 +50,15 @@ pub fn start_game(rival: Rival, level: Level) {
 fn begin() {
   @picked_slot = none
   @picked_ids = []
-  back_out()
+  @notice = none
+  @stage = first_stage()
 }
 
-pub fn back_out() {
+fn first_stage() -> Stage {
+  if session.rival == :person { :covered } else { :picking }
+}
+
+pub fn go_to_picking() {
   @stage = :picking
   @notice = none
 }
@@ -59,13 +66,13 @@ pub fn back_out() {
 pub fn pick_card(slot: Slot) {
   if not @can_pick { return }
   @picked_slot = if @picked_slot == slot { none } else { slot }
-  back_out()
+  go_to_picking()
 }
 
 pub fn pick_egg(id: Int) {
   if not @can_pick { return }
   if @picked_ids.has(id) { @picked_ids.retain(other => other != id) } else { @picked_ids.push(id) }
-  back_out()
+  go_to_picking()
 }
 
 pub fn capture() {

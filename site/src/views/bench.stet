@@ -4,7 +4,9 @@ import ./splits { Splits }
 
 pub view Bench() {
   <section class="bench" aria-label="Your move" tabindex="-1">
-    if turn.stage is :splitting(egg) {
+    if turn.stage == :covered {
+      <button class="chunky go" autofocus on.click={turn.go_to_picking()}>"Show my cards"</button>
+    } else if turn.stage is :splitting(egg) {
       <Splits egg={egg}/>
     } else {
       if turn.stage is :showing(:cracked(left, right)) {

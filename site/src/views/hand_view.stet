@@ -6,7 +6,11 @@ import ../turn
 pub view HandView() {
   <section class="hand" aria-label="Hand">
     for slot, card in session.game.hand(session.viewer) key slot {
-      <Card key={card} card={card} place={slot}/>
+      if turn.stage == :covered {
+        <div class="playing-card face-down"></div>
+      } else {
+        <Card key={card} card={card} place={slot}/>
+      }
     }
   </section>
 }

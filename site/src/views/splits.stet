@@ -7,7 +7,7 @@ import ../words
 
 // These buttons appear where Crack was, so they ignore the second half of a double click.
 pub view Splits(egg: Egg) {
-  <div class="splits" on.keydown.escape={turn.back_out()}>
+  <div class="splits" on.keydown.escape={turn.go_to_picking()}>
     for index, (factor, other) in factor_pairs(egg.number) key factor {
       helped = turn.sight.cards_helped_by(egg.id, factor)
       chance = chance_of_holding(helped.size, turn.sight.unseen.size)
@@ -24,7 +24,7 @@ pub view Splits(egg: Egg) {
         </small>
       </button>
     }
-    <button class="chunky" on.click={if event.click_count < 2 { turn.back_out() }}>
+    <button class="chunky" on.click={if event.click_count < 2 { turn.go_to_picking() }}>
       "Back"
     </button>
   </div>
