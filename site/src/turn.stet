@@ -15,6 +15,7 @@ pub type Stage = covered | picking | splitting(Egg) | showing(Deed)
 pub var stage = first_stage()
 pub var picked_slot: Slot? = none
 pub var picked_ids: List<Int> = []
+var has_had_hint = false
 
 // This is shown in place of the usual prompt, until the player does something else.
 var notice: Text? = none
@@ -51,6 +52,7 @@ fn begin() {
   @picked_slot = none
   @picked_ids = []
   @notice = none
+  @has_had_hint = false
   @stage = first_stage()
 }
 
@@ -131,15 +133,32 @@ action perform(move: Move) {
 
 // Picks a move's card and eggs, as a player would.
 fn point_out(move: Move) {
-  begin()
-  match move {
-    :capture(slot, ids) => {
-      @picked_slot = slot
-      @picked_ids = ids
-    }
-    :crack(id, _) => @picked_ids = [id]
-    :lay(slot) => @picked_slot = slot
+  go_to_picking()
+  @picked_slot = match move {
+    :capture(slot, _) | :lay(slot) => slot
+    :crack(_, _) => none
   }
+
+  @picked_ids = match move {
+    :capture(_, ids) => ids
+    :crack(id, _) => [id]
+    :lay(_) => []
+  }
+}
+
+// The first hint at a capture gives only the card, which leaves the child the multiplying to do.
+pub fn hint() {
+  if not @can_pick { return }
+  move = choose_move(@sight, :sly)
+  if move is :capture(slot, ids) and not @has_had_hint {
+    point_out(:capture(slot, []))
+    say(words.riddle(@hand[slot], ids.size))
+  } else {
+    point_out(move)
+    say(words.suggestion(move, numbers_on(@picked_eggs)))
+  }
+
+  @has_had_hint = true
 }
 
 // The page takes its turn slowly enough for a child to follow.

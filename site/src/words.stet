@@ -1,5 +1,6 @@
 // The sentences that the page says about a game.
 import ./game { Deed }
+import ./moves { Move }
 import ./nest { chicks_in, numbers_on }
 import ./numbers { Number, multiply }
 
@@ -64,4 +65,16 @@ pub table cheer(deed: Deed) -> Str {
 pub fn musing(name: Str, helped: Int, unseen: Int) -> Text {
   count = if helped == 0 { "none" } else { "{helped}" }
   "{name}: “This crack helps {count} of the {unseen} cards I haven't seen.”"
+}
+
+pub fn riddle(card: Number, eggs: Int) -> Text {
+  "Can you make {card} with {eggs.with_noun("egg", "eggs")}? Press Hint again to see."
+}
+
+pub fn suggestion(move: Move, picked: [Number]) -> Text {
+  match move {
+    :capture(_, _) => "Try {times(picked)}. Press Capture!"
+    :crack(_, factor) => "Try cracking {picked[0]} into {factor} × {picked[0] / factor}."
+    :lay(_) => "Try laying this card as an egg."
+  }
 }

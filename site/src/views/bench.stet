@@ -33,6 +33,7 @@ view Actions() {
         "Crack"
       </button>
     }
+    <button class="chunky" aria-disabled={not turn.can_pick} on.click={turn.hint()}>"Hint"</button>
   </div>
 }
 

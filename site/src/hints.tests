@@ -1,0 +1,22 @@
+import test_tabs
+import ./pages { click_all, equation, open_game, open_saved, prompt, take_turn }
+import ./record { Record }
+
+with test_tabs
+
+test "a hint gives the card, and a second one gives the eggs" {
+  tab = open_game(:person)
+  take_turn(tab, ["Show my cards", "Card 18", "Egg 9", "Prime egg 2", "Capture"])
+  click_all(tab, ["Show my cards", "Egg 4", "Hint"])
+  expect prompt(tab) == "Can you make 15 with 2 eggs? Press Hint again to see."
+  expect equation(tab) == "? × ? = 15"
+  tab.click("Hint")
+  expect prompt(tab) == "Try 3 × 5. Press Capture!" and equation(tab) == "3 × 5 = 15"
+}
+
+// The nest is 6, 3, 12, 12, 4 and 4, and the hand is 30, 20, 20 and 9. A second 3 would make the 9.
+test "a hint suggests a crack when nothing can be captured" {
+  tab = open_saved(Record { rival: :fox, level: :small, seed: 11 })
+  tab.click("Hint")
+  expect prompt(tab) == "Try cracking 12 into 3 × 4." and equation(tab) == "12 = ?"
+}
