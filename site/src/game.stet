@@ -64,7 +64,7 @@ pub fn Game.brood(self, seat: Seat) -> [Number] { @players[Int(seat)].brood }
 pub fn Game.cards_left(self) -> Int { @pile.size }
 pub fn Game.is_over(self) -> Bool { @pile.is_empty() }
 
-fn Game.lead(self, seat: Seat) -> Int { @brood(seat).size - @brood(seat.other()).size }
+pub fn Game.lead(self, seat: Seat) -> Int { @brood(seat).size - @brood(seat.other()).size }
 
 // This is none for a tie, and while the game goes on.
 pub fn Game.winner(self) -> Seat? {

@@ -1,5 +1,5 @@
 // The sentences that the page says about a game.
-import ./game { Deed }
+import ./game { Deed, Seat, Turn }
 import ./moves { Move }
 import ./nest { chicks_in, numbers_on }
 import ./numbers { Number, multiply }
@@ -76,5 +76,23 @@ pub fn suggestion(move: Move, picked: [Number]) -> Text {
     :capture(_, _) => "Try {times(picked)}. Press Capture!"
     :crack(_, factor) => "Try cracking {picked[0]} into {factor} × {picked[0] / factor}."
     :lay(_) => "Try laying this card as an egg."
+  }
+}
+
+// The multiplications in a player's captures and cracks, once each, from the smallest product up.
+pub fn facts_found(turns: [Turn], seat: Seat) -> List<Text> {
+  var facts = List<(Int, List<Number>)>()
+  for turn in turns {
+    if turn.seat == seat and fact_in(turn.deed) is some(fact) { facts.push_unique(fact) }
+  }
+
+  facts.sorted().map(((product, factors)) => "{times(factors)} = {product}")
+}
+
+fn fact_in(deed: Deed) -> (Int, List<Number>)? {
+  match deed {
+    :captured(card, eggs) if eggs.size > 1 => (card, numbers_on(eggs).sorted())
+    :cracked(left, right) => (left.number * right.number, numbers_on([left, right]).sorted())
+    else => none
   }
 }

@@ -50,7 +50,7 @@ h2 {
 
 .brood {
   display: grid;
-  grid-template-columns: repeat(4, 1fr);
+  grid-template-columns: repeat(var(--chicks-in-row, 4), 1fr);
   align-content: center;
   gap: 0.15rem;
   min-height: 7.5rem;
@@ -58,7 +58,7 @@ h2 {
 }
 
 .crowded {
-  grid-template-columns: repeat(6, 1fr);
+  --chicks-in-row: 6;
 }
 
 small {

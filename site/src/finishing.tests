@@ -1,0 +1,42 @@
+import test_tabs { BrowserTab, css, wait }
+import ./pages { click_all, first_record, open_game, open_saved, prompt }
+import ./words { facts_found }
+
+with test_tabs
+
+fn follow_hint(tab: BrowserTab) {
+  click_all(tab, ["Hint", "Hint"])
+  if prompt(tab).cut_text(" into ") is (_, some(factors)) {
+    click_all(tab, ["Crack", css(".way b", text: factors.replace(".", ""))])
+  } else {
+    tab.click(css(".actions .go"))
+  }
+}
+
+test "a whole game can be played by its hints, and then another begun" {
+  set_time_limit(120s)
+  tab = open_game(:duck)
+  for _ in 0..40 {
+    if tab.is_visible("Play again") { break }
+    follow_hint(tab)
+    wait(10s)
+  }
+
+  expect tab.texts(css("h1")) == ["You won!"]
+  expect tab.count(css(".coop.first .chick")) > tab.count(css(".coop.second .chick"))
+  tab.click("Play again")
+  expect tab.texts(css(".score")) == ["0 chicks", "0 chicks"]
+  expect tab.texts(css(".coop h2")) == ["You", "Dot"]
+}
+
+test "the results name the larger brood, and list each player's own multiplications" {
+  (lead, headline) = each((1, "Bunny won!"), (0, "It's a tie!"), (-1, "Bear won!"))
+  saved = first_record(:person, :small, game => game.is_over() and game.lead(:first) == lead)
+  ended = saved.replay() else panic("the record is of a real game")
+  tab = open_saved(saved)
+  expect tab.texts(css("h1")) == [headline]
+  expect tab.count(css(".coop.first .chick")) - tab.count(css(".coop.second .chick")) == lead
+  expect tab.texts(css(".facts.second li")) == facts_found(ended.turns, :second)
+  tab.click("Menu")
+  expect tab.texts(css(".start button")) == ["Let's play!"]
+}

@@ -1,0 +1,82 @@
+.results {
+  display: grid;
+  align-content: center;
+  gap: 1.5rem;
+  max-width: 42rem;
+  min-height: 100dvh;
+  margin: auto;
+  padding: 1.5rem 0.8rem;
+}
+
+.results h1 {
+  margin: 0;
+  outline: none;
+  color: var(--barn);
+  font-size: clamp(2.6rem, 9vw, 4.6rem);
+  font-weight: 800;
+  text-align: center;
+  text-shadow: 0 3px 0 white;
+}
+
+.players {
+  display: grid;
+  grid-template-columns: repeat(2, minmax(0, 1fr));
+  gap: clamp(0.5rem, 3vw, 2rem);
+}
+
+.player {
+  --chicks-in-row: 6;
+  padding: clamp(0.3rem, 1.4vw, 0.9rem);
+  border-radius: 1.7rem;
+  background: var(--paper);
+  box-shadow: 0 6px 0 #3c641e44;
+}
+
+.winner {
+  background: var(--yolk);
+}
+
+.facts {
+  display: flex;
+  flex-wrap: wrap;
+  justify-content: center;
+  gap: 0.35rem;
+  margin: 1rem 0 0.5rem;
+  padding: 0;
+  list-style: none;
+}
+
+li {
+  margin: 0;
+  padding: 0.15rem 0.6rem;
+  border-radius: 1rem;
+  background: #fff0cb;
+  font-size: 0.9rem;
+  font-weight: 700;
+}
+
+.again {
+  display: flex;
+  justify-content: center;
+  gap: 0.8rem;
+}
+
+.confetti {
+  position: fixed;
+  inset: 0;
+  z-index: 1;
+  pointer-events: none;
+}
+
+i {
+  position: absolute;
+  top: -2rem;
+  width: 0.9rem;
+  height: 1.15rem;
+  border-radius: 50% / 60% 60% 42% 42%;
+  animation: fall 3s ease-in;
+}
+
+@keyframes fall {
+  to { translate: 3rem 110vh; rotate: 540deg }
+}
