@@ -9,3 +9,10 @@ test "the page shows the nest, the hand and the pile" {
   expect tab.texts(css(".egg .prime")) == ["2", "3", "5"]
   expect tab.texts(css(".pile")) == ["16 cards left"]
 }
+
+test "the sound stays off after a reload" {
+  tab = open_game(:fox)
+  tab.click("Turn sound off")
+  tab.reload()
+  expect tab.is_visible("Turn sound on")
+}

@@ -62,6 +62,12 @@ h1 {
   margin: 0;
   font-size: clamp(0.95rem, 2.6vw, 1.2rem);
   font-weight: 700;
+  transition: scale 0.4s var(--spring), color 1.2s;
+
+  @starting-style {
+    color: var(--barn);
+    scale: 0.9;
+  }
 }
 
 .middle { grid-area: middle }

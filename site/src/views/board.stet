@@ -1,6 +1,7 @@
 // The screen on which a game is played.
 import icons { Icon }
 import ../art/birds { Hen }
+import ../noises
 import ../session
 import ../turn
 import ../words
@@ -13,6 +14,12 @@ pub view Board() {
   <main class="board">
     <header>
       <h1>"Crack the Number Eggs"</h1>
+      <button
+        aria-label={if noises.is_muted { "Turn sound on" } else { "Turn sound off" }}
+        on.click={noises.toggle_mute()}
+      >
+        <Icon name={if noises.is_muted { icons.volume_x } else { icons.volume_2 }}/>
+      </button>
       <button on.click={session.open_menu()}><Icon name={icons.house}/>"Menu"</button>
     </header>
     <Coop seat={:first}/>
@@ -29,6 +36,6 @@ view Speech() {
     if session.game.turns.last() is some(last) {
       <p class="news">{words.report(session.name_at(last.seat), last.deed)}</p>
     }
-    <p class="prompt">{turn.prompt}</p>
+    <p class="prompt" key={turn.prompt}>{turn.prompt}</p>
   </div>
 }

@@ -1,0 +1,58 @@
+// Cheeps, cracks and plops, made from sliding tones.
+import browser
+import storage
+import ./game { Deed }
+import ./nest { chicks_in }
+
+// Times are in seconds, and pitches in hertz.
+data Tone { delay: F64, length: F64, from: F64, to: F64 }
+
+live mute_setting = storage.slot("muted", false)
+pub live is_muted = @mute_setting.value
+
+// A browser allows sound only after a click or a key press, so this is made for the first noise.
+var audio: AudioContext? = none
+
+pub fn toggle_mute() { @mute_setting.set(not @is_muted) }
+
+fn tones_for(deed: Deed) -> List<Tone> {
+  match deed {
+    :captured(_, eggs) => chime() + List.filled_by(chicks_in(eggs).size, cheep)
+    :cracked(_, _) =>
+      [0.0, 0.14, 0.3, 0.34].map(delay => Tone { delay, length: 0.04, from: 2400.0, to: 300.0 })
+    :laid(_) => [Tone { delay: 0.3, length: 0.18, from: 180.0, to: 620.0 }]
+  }
+}
+
+fn chime() -> List<Tone> {
+  [
+    Tone { delay: 0.0, length: 0.2, from: 523.0, to: 523.0 },
+    Tone { delay: 0.12, length: 0.35, from: 784.0, to: 784.0 },
+  ]
+}
+
+fn cheep(index: Int) -> Tone {
+  Tone { delay: 0.5 + 0.17 * F64(index), length: 0.13, from: 2100.0, to: 3300.0 }
+}
+
+pub fn make_noise(deed: Deed) {
+  if @is_muted or not window.supports("AudioContext") { return }
+  if @audio is none { @audio = AudioContext() }
+  context = @audio else return
+  for tone in tones_for(deed) { play_tone(context, tone) }
+}
+
+fn play_tone(context: AudioContext, tone: Tone) {
+  start = context.current_time + tone.delay
+  end = start + tone.length
+  wave = OscillatorNode(context, type: :triangle)
+  wave.frequency.set_value_at_time(tone.from, start)
+  wave.frequency.exponential_ramp_to_value_at_time(tone.to, end)
+  volume = GainNode(context)
+  volume.gain.set_value_at_time(0.16, start)
+  volume.gain.exponential_ramp_to_value_at_time(0.005, end)
+  wave.connect(volume)
+  volume.connect(context.destination)
+  wave.start(start)
+  wave.stop(end)
+}
