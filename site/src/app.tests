@@ -1,5 +1,5 @@
 import test_tabs { css }
-import ./pages { cards, eggs, open_game }
+import ./pages { cards, eggs, open_game, take_turn }
 
 with test_tabs
 
@@ -10,8 +10,10 @@ test "the page shows the nest, the hand and the pile" {
   expect tab.texts(css(".pile")) == ["16 cards left"]
 }
 
-test "the sound stays off after a reload" {
+test "moves are made with the sound on, and it stays off once it's turned off" {
   tab = open_game(:fox)
+  take_turn(tab, ["Turn sound on", "Card 18", "Egg 9", "Prime egg 2", "Capture"])
+  expect eggs(tab) == "3 5 15 6 4 6"
   tab.click("Turn sound off")
   tab.reload()
   expect tab.is_visible("Turn sound on")

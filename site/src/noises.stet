@@ -10,7 +10,6 @@ data Tone { delay: F64, length: F64, from: F64, to: F64 }
 live mute_setting = storage.slot("muted", false)
 pub live is_muted = @mute_setting.value
 
-// A browser allows sound only after a click or a key press, so this is made for the first noise.
 var audio: AudioContext? = none
 
 pub fn toggle_mute() { @mute_setting.set(not @is_muted) }
@@ -35,9 +34,15 @@ fn cheep(index: Int) -> Tone {
   Tone { delay: 0.5 + 0.17 * F64(index), length: 0.13, from: 2100.0, to: 3300.0 }
 }
 
+// A browser lets sound begin only in answer to a click or a key press.
+pub fn wake_audio() {
+  if @audio is none and not @is_muted and window.supports("AudioContext") {
+    @audio = AudioContext()
+  }
+}
+
 pub fn make_noise(deed: Deed) {
-  if @is_muted or not window.supports("AudioContext") { return }
-  if @audio is none { @audio = AudioContext() }
+  if @is_muted { return }
   context = @audio else return
   for tone in tones_for(deed) { play_tone(context, tone) }
 }

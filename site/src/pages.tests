@@ -7,9 +7,11 @@ import ./levels { Level }
 import ./record { Record }
 import ./strategy { choose_move }
 
+// The sound starts off, since a test that makes any has to run in Chromium, which is slower.
 pub fn open_saved(saved: Record) -> BrowserTab {
   tab = open_blank_tab()
   tab.store(:local, "game", json.encode(saved))
+  tab.store(:local, "muted", "true")
   tab.visit("/")
   tab
 }

@@ -4,7 +4,7 @@ import ./game { Deed }
 import ./levels { Level }
 import ./moves { Move, Slot, is_stuck }
 import ./nest { Egg, numbers_on }
-import ./noises { make_noise }
+import ./noises { make_noise, wake_audio }
 import ./numbers { Number, is_prime }
 import ./session
 import ./strategy { choose_move }
@@ -127,6 +127,7 @@ action perform(move: Move) {
   deed = session.game.preview(move) else panic("only a legal move can be performed")
   @stage = :showing(deed)
   @notice = none
+  if not session.is_pages_turn { wake_audio() }
   make_noise(deed)
   await sleep(time_to_show(deed))
   session.play(move)
