@@ -49,18 +49,29 @@ button {
   color: var(--ink);
   font-size: 1.15rem;
   font-weight: 800;
-  transition: translate 0.08s, box-shadow 0.08s, opacity 0.2s;
+  transition: translate 0.08s, box-shadow 0.08s, background-color 0.2s;
 
   &.go { background: var(--leaf); color: white }
   &.bold { background: var(--barn); color: white }
   &:hover { filter: brightness(1.06) }
   &:active { translate: 0 3px; box-shadow: 0 1px 0 var(--ink) }
-  &[aria-disabled="true"] { opacity: 0.45 }
+
+  &[aria-disabled="true"] {
+    border-color: #7c9a55;
+    background: #cfe6ac;
+    box-shadow: 0 4px 0 #7c9a55;
+    color: #62803d;
+    opacity: 1;
+  }
 }
 
 .farm :focus-visible {
   outline: 3px solid #1459c7;
   outline-offset: 2px;
+}
+
+.farm [tabindex="-1"] {
+  outline: none;
 }
 
 @media (prefers-reduced-motion: reduce) {

@@ -1,5 +1,5 @@
-import test_tabs { css }
-import ./pages { cards, eggs, open_game, take_turn }
+import test_tabs { css, open_tab, wait }
+import ./pages { cards, eggs, news, open_game, take_turn }
 
 with test_tabs
 
@@ -17,4 +17,39 @@ test "moves are made with the sound on, and it stays off once it's turned off" {
   tab.click("Turn sound off")
   tab.reload()
   expect tab.is_visible("Turn sound on")
+}
+
+test "the whole board fits a phone, a tablet and a laptop" {
+  (width, height) = each((360, 640), (820, 1180), (1366, 650))
+  tab = open_game(:fox)
+  tab.resize(width, height)
+  wait(1s)
+  for box in tab.bounding_boxes(css(".board button, .pile, .coop")) {
+    expect box.x >= 0.0 and box.x + box.width <= F64(width) and box.y + box.height <= F64(height)
+  }
+}
+
+test "an egg can be cracked from the keyboard" {
+  tab = open_game(:fox)
+  tab.press_in("Egg 6", "space")
+  tab.press_in("Crack", "enter")
+  tab.press("enter")
+  wait(1s)
+  expect news(tab) == "You cracked 6 into 2 × 3."
+}
+
+test "a double click on Crack doesn't choose for the player" {
+  tab = open_game(:fox)
+  tab.resize(390, 740)
+  tab.click("Egg 6")
+  tab.double_click("Crack")
+  wait(1s)
+  expect tab.texts(css(".way b")) == ["2 × 3"]
+}
+
+test "nothing that's pressed at random breaks the page" {
+  set_time_limit(120s)
+  tab = if each(true, false) { open_game(:fox) } else { open_tab("/") }
+  tab.run_random_steps(150)
+  expect tab.count(css("h1")) == 1
 }

@@ -10,7 +10,7 @@
     / minmax(0, 1fr) minmax(0, 2.9fr) minmax(0, 1fr);
   gap: 0.7rem 1.25rem;
   max-width: 80rem;
-  min-height: min(100dvh, 64rem);
+  min-height: min(100dvh, 75rem);
   margin: auto;
   padding: 0.6rem 1.25rem 1rem;
 }

@@ -94,9 +94,9 @@ small {
   }
 }
 
-/* On a phone the chicks huddle in one row, however many there are. */
+/* On a phone the chicks huddle in one row until the game is over. */
 @media (max-width: 52rem) {
-  .brood {
+  .huddled {
     display: flex;
     align-items: center;
     justify-content: center;
@@ -105,6 +105,10 @@ small {
     padding: 0.2rem 0.4rem;
   }
 
-  .chick:not(:last-child) { min-width: 0 }
-  .chick span { width: 1.9rem }
+  .huddled .chick:not(:last-child) { min-width: 0 }
+  .huddled .chick span { width: 1.9rem }
+}
+
+@media (max-width: 52rem) and (max-height: 42rem) {
+  .huddled { display: none }
 }

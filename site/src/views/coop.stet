@@ -15,7 +15,7 @@ pub view Coop(seat: Seat) {
       <h2>{session.name_at(seat)}</h2>
       <p class="score">{words.count_chicks(brood.size)}</p>
     </header>
-    <div class="brood" class.crowded={brood.size > 16}>
+    <div class="brood" class.crowded={brood.size > 12} class.huddled={not session.game.is_over()}>
       for index, prime in brood key index {
         <span class="chick">
           <span style.animation-delay="{index * 730 % 4000}ms"><Chick prime={prime}/></span>

@@ -8,14 +8,18 @@
   padding: 1.5rem 0.8rem;
 }
 
-.results h1 {
-  margin: 0;
-  outline: none;
+h1 {
+  margin: 0 auto;
+  padding: 0.15em 0.7em;
+  border: 3px solid var(--ink);
+  border-radius: 1.5rem;
+  background: var(--paper);
+  box-shadow: 0 6px 0 #3c641e44;
   color: var(--barn);
-  font-size: clamp(2.6rem, 9vw, 4.6rem);
+  font-size: clamp(2.2rem, 9vw, 4rem);
   font-weight: 800;
   text-align: center;
-  text-shadow: 0 3px 0 white;
+  rotate: -2deg;
 }
 
 .players {
@@ -36,22 +40,28 @@
   background: var(--yolk);
 }
 
+h3 {
+  margin: 1rem 0 0;
+  font-size: 0.9rem;
+  text-align: center;
+}
+
 .facts {
   display: flex;
   flex-wrap: wrap;
   justify-content: center;
   gap: 0.35rem;
-  margin: 1rem 0 0.5rem;
+  margin: 0.4rem 0;
   padding: 0;
   list-style: none;
 }
 
 li {
   margin: 0;
-  padding: 0.15rem 0.6rem;
+  padding: 0.15em 0.55em;
   border-radius: 1rem;
   background: #fff0cb;
-  font-size: 0.9rem;
+  font-size: clamp(0.75rem, 2.5vw, 0.95rem);
   font-weight: 700;
 }
 

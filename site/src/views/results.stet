@@ -30,7 +30,8 @@ pub view Results() {
 }
 
 view Facts(seat: Seat) {
-  <ul class="facts {seat.name}" aria-label="Multiplications that {session.name_at(seat)} found">
+  <h3>"Multiplications found"</h3>
+  <ul class="facts {seat.name}">
     for fact in words.facts_found(session.game.turns, seat) { <li>{fact}</li> }
   </ul>
 }
