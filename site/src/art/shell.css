@@ -29,6 +29,7 @@ text.long {
 }
 
 .eyes {
+  visibility: var(--peeking, visible);
   transform-origin: 50px 36px;
   animation: blink 4.5s infinite;
 }

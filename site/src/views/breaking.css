@@ -24,6 +24,7 @@ span {
 }
 
 .top {
+  --peeking: hidden;
   --away: translate(22%, -45%) rotate(35deg);
   clip-path: polygon(0 0, 0 50%, 28% 44%, 39% 55%, 50% 43%, 61% 55%, 72% 44%, 100% 50%, 100% 0);
 }

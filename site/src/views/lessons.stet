@@ -31,6 +31,8 @@ pub view Lessons() {
       <h2>"Hatch"</h2>
       <p>"Golden eggs are primes. They never crack, but each one you capture becomes a chick."</p>
     </article>
-    <footer>"When the pile of cards runs out, whoever has more chicks wins."</footer>
+    <footer>
+      "The hen keeps the nest full. When the pile of cards runs out, whoever has more chicks wins."
+    </footer>
   </section>
 }

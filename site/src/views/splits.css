@@ -51,4 +51,9 @@ small {
     width: 4.2rem;
     height: 2.3rem;
   }
+
+  /* Two rows of buttons leave no room for dots. */
+  .splits:has(.way:nth-child(4)) svg {
+    display: none;
+  }
 }
