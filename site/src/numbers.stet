@@ -48,19 +48,8 @@ pub fn multiply(numbers: [Number]) -> Int? {
   if total <= product_limit { total } else { none }
 }
 
-proof fn product_of_join(front: [Number], back: [Number]) {
-  claim product(front + back) == product(front) * product(back)
-
-  if not back.is_empty() { product_of_join(front, back[..back.size - 1]) }
-}
-
 // Swapping one number for two of its factors leaves the product as it was.
 pub proof fn splitting_keeps_product(numbers: [Number], at: Int, left: Number, right: Number) {
   require 0 <= at < numbers.size and numbers[at] == left * right
   claim product(numbers[..at] + [left, right] + numbers[at + 1..]) == product(numbers)
-
-  product_of_join(numbers[..at], [left, right])
-  prove product(numbers[..at] + [left, right]) == product(numbers[..at + 1])
-  product_of_join(numbers[..at] + [left, right], numbers[at + 1..])
-  product_of_join(numbers[..at + 1], numbers[at + 1..])
 }
