@@ -62,3 +62,11 @@ test "a player who is stuck lays a card as an egg" {
   expect eggs(tab) == "3 5 5 2 3 3 3 3 7 3 132"
   expect news(tab) == "You laid the 132 card as a new egg."
 }
+
+// A 15 has been played, so Bear hasn't seen 19 cards. A 2 helps one 10, three 12s, two 18s and two
+// 20s, and 1 - C(11, 4) / C(19, 4) is 91%.
+test "the risk leaves out cards that have been played" {
+  tab = open_saved(Record { rival: :person, level: :small, seed: 7, moves: [:capture(1, [1])] })
+  click_all(tab, ["Show my cards", "Egg 20", "Crack"])
+  expect tab.texts(css(".way:first-child")) == ["2 × 10 91% risk"]
+}

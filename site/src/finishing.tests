@@ -29,6 +29,12 @@ test "a whole game can be played by its hints, and then another begun" {
   expect tab.texts(css(".coop h2")) == ["You", "Dot"]
 }
 
+test "Play again keeps the level" {
+  tab = open_saved(first_record(:fox, :jumbo, game => game.is_over()))
+  click_all(tab, ["Play again", "Menu"])
+  expect tab.is_checked("Jumbo")
+}
+
 test "the results name the larger brood, and list each player's own multiplications" {
   (lead, headline) = each((1, "Bunny won!"), (0, "It's a tie!"), (-1, "Bear won!"))
   saved = first_record(:person, :small, game => game.is_over() and game.lead(:first) == lead)

@@ -19,6 +19,7 @@ test "a capture hatches its primes, draws a card, refills the nest and ends the 
   var game = staged([4, 24, 6, 8], [2, 3, 4, 5, 6, 12])
   game.play(:capture(1, [0, 1, 2]))
   expect game.brood(:first) == [2, 3] and game.brood(:second).is_empty()
+  expect game.sight(:first).lead == 2 and game.sight(:second).lead == -2
   expect game.hand(:first) == [4, 30, 6, 8] and game.cards_left() == 15
   expect numbers_on(game.nest.eggs) == [5, 6, 12, 10, 8, 8]
   expect game.to_move == :second

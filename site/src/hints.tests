@@ -4,9 +4,9 @@ import ./record { Record }
 
 with test_tabs
 
-test "a hint gives the card, and a second one gives the eggs" {
+test "in each turn, a hint gives the card and a second one gives the eggs" {
   tab = open_game(:person)
-  take_turn(tab, ["Show my cards", "Card 18", "Egg 9", "Prime egg 2", "Capture"])
+  take_turn(tab, ["Show my cards", "Hint", "Card 24", "Card 18", "Egg 9", "Prime egg 2", "Capture"])
   click_all(tab, ["Show my cards", "Egg 4", "Hint"])
   expect prompt(tab) == "Can you make 15 with 2 eggs? Press Hint again to see."
   expect equation(tab) == "? × ? = 15"

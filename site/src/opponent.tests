@@ -1,4 +1,5 @@
 import test_tabs { becomes_true, css, wait }
+import ./cast { Rival }
 import ./pages { cards, click_all, eggs, equation, news, open_game, open_saved, prompt, take_turn }
 import ./record { Record }
 
@@ -34,4 +35,12 @@ test "the page says how it judged a crack" {
   wait(2s)
   expect prompt(tab) == "Dot: “This crack helps 8 of the 19 cards I haven't seen.”"
   expect becomes_true(3s, () => equation(tab) == "20 = 2 × 10")
+}
+
+test "Fennel pounces on a gift of three eggs, and Dot finds only two" {
+  (rival, brood) = each((Rival.fox, "2 2 3"), (Rival.duck, "3 5"))
+  tab = open_game(rival)
+  take_turn(tab, ["Egg 6", "Crack", css(".way")])
+  wait(10s)
+  expect tab.texts(css(".coop.second .chick")).sorted().join(" ") == brood
 }
