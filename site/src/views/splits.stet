@@ -5,18 +5,13 @@ import ../risk { chance_of_holding }
 import ../turn
 import ../words
 
-// These buttons appear where Crack was, so they ignore the second half of a double click.
 pub view Splits(egg: Egg) {
   <div class="splits" on.keydown.escape={turn.go_to_picking()}>
     for index, (factor, other) in factor_pairs(egg.number) key factor {
       helped = turn.sight.cards_helped_by(egg.id, factor)
       chance = chance_of_holding(helped.size, turn.sight.unseen.size)
 
-      <button
-        class="chunky way"
-        autofocus={index == 0}
-        on.click={if event.click_count < 2 { turn.crack_into(factor) }}
-      >
+      <button class="chunky way" autofocus={index == 0} on.click={turn.crack_into(factor)}>
         <Dots rows={factor} columns={other}/>
         <b>"{factor} × {other} "</b>
         <small class.some-risk={chance > 0.0} class.high-risk={chance >= 0.5}>
@@ -24,9 +19,7 @@ pub view Splits(egg: Egg) {
         </small>
       </button>
     }
-    <button class="chunky" on.click={if event.click_count < 2 { turn.go_to_picking() }}>
-      "Back"
-    </button>
+    <button class="chunky" on.click={turn.go_to_picking()}>"Back"</button>
   </div>
 }
 
