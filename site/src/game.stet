@@ -98,6 +98,24 @@ pub fn Game.play(edit self, move: Move) {
     every egg in eggs { egg.id != id or not is_prime(egg.number) }
   }
 
+  claim if move is :crack(id, factor) {
+    is_factor = any egg in eggs {
+      egg.id == id and egg.number % factor == 0 and factor < egg.number
+    }
+
+    succeeds == (not old @is_over() and is_factor)
+  }
+
+  claim if succeeds and move is :crack(id, factor) {
+    @turns.last()?.deed is some(:cracked(left, right)) and every at, egg in eggs {
+      if egg.id == id {
+        left.number == factor
+          and left.number * right.number == egg.number
+          and @nest.eggs == eggs[..at] + [left, right] + eggs[at + 1..]
+      }
+    }
+  }
+
   // A mistake costs nothing, only a capture wins chicks, and nobody loses any to the other player.
   claim if fails { identical(self, old self) } else { @to_move != mover }
   claim move is :capture(_, _) or @brood(mover) == old @brood(mover)

@@ -57,6 +57,14 @@ pub fn Nest.crack(edit self, id: Int, factor: Number) -> (Egg, Egg) {
 
   claim if succeeds { @eggs.size == old @eggs.size + 1 } else { identical(self, old self) }
   claim every egg in old @eggs { egg.id == id or @eggs.has(egg) }
+  claim every at, egg in old @eggs {
+    if succeeds and egg.id == id {
+      (left, right) = result
+      left.number == factor
+        and left.number * right.number == egg.number
+        and @eggs == (old @eggs)[..at] + [left, right] + (old @eggs)[at + 1..]
+    }
+  }
 
   at = @eggs.find_where(egg => egg.id == id) else fail Refusal.no_such_egg
   whole = @eggs[at].number
