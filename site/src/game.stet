@@ -53,6 +53,9 @@ fn deal(level: Level, cards: [Number; deck_size], basket: [Number; basket_size])
 
 // The hen goes round and round her basket, so she never runs out.
 fn fill(edit table: Nest, edit basket: [Number; basket_size]) {
+  claim table.eggs.size == max(old table.eggs.size, full_nest)
+  claim table.eggs[..old table.eggs.size] == old table.eggs
+
   while table.eggs.size < full_nest {
     table.lay(basket[0])
     basket.rotate_left(1)
@@ -79,10 +82,11 @@ pub fn Game.winner(self) -> Seat? {
 
 pub fn Game.play(edit self, move: Move) {
   spec mover = old @to_move
+  spec hand = old @hand(mover)
   spec eggs = old @nest.eggs
   claim if move is :capture(slot, ids) {
     chosen = eggs.filter(egg => ids.has(egg.id)).map(egg => egg.number)
-    succeeds == (not old @is_over() and product(chosen) == old @hand(mover)[slot])
+    succeeds == (not old @is_over() and product(chosen) == hand[slot])
   }
 
   claim if succeeds and move is :capture(_, ids) {
@@ -116,6 +120,35 @@ pub fn Game.play(edit self, move: Move) {
     }
   }
 
+  // The captured eggs leave, the others stay, and the hen lays new ones only to make up six.
+  claim if succeeds and move is :capture(_, ids) {
+    kept = eggs.filter(egg => not ids.has(egg.id))
+    @nest.eggs.size == max(kept.size, 6) and @nest.eggs[..kept.size] == kept
+  }
+
+  claim if succeeds and move is :capture(_, ids) {
+    every egg in eggs { @nest.eggs.has(egg) == not ids.has(egg.id) }
+  }
+
+  claim if succeeds and move is :lay(slot) {
+    @nest.eggs.last() is some(laid) and laid.number == hand[slot] and @nest.eggs == eggs + [laid]
+  }
+
+  // Only the played card is replaced, by the top card of the pile.
+  claim if succeeds and (move is :capture(slot, _) | :lay(slot)) {
+    @hand(mover) == hand.with_item_at(slot, old @pile[0]) and @pile == (old @pile)[1..]
+  }
+
+  claim if move is :crack(_, _) { @hand(mover) == hand and @pile == old @pile }
+
+  // The history, which the page reports from, gains just this turn.
+  claim if succeeds {
+    @turns.last() is some(turn)
+      and @turns == old @turns + [turn]
+      and turn.seat == mover
+      and tells_of(turn.deed, move, hand, eggs)
+  }
+
   // A mistake costs nothing, only a capture wins chicks, and nobody loses any to the other player.
   claim if fails { identical(self, old self) } else { @to_move != mover }
   claim move is :capture(_, _) or @brood(mover) == old @brood(mover)
@@ -130,6 +163,16 @@ pub fn Game.play(edit self, move: Move) {
 
   @turns.push(Turn { seat: @to_move, deed })
   @to_move = @to_move.other()
+}
+
+spec fn tells_of(deed: Deed, move: Move, hand: Hand, eggs: [Egg]) -> Bool {
+  match move {
+    :capture(slot, ids) => deed is :captured(card, taken)
+      and card == hand[slot]
+      and taken == eggs.filter(egg => ids.has(egg.id))
+    :crack(_, _) => deed is :cracked(_, _)
+    :lay(slot) => deed == :laid(hand[slot])
+  }
 }
 
 // What a move would do, or none if it would be refused.

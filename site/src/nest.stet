@@ -23,6 +23,7 @@ pub fn Nest.group(self, ids: [Int]) -> List<Egg> { @eggs.filter(egg => ids.has(e
 
 pub fn Nest.lay(edit self, number: Number) {
   claim numbers_on(@eggs) == numbers_on(old @eggs) + [number]
+  claim @eggs[..old @eggs.size] == old @eggs
 
   @eggs.push(Egg { id: @next_id, number })
   @next_id += 1
