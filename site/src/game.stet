@@ -12,6 +12,8 @@ const full_nest = 6
 pub type Seat = first | second
 
 pub fn Seat.other(self) -> Seat {
+  claim result != self
+
   if self == :first { :second } else { :first }
 }
 
@@ -35,8 +37,17 @@ pub type Game {
   pile: List<Number>,
   basket: [Number; basket_size],
 }
+  // No card is lost or made up. Each one in the deck has been played, is held or is in the pile.
+  claim is_permutation(
+    @level.cards(),
+    @turns.filter_map(played_card) + @players[0].hand + @players[1].hand + @pile,
+  )
 
 pub fn Game.new(level: Level, seed: Int) -> Game {
+  claim result.level == level and result.to_move == :first and result.turns.is_empty()
+  claim result.nest.eggs.size == 6 and result.cards_left() == 16
+  claim every seat: Seat { result.brood(seat).is_empty() }
+
   var rng = random.new(seed), cards = level.cards(), basket = level.basket()
   rng.shuffle(edit cards)
   rng.shuffle(edit basket)
@@ -44,6 +55,8 @@ pub fn Game.new(level: Level, seed: Int) -> Game {
 }
 
 fn deal(level: Level, cards: [Number; deck_size], basket: [Number; basket_size]) -> Game {
+  proved require is_permutation(cards, level.cards())
+
   first = Player { hand: [cards[0], cards[1], cards[2], cards[3]] }
   second = Player { hand: [cards[4], cards[5], cards[6], cards[7]] }
   var game = Game { level, players: [first, second], pile: cards[2 * hand_size..], basket }
@@ -155,13 +168,12 @@ pub fn Game.play(edit self, move: Move) {
   claim @players[Int(mover.other())] == old @players[Int(mover.other())]
 
   if @is_over() { fail Foul.game_over }
-  deed = match move {
+  match move {
     :capture(slot, ids) => @capture(slot, ids)
     :crack(id, factor) => @crack(id, factor)
     :lay(slot) => @lay(slot)
   }
 
-  @turns.push(Turn { seat: @to_move, deed })
   @to_move = @to_move.other()
 }
 
@@ -182,38 +194,50 @@ pub fn Game.preview(self, move: Move) -> Deed? {
   trial.turns.last()?.deed
 }
 
-fn Game.capture(edit self, slot: Slot, ids: [Int]) -> Deed {
+fn Game.capture(edit self, slot: Slot, ids: [Int]) {
   card = @hand(@to_move)[slot]
   eggs = @nest.capture(card, ids)
   @players[Int(@to_move)].brood.extend(chicks_in(eggs))
-  @replace_card(slot)
   fill(edit @nest, edit @basket)
-  :captured(card, eggs)
+  @spend_card(slot, :captured(card, eggs))
 }
 
-fn Game.crack(edit self, id: Int, factor: Number) -> Deed {
+fn Game.crack(edit self, id: Int, factor: Number) {
   (left, right) = @nest.crack(id, factor)
-  :cracked(left, right)
+  @turns.push(Turn { seat: @to_move, deed: :cracked(left, right) })
 }
 
-fn Game.lay(edit self, slot: Slot) -> Deed {
+fn Game.lay(edit self, slot: Slot) {
   if not is_stuck(@hand(@to_move), @nest.eggs) { fail Foul.not_stuck }
   card = @hand(@to_move)[slot]
   @nest.lay(card)
-  @replace_card(slot)
-  :laid(card)
+  @spend_card(slot, :laid(card))
 }
 
-fn Game.replace_card(edit self, slot: Slot) { @players[Int(@to_move)].hand[slot] = @pile.remove(0) }
+// A card enters the history as it leaves the hand, so that it's always accounted for.
+fn Game.spend_card(edit self, slot: Slot, take deed: Deed) {
+  proved require played_card(Turn { seat: @to_move, deed }) == @hand(@to_move)[slot]
+
+  @players[Int(@to_move)].hand[slot] = @pile.remove(0)
+  @turns.push(Turn { seat: @to_move, deed })
+}
 
 // Works out the unseen cards as a person would, by crossing cards off the level's list.
 pub fn Game.sight(self, seat: Seat) -> Sight {
+  claim is_permutation(result.unseen, @hand(seat.other()) + @pile)
+  claim result.nest == @nest and result.hand == @hand(seat)
+  claim result.lead == @brood(seat).size - @brood(seat.other()).size
+
   played = @turns.filter_map(played_card)
   unseen = cross_off(cross_off(@level.cards(), played), @hand(seat))
   Sight { nest: @nest, hand: @hand(seat), unseen, lead: @lead(seat) }
 }
 
 fn cross_off(take cards: List<Number>, seen: [Number]) -> List<Number> {
+  claim every card: Number {
+    result.count_of(card) == max((old cards).count_of(card) - seen.count_of(card), 0)
+  }
+
   for card in seen {
     if cards.find(card) is some(at) { cards.remove(at) }
   }

@@ -1,15 +1,15 @@
 import ./moves { legal_moves }
 import ./nest { Refusal, numbers_on }
 
-// The second player holds four 25s, the pile is a 30 and then 9s, and the hen lays a 10 and 8s.
+// Stacks the small deck. The second player's first card is a 25, the pile begins with a 30, and the
+// hen lays a 10 and then 8s.
 fn staged(hand: Hand, eggs: [Number; 6]) -> Game {
-  var cards: [Number; 24] = [9; 24], basket: [Number; 20] = [8; 20]
-  for at, card in hand {
-    cards[at] = card
-    cards[at + 4] = 25
+  var cards = Level.small.cards(), basket: [Number; 20] = [8; 20]
+  on_top: List<Number> = hand[..] + [25, 9, 10, 12, 30]
+  for at, card in on_top {
+    cards.swap(at, at + (cards[at..].find(card) else panic("the deck has no such card left")))
   }
 
-  cards[8] = 30
   for at, egg in eggs { basket[at] = egg }
   basket[6] = 10
   deal(:small, cards, basket)

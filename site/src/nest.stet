@@ -17,7 +17,11 @@ pub fn Nest.new() -> Nest { Nest {} }
 pub fn numbers_on(eggs: [Egg]) -> List<Number> { eggs.map(egg => egg.number) }
 
 // Each prime hatches when it's captured.
-pub fn chicks_in(eggs: [Egg]) -> List<Number> { numbers_on(eggs).filter(is_prime) }
+pub fn chicks_in(eggs: [Egg]) -> List<Number> {
+  claim result == eggs.map(egg => egg.number).filter(is_prime)
+
+  numbers_on(eggs).filter(is_prime)
+}
 
 pub fn Nest.group(self, ids: [Int]) -> List<Egg> { @eggs.filter(egg => ids.has(egg.id)) }
 
