@@ -53,3 +53,18 @@ pub proof fn splitting_keeps_product(numbers: [Number], at: Int, left: Number, r
   require 0 <= at < numbers.size and numbers[at] == left * right
   claim product(numbers[..at] + [left, right] + numbers[at + 1..]) == product(numbers)
 }
+
+pub proof fn product_without(numbers: [Number], at: Int) {
+  require 0 <= at < numbers.size
+  claim product(numbers) == numbers[at] * product(numbers[..at] + numbers[at + 1..])
+}
+
+pub proof fn order_keeps_product(one: [Number], other: [Number]) {
+  require is_permutation(one, other)
+  claim product(one) == product(other)
+
+  if one.last() is some(last) and other.find(last) is some(at) {
+    product_without(other, at)
+    order_keeps_product(one[..one.size - 1], other[..at] + other[at + 1..])
+  }
+}
