@@ -3,6 +3,8 @@ import json { Json }
 import ./nest { Egg }
 import ./numbers { Number, factor_pairs, order_keeps_product, product, product_without }
 
+part proofs/moves
+
 pub const hand_size = 4
 
 // A card's place in a hand.
@@ -42,29 +44,95 @@ spec fn makes(group: [Egg], target: Int, eggs: [Egg]) -> Bool {
   product(numbers_of(group)) == target and is_drawn_from(group, eggs)
 }
 
+// The numbers can be read off the eggs from first to last, skipping some.
+spec fn has_in_order(eggs: [Egg], numbers: [Number]) -> Bool {
+  if numbers.is_empty() { return true }
+  if eggs.is_empty() { return false }
+  has_in_order(eggs[1..], numbers)
+    or (eggs[0].number == numbers[0] and has_in_order(eggs[1..], numbers[1..]))
+}
+
+spec fn lists(groups: [List<Egg>], numbers: [Number]) -> Bool {
+  any group in groups { numbers_of(group) == numbers }
+}
+
 // The groups of eggs that multiply to a card. Of groups with the same numbers, only one is listed.
 pub fn groups_making(card: Number, eggs: [Egg]) -> List<List<Egg>> {
   claim every group in result { makes(group, card, eggs) }
+  claim every ids: List<Int> {
+    if product(chosen(eggs, ids)) == card {
+      any group in result { is_permutation(numbers_of(group), chosen(eggs, ids)) }
+    }
+  }
 
-  sorted_groups_making(card, eggs.sorted_by(egg => egg.number))
+  sorted = eggs.sorted_by(egg => egg.number)
+  groups = sorted_groups_making(card, sorted)
+  prove every ids: List<Int> {
+    if product(chosen(eggs, ids)) == card {
+      lists(groups, chosen(sorted, ids)) and is_permutation(chosen(sorted, ids), chosen(eggs, ids))
+    }
+  } by {
+    choice_is_in_order(sorted, ids)
+    order_keeps_product(chosen(sorted, ids), chosen(eggs, ids))
+  }
+
+  groups
 }
 
 fn sorted_groups_making(target: Int, eggs: [Egg]) -> List<List<Egg>> {
   claim every group in result { makes(group, target, eggs) }
+  claim every numbers: List<Number> {
+    if product(numbers) == target and has_in_order(eggs, numbers) { lists(result, numbers) }
+  }
 
   if target == 1 { return [[]] }
 
   var groups = List<List<Egg>>()
   for at, egg in eggs {
     invariant every group in groups { makes(group, target, eggs) }
+    invariant every numbers: List<Number> {
+      if product(numbers) == target and has_in_order(eggs, numbers) and not lists(groups, numbers) {
+        has_in_order(eggs[at..], numbers) and (at == 0 or numbers[0] != eggs[at - 1].number)
+      }
+    }
+
+    prove every numbers: List<Number> {
+      if product(numbers) == target {
+        numbers.size > 0
+          and target % numbers[0] == 0
+          and product(numbers[1..]) == target / numbers[0]
+      }
+    } by {
+      first_is_a_factor(numbers)
+    }
 
     is_repeat = at > 0 and eggs[at - 1].number == egg.number
     if is_repeat or target % egg.number != 0 { continue }
-    for rest in sorted_groups_making(target / egg.number, eggs[at + 1..]) {
+    spec before = groups
+    rests = sorted_groups_making(target / egg.number, eggs[at + 1..])
+    for done, rest in rests {
       invariant every group in groups { makes(group, target, eggs) }
+      invariant every numbers: List<Number> {
+        if lists(before, numbers)
+            or (numbers.size > 0
+              and numbers[0] == egg.number
+              and lists(rests[..done], numbers[1..])) {
+          lists(groups, numbers)
+        }
+      }
 
       proof egg_joins_group(eggs, at, rest, target)
       groups.push([egg] + rest)
+    }
+
+    prove every numbers: List<Number> {
+      if product(numbers) == target
+          and has_in_order(eggs[at..], numbers)
+          and numbers[0] == egg.number {
+        lists(rests, numbers[1..])
+      }
+    } by {
+      rest_is_in_order(eggs[at..], numbers)
     }
   }
 
@@ -103,26 +171,4 @@ pub fn legal_moves(hand: Hand, eggs: [Egg]) -> List<Move> {
 
   found = captures_and_cracks(hand, eggs)
   if found.is_empty() { List.filled_by(hand_size, slot => Move.lay(slot)) } else { found }
-}
-
-proof fn ids_name_group(group: [Egg], eggs: [Egg]) {
-  require eggs.all_distinct(egg => egg.id) and is_drawn_from(group, eggs)
-  claim product(chosen(eggs, group.map(egg => egg.id))) == product(numbers_of(group))
-
-  ids = group.map(egg => egg.id)
-  prove every egg in group { eggs.has(egg) }
-  prove every egg in eggs { ids.has(egg.id) == group.has(egg) }
-  prove every egg: Egg { eggs.count_of(egg) <= 1 }
-  prove is_permutation(eggs.filter(egg => ids.has(egg.id)), group)
-  order_keeps_product(chosen(eggs, ids), numbers_of(group))
-}
-
-proof fn egg_joins_group(eggs: [Egg], at: Int, rest: [Egg], target: Int) {
-  require 0 <= at < eggs.size and target % eggs[at].number == 0
-  require makes(rest, target / eggs[at].number, eggs[at + 1..])
-  claim makes([eggs[at]] + rest, target, eggs)
-
-  product_without(numbers_of([eggs[at]] + rest), 0)
-  prove numbers_of([eggs[at]] + rest)[1..] == numbers_of(rest)
-  prove eggs == eggs[..at] + [eggs[at]] + eggs[at + 1..]
 }
