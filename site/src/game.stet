@@ -1,7 +1,7 @@
 // A whole game: the deal, the turns and who wins.
 import random
 import ./levels { Level, basket_size, deck_size }
-import ./moves { Hand, Move, Slot, hand_size, is_stuck }
+import ./moves { Hand, Move, Slot, hand_size, is_legal, is_stuck }
 import ./nest { Egg, Nest, chicks_in }
 import ./numbers { Number, is_prime, product }
 import ./risk { Sight }
@@ -97,6 +97,7 @@ pub fn Game.play(edit self, move: Move) {
   spec mover = old @to_move
   spec hand = old @hand(mover)
   spec eggs = old @nest.eggs
+  claim succeeds == (not old @is_over() and is_legal(move, hand, eggs))
   claim if move is :capture(slot, ids) {
     chosen = eggs.filter(egg => ids.has(egg.id)).map(egg => egg.number)
     succeeds == (not old @is_over() and product(chosen) == hand[slot])

@@ -1,7 +1,7 @@
 // What a player can do with a hand and a nest.
 import json { Json }
 import ./nest { Egg }
-import ./numbers { Number, factor_pairs, order_keeps_product, product, product_without }
+import ./numbers { Number, factor_pairs, is_prime, order_keeps_product, product, product_without }
 
 part proofs/moves
 
@@ -31,6 +31,15 @@ pub spec fn captures_or_cracks(move: Move, hand: Hand, eggs: [Egg]) -> Bool {
     }
     :lay(_) => false
   }
+}
+
+pub spec fn has_to_lay(hand: Hand, eggs: [Egg]) -> Bool {
+  every move: Move { not captures_or_cracks(move, hand, eggs) }
+}
+
+// The rules' own word on a move, which owes nothing to the search below.
+pub spec fn is_legal(move: Move, hand: Hand, eggs: [Egg]) -> Bool {
+  if move is :lay(_) { has_to_lay(hand, eggs) } else { captures_or_cracks(move, hand, eggs) }
 }
 
 spec fn numbers_of(eggs: [Egg]) -> [Number] { eggs.map(egg => egg.number) }
@@ -142,16 +151,28 @@ fn sorted_groups_making(target: Int, eggs: [Egg]) -> List<List<Egg>> {
 fn captures_and_cracks(hand: Hand, eggs: [Egg]) -> List<Move> {
   proved require eggs.all_distinct(egg => egg.id)
   claim every move in result { captures_or_cracks(move, hand, eggs) }
+  claim result.is_empty() == has_to_lay(hand, eggs)
 
   var found = List<Move>()
   for slot, card in hand {
+    invariant if found.is_empty() {
+      every tried in 0..slot {
+        every ids: List<Int> { product(chosen(eggs, ids)) != hand[tried] }
+      }
+    }
+
     for group in groups_making(card, eggs) {
       proof ids_name_group(group, eggs)
       found.push(:capture(slot, group.map(egg => egg.id)))
     }
   }
 
-  for egg in eggs {
+  spec captures = found
+  for at, egg in eggs {
+    invariant if found.is_empty() {
+      captures.is_empty() and every tried in eggs[..at] { is_prime(tried.number) }
+    }
+
     for (factor, _) in factor_pairs(egg.number) { found.push(:crack(egg.id, factor)) }
   }
 
@@ -161,6 +182,7 @@ fn captures_and_cracks(hand: Hand, eggs: [Egg]) -> List<Move> {
 // A player who can neither capture nor crack has to lay a card in the nest, as a new egg.
 pub fn is_stuck(hand: Hand, eggs: [Egg]) -> Bool {
   proved require eggs.all_distinct(egg => egg.id)
+  claim result == has_to_lay(hand, eggs)
 
   captures_and_cracks(hand, eggs).is_empty()
 }
@@ -168,6 +190,7 @@ pub fn is_stuck(hand: Hand, eggs: [Egg]) -> Bool {
 pub fn legal_moves(hand: Hand, eggs: [Egg]) -> List<Move> {
   proved require eggs.all_distinct(egg => egg.id)
   claim not result.is_empty()
+  claim every move in result { is_legal(move, hand, eggs) }
 
   found = captures_and_cracks(hand, eggs)
   if found.is_empty() { List.filled_by(hand_size, slot => Move.lay(slot)) } else { found }

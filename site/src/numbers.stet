@@ -18,11 +18,30 @@ pub fn is_prime(number: Number) -> Bool {
 // Each way to write a number as two factors above 1, with the smaller factor first.
 pub fn factor_pairs(number: Number) -> List<(Number, Number)> {
   claim every pair in result { pair.0 * pair.1 == number }
+  claim every small: Number {
+    every large: Number {
+      result.has((small, large)) == (small <= large and small * large == number)
+    }
+  }
+
+  claim result.is_empty() == is_prime(number)
 
   var pairs = List<(Number, Number)>()
   for factor in 2..number {
+    invariant every small: Number {
+      every large: Number {
+        pairs.has((small, large)) == (small < factor and small <= large and small * large == number)
+      }
+    }
+
     other = number / factor
     if factor <= other and factor * other == number { pairs.push((factor, other)) }
+  }
+
+  prove every factor in 2..number {
+    if number % factor == 0 {
+      pairs.has((factor, number / factor)) or pairs.has((number / factor, factor))
+    }
   }
 
   pairs
