@@ -2,9 +2,10 @@
 import random
 import ./levels { Level, basket_size, deck_size }
 import ./moves { Hand, Move, Slot, hand_size, is_legal, is_stuck }
-import ./nest { Egg, Nest, chicks_in }
+import ./nest { Egg, Nest, chicks_in, id_after }
 import ./numbers { Number, is_prime, product }
 import ./risk { Sight }
+import ./strategy { Style, choose_move }
 
 // After a capture, the hen lays until the nest has this many eggs.
 const full_nest = 6
@@ -168,6 +169,9 @@ pub fn Game.play(edit self, move: Move) {
   claim move is :capture(_, _) or @brood(mover) == old @brood(mover)
   claim @players[Int(mover.other())] == old @players[Int(mover.other())]
 
+  claim never panics except [id_after, "deep recursion"]
+  claim terminates
+
   if @is_over() { fail Foul.game_over }
   match move {
     :capture(slot, ids) => @capture(slot, ids)
@@ -183,19 +187,27 @@ spec fn tells_of(deed: Deed, move: Move, hand: Hand, eggs: [Egg]) -> Bool {
     :capture(slot, ids) => deed is :captured(card, taken)
       and card == hand[slot]
       and taken == eggs.filter(egg => ids.has(egg.id))
-    :crack(_, _) => deed is :cracked(_, _)
+    :crack(id, factor) => deed is :cracked(left, right)
+      and left.number == factor
+      and any egg in eggs { egg.id == id and egg.number == factor * right.number }
     :lay(slot) => deed == :laid(hand[slot])
   }
 }
 
 // What a move would do, or none if it would be refused.
 pub fn Game.preview(self, move: Move) -> Deed? {
+  claim (result is not none) == (not @is_over() and is_legal(move, @hand(@to_move), @nest.eggs))
+  claim if result is some(deed) { tells_of(deed, move, @hand(@to_move), @nest.eggs) }
+  claim never panics except [id_after, "deep recursion"]
+
   var trial = copy self
   trial.play(move) catch _ { return none }
   trial.turns.last()?.deed
 }
 
 fn Game.capture(edit self, slot: Slot, ids: [Int]) {
+  proved require not @is_over()
+
   card = @hand(@to_move)[slot]
   eggs = @nest.capture(card, ids)
   @players[Int(@to_move)].brood.extend(chicks_in(eggs))
@@ -209,6 +221,8 @@ fn Game.crack(edit self, id: Int, factor: Number) {
 }
 
 fn Game.lay(edit self, slot: Slot) {
+  proved require not @is_over()
+
   if not is_stuck(@hand(@to_move), @nest.eggs) { fail Foul.not_stuck }
   card = @hand(@to_move)[slot]
   @nest.lay(card)
@@ -217,6 +231,7 @@ fn Game.lay(edit self, slot: Slot) {
 
 // A card enters the history as it leaves the hand, so that it's always accounted for.
 fn Game.spend_card(edit self, slot: Slot, take deed: Deed) {
+  proved require not @is_over()
   proved require played_card(Turn { seat: @to_move, deed }) == @hand(@to_move)[slot]
 
   @players[Int(@to_move)].hand[slot] = @pile.remove(0)
@@ -228,9 +243,11 @@ pub fn Game.sight(self, seat: Seat) -> Sight {
   claim is_permutation(result.unseen, @hand(seat.other()) + @pile)
   claim result.nest == @nest and result.hand == @hand(seat)
   claim result.lead == @brood(seat).size - @brood(seat.other()).size
+  claim never panics
 
   played = @turns.filter_map(played_card)
   unseen = cross_off(cross_off(@level.cards(), played), @hand(seat))
+  prove is_permutation(unseen, @hand(seat.other()) + @pile)
   Sight { nest: @nest, hand: @hand(seat), unseen, lead: @lead(seat) }
 }
 
@@ -258,4 +275,12 @@ pub proof fn nobody_peeks(one: Game, other: Game, seat: Seat) {
   require one.level == other.level and one.hand(seat) == other.hand(seat)
   require one.nest == other.nest and one.turns == other.turns and one.lead(seat) == other.lead(seat)
   claim one.sight(seat) == other.sight(seat)
+}
+
+// Until the game is over, a move that's chosen for the page or for a hint is accepted.
+pub proof fn chosen_move_is_accepted(game: Game, style: Style) {
+  require not game.is_over()
+  claim if choose_move(game.sight(game.to_move), style) returns move {
+    if game.preview(move) returns deed { deed is not none }
+  }
 }

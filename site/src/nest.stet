@@ -14,6 +14,9 @@ pub type Refusal = wrong_product | not_a_factor | no_such_egg
 
 pub fn Nest.new() -> Nest { Nest {} }
 
+// This is a function of its own, so that a claim can allow its panic and no other.
+pub fn id_after(id: Int) -> Int { id.checked_add(1) else panic("2^63 eggs have been laid") }
+
 pub fn numbers_on(eggs: [Egg]) -> List<Number> { eggs.map(egg => egg.number) }
 
 // Each prime hatches when it's captured.
@@ -30,7 +33,7 @@ pub fn Nest.lay(edit self, number: Number) {
   claim @eggs[..old @eggs.size] == old @eggs
 
   @eggs.push(Egg { id: @next_id, number })
-  @next_id += 1
+  @next_id = id_after(@next_id)
 }
 
 // Takes the chosen eggs out of the nest, and returns them.
@@ -76,11 +79,11 @@ pub fn Nest.crack(edit self, id: Int, factor: Number) -> (Egg, Egg) {
   if whole % factor != 0 or factor == whole { fail Refusal.not_a_factor }
 
   left = Egg { id: @next_id, number: factor }
-  right = Egg { id: @next_id + 1, number: whole / factor }
+  right = Egg { id: id_after(left.id), number: whole / factor }
   spec before = @eggs.map(egg => egg.number)
   @eggs = @eggs[..at] + [left, right] + @eggs[at + 1..]
   proof splitting_keeps_product(before, at, factor, right.number)
   prove @eggs.map(egg => egg.number) == before[..at] + [factor, right.number] + before[at + 1..]
-  @next_id += 2
+  @next_id = id_after(right.id)
   (left, right)
 }

@@ -10,7 +10,7 @@ pub data Sight {
   unseen: List<Number>,
   // How many more chicks this player has than the other.
   lead: Int = 0,
-}
+} where unseen.size >= hand_size
 
 pub fn most_chicks(card: Number, eggs: [Egg]) -> Int {
   groups_making(card, eggs).map(group => chicks_in(group).size).max() else 0

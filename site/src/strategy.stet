@@ -1,6 +1,6 @@
 // How the page chooses a move. It's given a Sight and never the Game, so it can't peek.
-import ./moves { Move, hand_size, legal_moves }
-import ./nest { Nest, chicks_in }
+import ./moves { Move, hand_size, is_legal, legal_moves }
+import ./nest { Nest, chicks_in, id_after }
 import ./numbers { Number }
 import ./risk { Sight, expected_gift, most_chicks }
 
@@ -17,6 +17,10 @@ const hope = 0.5
 data Outlook { nest: Nest, kept: List<Number>, hatched: Int = 0 }
 
 pub fn choose_move(sight: Sight, style: Style) -> Move {
+  claim is_legal(result, sight.hand, sight.nest.eggs)
+  claim never panics except [id_after, "deep recursion"]
+  claim terminates
+
   choices = legal_moves(sight.hand, sight.nest.eggs)
   ranks = choices.map(move => (style.notices(move), score(sight, move, style)))
   choices[ranks.find_max_by(rank => rank) else panic("there is always a legal move")]
@@ -30,7 +34,7 @@ fn Style.notices(self, move: Move) -> Bool {
 fn score(sight: Sight, move: Move, style: Style) -> F64 {
   after = imagine(sight, move) catch _ { panic("a legal move was refused") }
   draws_last_card = after.kept.size < hand_size and sight.unseen.size == hand_size + 1
-  if draws_last_card { return 100.0 * F64(sight.lead + after.hatched) }
+  if draws_last_card { return 100.0 * (F64(sight.lead) + F64(after.hatched)) }
 
   prepared = after.kept.map(card => most_chicks(card, after.nest.eggs)).max() else 0
   gift = expected_gift(after.nest.eggs, sight.unseen)
