@@ -1,7 +1,7 @@
 // What one player can see, and what that says about the other player's next turn.
-import ./moves { Hand, groups_making, hand_size }
+import ./moves { Hand, chosen, groups_making, hand_size, ids_name_group }
 import ./nest { Egg, Nest, chicks_in }
-import ./numbers { Number }
+import ./numbers { Number, is_prime, product }
 
 pub data Sight {
   nest: Nest,
@@ -12,8 +12,30 @@ pub data Sight {
   lead: Int = 0,
 } where unseen.size >= hand_size
 
+// What a player would hatch by trying a card on these eggs.
+spec fn chicks_from(card: Number, eggs: [Egg], ids: [Int]) -> Int {
+  if product(chosen(eggs, ids)) == card { chosen(eggs, ids).count(is_prime) } else { 0 }
+}
+
 pub fn most_chicks(card: Number, eggs: [Egg]) -> Int {
-  groups_making(card, eggs).map(group => chicks_in(group).size).max() else 0
+  proved require eggs.all_distinct(egg => egg.id)
+  claim every ids: List<Int> { chicks_from(card, eggs, ids) <= result }
+  claim result == 0 or any ids: List<Int> { chicks_from(card, eggs, ids) == result }
+
+  groups = groups_making(card, eggs)
+  hauls = groups.map(group => chicks_in(group).size)
+  prove every at, group in groups { hauls[at] == group.map(egg => egg.number).count(is_prime) }
+  prove every at, group in groups {
+    hauls[at] == chicks_from(card, eggs, group.map(egg => egg.id))
+  } by {
+    ids_name_group(group, eggs)
+  }
+
+  prove every ids: List<Int> {
+    if product(chosen(eggs, ids)) == card { hauls.has(chicks_from(card, eggs, ids)) }
+  }
+
+  hauls.max() else 0
 }
 
 // The chance that a hand dealt from the unseen cards has at least one of some wanted ones.
@@ -31,6 +53,8 @@ pub fn chance_of_holding(wanted: Int, unseen: Int) -> F64 {
 // The chicks that a hand's best capture hatches, averaged over every hand of unseen cards. That's
 // the chance of at least one chick, plus the chance of at least two, and so on.
 pub fn expected_gift(eggs: [Egg], unseen: [Number]) -> F64 {
+  proved require eggs.all_distinct(egg => egg.id)
+
   hauls = unseen.map(card => most_chicks(card, eggs))
   var expected = 0.0
   for least in 1..=(hauls.max() else 0) {

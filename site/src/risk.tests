@@ -1,5 +1,8 @@
 import ./game { Game }
 import ./helpers { nest_of }
+import ./levels { Level }
+import ./nest { numbers_on }
+import ./numbers { factor_pairs, is_prime }
 
 fn is_close(a: F64, b: F64) -> Bool { (a - b).abs() < 1e-9 }
 
@@ -33,4 +36,44 @@ test "the expected gift is the average over every possible hand" (seed: Int) {
   }
 
   expect is_close(expected_gift(eggs, unseen), F64(chicks) / F64(hands))
+}
+
+test "the chance of holding a wanted card is its share of all the hands" {
+  unseen = each(4..=20)
+
+  // If the wanted cards come first, a hand has one of them exactly when its lowest card is one.
+  var by_lowest = List.filled(unseen, 0)
+  for a in 0..unseen {
+    for b in a + 1..unseen {
+      for c in b + 1..unseen { by_lowest[a] += unseen - c - 1 }
+    }
+  }
+
+  for wanted in 0..=unseen {
+    share = F64(by_lowest[..wanted].sum()) / F64(by_lowest.sum())
+    expect is_close(chance_of_holding(wanted, unseen), share)
+  }
+}
+
+// Tries taking and leaving each number. This is none if no group makes the card.
+fn plain_haul(card: Int, numbers: [Number]) -> Int? {
+  first = numbers.first() else return if card == 1 { 0 } else { none }
+  left = plain_haul(card, numbers[1..])
+  if card % first != 0 { return left }
+  taken = plain_haul(card / first, numbers[1..]) else return left
+  max(taken + Int(is_prime(first)), left else 0)
+}
+
+test "a crack helps the cards that a plain search says it does" (level: Level, seed: Int) {
+  sight = Game(level, seed).sight(:first)
+  before = numbers_on(sight.nest.eggs)
+  for at, egg in sight.nest.eggs {
+    for (left, right) in factor_pairs(egg.number) {
+      after = before[..at] + [left, right] + before[at + 1..]
+      helped = sight.unseen.filter(
+        card => (plain_haul(card, after) else 0) > (plain_haul(card, before) else 0)
+      )
+      expect sight.cards_helped_by(egg.id, left) == helped
+    }
+  }
 }

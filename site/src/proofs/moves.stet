@@ -1,8 +1,9 @@
 // Lemmas about the search for captures.
 part of moves
 
-proof fn ids_name_group(group: [Egg], eggs: [Egg]) {
+pub proof fn ids_name_group(group: [Egg], eggs: [Egg]) {
   require eggs.all_distinct(egg => egg.id) and is_drawn_from(group, eggs)
+  claim is_permutation(chosen(eggs, group.map(egg => egg.id)), numbers_of(group))
   claim product(chosen(eggs, group.map(egg => egg.id))) == product(numbers_of(group))
 
   ids = group.map(egg => egg.id)
