@@ -31,7 +31,7 @@ pub type Foul = game_over | not_stuck
 
 pub type Game {
   pub readonly level: Level,
-  pub readonly nest: Nest = Nest(),
+  pub readonly nest: Nest,
   pub readonly to_move: Seat = :first,
   pub readonly turns: List<Turn> = [],
   players: [Player; 2],
@@ -43,6 +43,8 @@ pub type Game {
     @level.cards(),
     @turns.filter_map(played_card) + @players[0].hand + @players[1].hand + @pile,
   )
+  claim @nest.eggs.size >= 6
+  claim every player in @players { player.brood.all(is_prime) }
 
 pub fn Game.new(level: Level, seed: Int) -> Game {
   claim result.level == level and result.to_move == :first and result.turns.is_empty()
@@ -60,9 +62,9 @@ fn deal(level: Level, cards: [Number; deck_size], basket: [Number; basket_size])
 
   first = Player { hand: [cards[0], cards[1], cards[2], cards[3]] }
   second = Player { hand: [cards[4], cards[5], cards[6], cards[7]] }
-  var game = Game { level, players: [first, second], pile: cards[2 * hand_size..], basket }
-  fill(edit game.nest, edit game.basket)
-  game
+  var nest = Nest(), unlaid = basket
+  fill(edit nest, edit unlaid)
+  Game { level, nest, players: [first, second], pile: cards[2 * hand_size..], basket: unlaid }
 }
 
 // The hen goes round and round her basket, so she never runs out.
@@ -79,7 +81,12 @@ fn fill(edit table: Nest, edit basket: [Number; basket_size]) {
 pub fn Game.hand(self, seat: Seat) -> Hand { @players[Int(seat)].hand }
 pub fn Game.brood(self, seat: Seat) -> [Number] { @players[Int(seat)].brood }
 pub fn Game.cards_left(self) -> Int { @pile.size }
-pub fn Game.is_over(self) -> Bool { @pile.is_empty() }
+
+pub fn Game.is_over(self) -> Bool {
+  claim result == (@cards_left() == 0)
+
+  @pile.is_empty()
+}
 
 pub fn Game.lead(self, seat: Seat) -> Int { @brood(seat).size - @brood(seat.other()).size }
 
@@ -168,6 +175,13 @@ pub fn Game.play(edit self, move: Move) {
   claim if fails { identical(self, old self) } else { @to_move != mover }
   claim move is :capture(_, _) or @brood(mover) == old @brood(mover)
   claim @players[Int(mover.other())] == old @players[Int(mover.other())]
+  claim @level == old @level
+
+  // Every game ends, since a move either shortens the pile or leaves less to crack.
+  claim if succeeds {
+    @pile.size < old @pile.size
+      or (@pile.size == old @pile.size and 0 <= left_to_crack(@nest.eggs) < left_to_crack(eggs))
+  }
 
   claim never panics except [id_after, "deep recursion"]
   claim terminates
@@ -181,6 +195,8 @@ pub fn Game.play(edit self, move: Move) {
 
   @to_move = @to_move.other()
 }
+
+spec fn left_to_crack(eggs: [Egg]) -> Int { eggs.sum(egg => egg.number - 1) }
 
 spec fn tells_of(deed: Deed, move: Move, hand: Hand, eggs: [Egg]) -> Bool {
   match move {
