@@ -1,8 +1,12 @@
 import ./art/scenery { Scenery }
+import ./game { Game }
 import ./session
 import ./views/board { Board }
 import ./views/results { Results }
 import ./views/welcome { Welcome }
+
+// No handler or task plays a move that it hasn't seen accepted in a preview.
+claim before session.play(move) { Game.preview(move: move) returned some(_) }
 
 view Page() {
   <div class="farm light">

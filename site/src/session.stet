@@ -15,6 +15,9 @@ var record = if @saved.value.replay() is none { no_game } else { @saved.value }
 pub var game = @record.replay() else panic("the record was just replayed")
 pub var is_on_board = @record != no_game
 
+// The record that's saved always plays back to the game on the screen.
+tested claim @record.replay() == @game
+
 pub live rival = @record.rival
 pub live can_carry_on = @record != no_game and not @game.is_over()
 pub live is_pages_turn = @rival != :person and @game.to_move == :second and not @game.is_over()
