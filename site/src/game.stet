@@ -2,7 +2,7 @@
 import random
 import ./levels { Level, basket_size, deck_size }
 import ./moves { Hand, Move, Slot, hand_size, is_legal, is_stuck }
-import ./nest { Egg, Nest, chicks_in, id_after }
+import ./nest { Egg, Nest, chicks_in, id_after, numbers_on }
 import ./numbers { Number, is_prime, product }
 import ./risk { Sight }
 import ./strategy { Style, choose_move }
@@ -71,6 +71,9 @@ fn deal(level: Level, cards: [Number; deck_size], basket: [Number; basket_size])
 fn fill(edit table: Nest, edit basket: [Number; basket_size]) {
   claim table.eggs.size == max(old table.eggs.size, full_nest)
   claim table.eggs[..old table.eggs.size] == old table.eggs
+  spec laid = max(full_nest - old table.eggs.size, 0)
+  claim numbers_on(table.eggs) == numbers_on(old table.eggs) + (old basket)[..laid]
+  claim basket[..] == (old basket)[laid..] + (old basket)[..laid]
 
   while table.eggs.size < full_nest {
     table.lay(basket[0])

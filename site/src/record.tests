@@ -1,5 +1,9 @@
 import ./strategy { choose_move }
 
+const small_save: [u8] = embed "saves/small.json"
+const medium_save: [u8] = embed "saves/medium.json"
+const jumbo_save: [u8] = embed "saves/jumbo.json"
+
 test "a saved game comes back as it was" (level: Level, seed: u32, length: u8) {
   var game = Game(level, seed), record = Record { rival: :fox, level, seed }
   while not game.is_over() and record.moves.size < length {
@@ -12,3 +16,16 @@ test "a saved game comes back as it was" (level: Level, seed: u32, length: u8) {
 }
 
 expect Record { rival: :fox, level: :small, seed: 1, moves: [:crack(99, 2)] }.replay() is none
+
+// A save is only a seed and moves. So a change to a deck, the shuffle, the hen or the eggs' ids
+// would spoil the games that people have saved, and leave the save's layout as it was.
+test "a whole game that an earlier version saved still ends as it did" {
+  (saved, chicks, hands) = each(
+    (small_save, (6, 17), ([24, 24, 25, 30], [20, 16, 12, 8])),
+    (medium_save, (7, 16), ([40, 28, 63, 54], [16, 30, 42, 45])),
+    (jumbo_save, (14, 16), ([84, 36, 20, 60], [132, 66, 56, 33])),
+  )
+  ended = json.decode<Record>(saved).replay() else panic("a saved move was refused")
+  expect ended.is_over() and (ended.brood(:first).size, ended.brood(:second).size) == chicks
+  expect (ended.hand(:first), ended.hand(:second)) == hands
+}

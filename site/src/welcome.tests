@@ -16,6 +16,14 @@ test "a game starts with the chosen rival and level, and outlasts a reload" {
   expect tab.is_checked("Fennel") and tab.is_checked("Jumbo")
 }
 
+test "each new game has a new deal" {
+  tab = open_tab("/")
+  tab.click("Let's play!")
+  dealt = (eggs(tab), cards(tab))
+  click_all(tab, ["Menu", "New game"])
+  expect eggs(tab) != dealt.0 and cards(tab) != dealt.1
+}
+
 test "the page waits while the menu is open" {
   tab = open_game(:fox)
   click_all(tab, ["Card 18", "Egg 9", "Prime egg 2", "Capture", "Menu", "Dot"])
