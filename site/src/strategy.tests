@@ -1,6 +1,7 @@
 import ./game { Game, Seat }
 import ./helpers { nest_of }
 import ./levels { Level }
+import ./moves { Hand, Slot }
 
 // Nothing can be captured, and the hand gains nothing from cracking either the 4 or the 9.
 fn forced_to_crack(unseen: List<Number>) -> Sight {
@@ -33,6 +34,34 @@ test "a player draws the last card to win, and not to lose" {
   ahead = Sight { nest: nest_of([6]), hand: [6, 49, 49, 49], unseen: [25; 5], lead: 1 }
   expect choose_move(ahead, :sly) == :capture(0, [0])
   expect choose_move(Sight { ..ahead, unseen: [6; 5], lead: -1 }, :sly) == :crack(0, 2)
+}
+
+test "the last capture's own chicks count toward winning" {
+  behind = Sight { nest: nest_of([2, 3, 4]), hand: [6, 49, 49, 49], unseen: [25; 5], lead: -1 }
+  expect choose_move(behind, :sly) == :capture(0, [0, 1])
+  expect choose_move(Sight { ..behind, lead: -3 }, :sly) == :crack(2, 2)
+}
+
+test "a player who is behind will draw the last card but one" {
+  behind = Sight { nest: nest_of([6]), hand: [6, 49, 49, 49], unseen: [6; 6], lead: -1 }
+  expect choose_move(behind, :sly) == :capture(0, [0])
+}
+
+test "a sly player finds the largest group that there can be" {
+  sight = Sight {
+    nest: nest_of([2, 2, 2, 2, 2, 2, 2, 9]),
+    hand: [128, 49, 49, 49],
+    unseen: [25; 6],
+  }
+
+  expect choose_move(sight, :sly) == :capture(0, [0, 1, 2, 3, 4, 5, 6])
+}
+
+// A 4 beside the 5 would let a 20 hatch it.
+test "a player who is stuck lays the card that's no gift" (style: Style, safe: Slot) {
+  var hand: Hand = [4; 4]
+  hand[safe] = 49
+  expect choose_move(Sight { nest: nest_of([5]), hand, unseen: [20; 6] }, style) == :lay(safe)
 }
 
 test "the sly style wins two games in three against the eager one" {
