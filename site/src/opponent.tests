@@ -19,6 +19,20 @@ test "the page shows its capture, keeps its hand hidden and can't be interrupted
   expect tab.texts(css(".coop.second .chick")) == ["3", "5"]
 }
 
+test "a hint in the page's turn tells nothing of its hand" {
+  tab = open_game(:fox)
+  take_turn(tab, ["Card 18", "Egg 9", "Prime egg 2", "Capture"])
+  tab.click("Hint")
+  expect prompt(tab) == "Fennel is thinking…" and equation(tab) == "? × ? = ?"
+}
+
+test "a player can't take over the page's crack" {
+  tab = open_saved(Record { rival: :duck, level: :small, seed: 7, moves: [:capture(1, [1])] })
+  wait(2s)
+  tab.click("Crack")
+  expect tab.count(css(".way")) == 0 and equation(tab) == "20 = ?"
+}
+
 test "a reload in the page's turn carries on from there" {
   tab = open_game(:fox)
   take_turn(tab, ["Card 18", "Egg 9", "Prime egg 2", "Capture"])
