@@ -21,10 +21,17 @@ test "each way to crack an egg has its dots and its risk" {
   tab = open_saved(Record { rival: :fox, level: :small, seed: 2 })
   click_all(tab, ["Egg 18", "Crack"])
   expect tab.texts(css(".way")) == ["2 × 9 72% risk", "3 × 6 90% risk"]
+  expect tab.count(css(".high-risk")) == 2
   expect tab.count(css(".way:nth-child(2) circle")) == 18
   expect tab.count(css(`.way:nth-child(2) circle[cy="2"]`)) == 6
   take_turn(tab, [css(".way:nth-child(2)")])
   expect eggs(tab) == "10 3 6 6 4 2 20"
+}
+
+test "only the chosen egg is seen to crack" {
+  tab = open_game(:fox)
+  click_all(tab, ["Egg 15", "Crack", css(".way")])
+  expect tab.count(css(".shaking")) == 1 and tab.count(css(`[aria-label="Egg 15"] .shaking`)) == 1
 }
 
 test "a prime won't crack, and nor will no egg or two" {

@@ -29,6 +29,11 @@ test "a whole game can be played by its hints, and then another begun" {
   expect tab.texts(css(".coop h2")) == ["You", "Dot"]
 }
 
+test "the pile shows when one card is left" {
+  tab = open_saved(first_record(:person, :small, game => game.cards_left() == 1))
+  expect tab.texts(css(".pile")) == ["1 card left"]
+}
+
 test "Play again keeps the level" {
   tab = open_saved(first_record(:fox, :jumbo, game => game.is_over()))
   click_all(tab, ["Play again", "Menu"])
@@ -41,6 +46,8 @@ test "the results name the larger brood, and list each player's own multiplicati
   ended = saved.replay() else panic("the record is of a real game")
   tab = open_saved(saved)
   expect tab.texts(css("h1")) == [headline]
+  expect tab.count(css(".winner .coop.first")) == Int(lead > 0)
+  expect tab.count(css(".winner .coop.second")) == Int(lead < 0)
   expect tab.count(css(".coop.first .chick")) - tab.count(css(".coop.second .chick")) == lead
   expect tab.texts(css(".facts.second li")) == facts_found(ended.turns, :second)
   tab.click("Menu")

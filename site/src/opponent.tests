@@ -19,6 +19,12 @@ test "the page shows its capture, keeps its hand hidden and can't be interrupted
   expect tab.texts(css(".coop.second .chick")) == ["3", "5"]
 }
 
+test "the page's chicks hatch toward its own coop" {
+  tab = open_game(:fox)
+  take_turn(tab, ["Card 18", "Egg 9", "Prime egg 2", "Capture"])
+  expect becomes_true(5s, () => tab.count(css(".hatchling.to-second")) == 2)
+}
+
 test "a hint in the page's turn tells nothing of its hand" {
   tab = open_game(:fox)
   take_turn(tab, ["Card 18", "Egg 9", "Prime egg 2", "Capture"])
