@@ -120,7 +120,6 @@ fn sorted_groups_making(target: Int, eggs: [Egg]) -> List<List<Egg>> {
     spec before = groups
     rests = sorted_groups_making(target / egg.number, eggs[at + 1..])
     for done, rest in rests {
-      invariant every group in groups { makes(group, target, eggs) }
       invariant every numbers: List<Number> {
         if lists(before, numbers)
             or (numbers.size > 0

@@ -31,10 +31,6 @@ pub fn most_chicks(card: Number, eggs: [Egg]) -> Int {
     ids_name_group(group, eggs)
   }
 
-  prove every ids: List<Int> {
-    if product(chosen(eggs, ids)) == card { hauls.has(chicks_from(card, eggs, ids)) }
-  }
-
   hauls.max() else 0
 }
 

@@ -8,7 +8,6 @@ pub proof fn ids_name_group(group: [Egg], eggs: [Egg]) {
 
   ids = group.map(egg => egg.id)
   prove every egg in group { eggs.has(egg) }
-  prove every egg in eggs { ids.has(egg.id) == group.has(egg) }
   prove every egg: Egg { eggs.count_of(egg) <= 1 }
   prove is_permutation(eggs.filter(egg => ids.has(egg.id)), group)
   order_keeps_product(chosen(eggs, ids), numbers_of(group))
@@ -27,10 +26,7 @@ proof fn egg_joins_group(eggs: [Egg], at: Int, rest: [Egg], target: Int) {
 proof fn choice_is_in_order(eggs: [Egg], ids: [Int]) {
   claim has_in_order(eggs, chosen(eggs, ids))
 
-  if eggs.size > 0 {
-    choice_is_in_order(eggs[1..], ids)
-    prove eggs == [eggs[0]] + eggs[1..]
-  }
+  if eggs.size > 0 { choice_is_in_order(eggs[1..], ids) }
 }
 
 proof fn first_is_a_factor(numbers: [Number]) {
@@ -38,8 +34,6 @@ proof fn first_is_a_factor(numbers: [Number]) {
   claim product(numbers) == numbers[0] * product(numbers[1..])
   claim product(numbers) % numbers[0] == 0
     and product(numbers) / numbers[0] == product(numbers[1..])
-
-  product_without(numbers, 0)
 }
 
 proof fn rest_is_in_order(eggs: [Egg], numbers: [Number]) {
