@@ -109,6 +109,8 @@ pub fn Game.play(edit self, move: Move) {
   spec hand = old @hand(mover)
   spec eggs = old @nest.eggs
   claim succeeds == (not old @is_over() and is_legal(move, hand, eggs))
+
+  // A capture needs the card's product, and hatches its primes.
   claim if move is :capture(slot, ids) {
     chosen = eggs.filter(egg => ids.has(egg.id)).map(egg => egg.number)
     succeeds == (not old @is_over() and product(chosen) == hand[slot])
@@ -119,6 +121,17 @@ pub fn Game.play(edit self, move: Move) {
     @brood(mover) == old @brood(mover) + chosen.filter(is_prime)
   }
 
+  // The captured eggs leave, the others stay, and the hen lays new ones only to make up six.
+  claim if succeeds and move is :capture(_, ids) {
+    kept = eggs.filter(egg => not ids.has(egg.id))
+    @nest.eggs.size == max(kept.size, 6) and @nest.eggs[..kept.size] == kept
+  }
+
+  claim if succeeds and move is :capture(_, ids) {
+    every egg in eggs { @nest.eggs.has(egg) == not ids.has(egg.id) }
+  }
+
+  // A crack keeps the product, and a prime never cracks.
   claim if move is :crack(_, _) {
     product(@nest.eggs.map(egg => egg.number)) == product(eggs.map(egg => egg.number))
   }
@@ -127,6 +140,7 @@ pub fn Game.play(edit self, move: Move) {
     every egg in eggs { egg.id != id or not is_prime(egg.number) }
   }
 
+  // Any other egg cracks, and the factors that were asked for take its place.
   claim if move is :crack(id, factor) {
     is_factor = any egg in eggs {
       egg.id == id and egg.number % factor == 0 and factor < egg.number
@@ -145,16 +159,7 @@ pub fn Game.play(edit self, move: Move) {
     }
   }
 
-  // The captured eggs leave, the others stay, and the hen lays new ones only to make up six.
-  claim if succeeds and move is :capture(_, ids) {
-    kept = eggs.filter(egg => not ids.has(egg.id))
-    @nest.eggs.size == max(kept.size, 6) and @nest.eggs[..kept.size] == kept
-  }
-
-  claim if succeeds and move is :capture(_, ids) {
-    every egg in eggs { @nest.eggs.has(egg) == not ids.has(egg.id) }
-  }
-
+  // A lay adds the played card to the nest.
   claim if succeeds and move is :lay(slot) {
     @nest.eggs.last() is some(laid) and laid.number == hand[slot] and @nest.eggs == eggs + [laid]
   }
@@ -199,8 +204,10 @@ pub fn Game.play(edit self, move: Move) {
   @to_move = @to_move.other()
 }
 
+// A crack lowers this, since (a - 1) + (b - 1) is less than a × b - 1.
 spec fn left_to_crack(eggs: [Egg]) -> Int { eggs.sum(egg => egg.number - 1) }
 
+// The deed names the card, the eggs or the factors that the move did.
 spec fn tells_of(deed: Deed, move: Move, hand: Hand, eggs: [Egg]) -> Bool {
   match move {
     :capture(slot, ids) => deed is :captured(card, taken)

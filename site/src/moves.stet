@@ -68,6 +68,8 @@ spec fn lists(groups: [List<Egg>], numbers: [Number]) -> Bool {
 // The groups of eggs that multiply to a card. Of groups with the same numbers, only one is listed.
 pub fn groups_making(card: Number, eggs: [Egg]) -> List<List<Egg>> {
   claim every group in result { makes(group, card, eggs) }
+
+  // However a player could make the card, a group with those numbers is listed.
   claim every ids: List<Int> {
     if product(chosen(eggs, ids)) == card {
       any group in result { is_permutation(numbers_of(group), chosen(eggs, ids)) }
@@ -99,6 +101,8 @@ fn sorted_groups_making(target: Int, eggs: [Egg]) -> List<List<Egg>> {
   var groups = List<List<Egg>>()
   for at, egg in eggs {
     invariant every group in groups { makes(group, target, eggs) }
+
+    // A group that's still to be found lies further on, and starts with a number that's new.
     invariant every numbers: List<Number> {
       if product(numbers) == target and has_in_order(eggs, numbers) and not lists(groups, numbers) {
         has_in_order(eggs[at..], numbers) and (at == 0 or numbers[0] != eggs[at - 1].number)
