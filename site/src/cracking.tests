@@ -1,5 +1,5 @@
 import test_tabs { css }
-import ./moves { is_stuck }
+import ./moves { Move, is_stuck }
 import ./pages {
   cards, click_all, eggs, equation, first_record, news, open_game, open_saved, prompt, take_turn,
 }
@@ -76,4 +76,20 @@ test "the risk leaves out cards that have been played" {
   tab = open_saved(Record { rival: :person, level: :small, seed: 7, moves: [:capture(1, [1])] })
   click_all(tab, ["Show my cards", "Egg 20", "Crack"])
   expect tab.texts(css(".way:first-child")) == ["2 × 10 91% risk"]
+}
+
+// Fennel is two chicks ahead, and holds four of 4, 6, 8, 16 and 20, none of which can capture yet.
+// An egg of 6 would hatch nothing, but taking it would draw the last card.
+test "a crack that could lose the game at once is a risk" {
+  played: List<Move> = [
+    :capture(2, [3, 5]), :capture(3, [6, 0]), :capture(0, [8, 1]), :crack(10, 3), :capture(3, [2]),
+    :capture(0, [12, 13]), :crack(9, 3), :capture(1, [15, 17]), :crack(11, 4),
+    :capture(2, [16, 19]), :capture(3, [14, 20]), :capture(0, [4]), :capture(0, [21]),
+    :capture(1, [22]), :crack(25, 3), :capture(1, [27, 18]), :crack(26, 2), :capture(0, [28, 23]),
+    :capture(2, [30, 7]), :capture(3, [33, 24]),
+  ]
+  tab = open_saved(Record { rival: :fox, level: :small, seed: 271, moves: played })
+  expect eggs(tab) == "5 12 10 18 5 3" and tab.texts(css(".pile")) == ["1 card left"]
+  click_all(tab, ["Egg 18", "Crack"])
+  expect tab.texts(css(".way")) == ["2 × 9 100% risk", "3 × 6 80% risk"]
 }
