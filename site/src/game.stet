@@ -220,15 +220,20 @@ spec fn tells_of(deed: Deed, move: Move, hand: Hand, eggs: [Egg]) -> Bool {
   }
 }
 
+// The game as a move would leave it, or none if the move would be refused.
+fn Game.after(self, move: Move) -> Game? {
+  var trial = copy self
+  trial.play(move) catch _ { return none }
+  trial
+}
+
 // What a move would do, or none if it would be refused.
 pub fn Game.preview(self, move: Move) -> Deed? {
   claim (result is not none) == (not @is_over() and is_legal(move, @hand(@to_move), @nest.eggs))
   claim if result is some(deed) { tells_of(deed, move, @hand(@to_move), @nest.eggs) }
   claim never panics except [id_after, "deep recursion"]
 
-  var trial = copy self
-  trial.play(move) catch _ { return none }
-  trial.turns.last()?.deed
+  (try @after(move)).turns.last()?.deed
 }
 
 fn Game.capture(edit self, slot: Slot, ids: [Int]) {
@@ -308,5 +313,18 @@ pub proof fn chosen_move_is_accepted(game: Game, style: Style) {
   require not game.is_over()
   claim if choose_move(game.sight(game.to_move), style) returns move {
     if game.preview(move) returns deed { deed is not none }
+  }
+}
+
+// If a crack lets the other player win with their next move, its risk counted one of their cards.
+pub proof fn losing_crack_is_a_risk(game: Game, id: Int, factor: Number, reply: Move) {
+  spec rival = game.to_move.other()
+  claim if game.after(:crack(id, factor)) returns some(cracked) {
+    if cracked.after(reply) returns some(ended) {
+      if game.sight(game.to_move).cards_helped_by(id, factor) returns helped {
+        ended.winner() != rival
+          or ((reply is :capture(slot, _) | :lay(slot)) and helped.has(game.hand(rival)[slot]))
+      }
+    }
   }
 }

@@ -70,3 +70,42 @@ test "the unseen cards are the other hand and the pile" (level: Level, seed: Int
     expect game.sight(seat).unseen == (game.pile + game.hand(seat.other())).sorted()
   }
 }
+
+// With one card left, tries every reply from each hand that the other player might hold.
+fn could_lose_by(game: Game, crack: Move) -> Bool {
+  cracked = game.after(crack) else panic("the crack is legal")
+  rival = cracked.to_move
+  for left_out in 0..=hand_size {
+    var cards: List<Number> = cracked.hand(rival)[..] + cracked.pile, players = cracked.players
+    last = cards.remove(left_out)
+    players[Int(rival)].hand = [cards[0], cards[1], cards[2], cards[3]]
+    dealt = Game { ..cracked, players, pile: [last] }
+    for reply in legal_moves(dealt.hand(rival), dealt.nest.eggs) {
+      if dealt.after(reply)?.winner() == rival { return true }
+    }
+  }
+
+  false
+}
+
+test "a chosen crack could lose the game at once only if every crack could" {
+  (level, style) = (each(Level.small, Level.medium, Level.jumbo), each(Style.eager, Style.sly))
+  var narrow_escapes = 0
+  for seed in 0..500 {
+    var game = Game(level, seed)
+    while game.cards_left() > 1 {
+      game.play(legal_moves(game.hand(game.to_move), game.nest.eggs)[0])
+    }
+
+    move = choose_move(game.sight(game.to_move), style)
+    if move is not :crack(_, _) { continue }
+
+    cracks = legal_moves(game.hand(game.to_move), game.nest.eggs).filter(one => one is :crack(_, _))
+    if 0 < cracks.count(crack => could_lose_by(game, crack)) < cracks.size {
+      expect not could_lose_by(game, move)
+      narrow_escapes += 1
+    }
+  }
+
+  expect narrow_escapes > 0
+}
