@@ -1,10 +1,10 @@
 // A whole game: the deal, the turns and who wins.
 import random
 import ./levels { Level, basket_size, deck_size }
-import ./moves { Hand, Move, Slot, hand_size, is_legal, is_stuck }
+import ./moves { Hand, Move, Slot, hand_size, is_legal, is_stuck, only_primes_when_stuck }
 import ./nest { Egg, Nest, chicks_in, id_after, numbers_on }
 import ./numbers { Number, is_prime, product }
-import ./risk { Sight }
+import ./risk { Sight, finishes_ahead }
 import ./strategy { Style, choose_move }
 
 // After a capture, the hen lays until the nest has this many eggs.
@@ -326,5 +326,24 @@ pub proof fn losing_crack_is_a_risk(game: Game, id: Int, factor: Number, reply: 
           or ((reply is :capture(slot, _) | :lay(slot)) and helped.has(game.hand(rival)[slot]))
       }
     }
+  }
+
+  sight = game.sight(game.to_move)
+  cracked = game.after(:crack(id, factor)) else return
+  ended = cracked.after(reply) else return
+  if ended.winner() == rival and (reply is :capture(slot, _) | :lay(slot)) {
+    card = game.hand(rival)[slot]
+    prove sight.has_one_card_left()
+    prove sight.unseen.has(card)
+    if reply is :lay(_) {
+      only_primes_when_stuck(cracked.hand(rival), cracked.nest.eggs)
+    }
+
+    if reply is :capture(_, ids) {
+      prove product(moves.chosen(cracked.nest.eggs, ids)) == card
+      prove moves.chosen(cracked.nest.eggs, ids).count(is_prime) > sight.lead
+    }
+
+    prove finishes_ahead(card, cracked.nest.eggs, sight.lead)
   }
 }

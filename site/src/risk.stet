@@ -60,9 +60,45 @@ pub fn expected_gift(eggs: [Egg], unseen: [Number]) -> F64 {
   expected
 }
 
-// The unseen cards that would hatch more chicks after a crack than they would now.
+pub fn Sight.has_one_card_left(self) -> Bool { @unseen.size == hand_size + 1 }
+
+// Playing this card would put its holder ahead of a player who has this lead. A card that captures
+// nothing is still played, as an egg, if there's nothing to crack.
+pub spec fn finishes_ahead(card: Number, eggs: [Egg], lead: Int) -> Bool {
+  (lead < 0 and eggs.all(egg => is_prime(egg.number))) or any ids: List<Int> {
+    product(chosen(eggs, ids)) == card and chosen(eggs, ids).count(is_prime) > lead
+  }
+}
+
+// Whether this card would let the other player draw the last card and win, with or without a chick.
+pub fn Sight.loses_to(self, card: Number, eggs: [Egg]) -> Bool {
+  proved require eggs.all_distinct(egg => egg.id)
+  claim result == (@has_one_card_left() and finishes_ahead(card, eggs, @lead))
+
+  if not @has_one_card_left() { return false }
+  groups = groups_making(card, eggs)
+  prove every group in groups { product(chosen(eggs, group.map(egg => egg.id))) == card } by {
+    ids_name_group(group, eggs)
+  }
+
+  can_be_played = not groups.is_empty() or eggs.all(egg => is_prime(egg.number))
+  can_be_played and most_chicks(card, eggs) > @lead
+}
+
 pub fn Sight.cards_helped_by(self, id: Int, factor: Number) -> List<Number> {
   var after = copy @nest
   _ = after.crack(id, factor) catch _ { panic("only a legal crack can be judged") }
-  @unseen.filter(card => most_chicks(card, after.eggs) > most_chicks(card, @nest.eggs))
+  @cards_helped(after)
+}
+
+// The unseen cards that would hatch more chicks from another nest than from this one, or would win.
+fn Sight.cards_helped(self, after: Nest) -> List<Number> {
+  claim every card in @unseen {
+    if @has_one_card_left() and finishes_ahead(card, after.eggs, @lead) { result.has(card) }
+  }
+
+  @unseen.filter(
+    card => @loses_to(card, after.eggs)
+      or most_chicks(card, after.eggs) > most_chicks(card, @nest.eggs)
+  )
 }

@@ -2,7 +2,7 @@
 import ./moves { Move, hand_size, is_legal, legal_moves }
 import ./nest { Nest, chicks_in, id_after }
 import ./numbers { Number }
-import ./risk { Sight, expected_gift, most_chicks }
+import ./risk { Sight, chance_of_holding, expected_gift, most_chicks }
 
 // Caution is how much a chick for the other player counts, against one of your own.
 pub table Style | largest_group: Int | caution: F64 {
@@ -12,6 +12,10 @@ pub table Style | largest_group: Int | caution: F64 {
 
 // A chick that's only prepared counts for half, since the other player moves first.
 const hope = 0.5
+
+// The end of the game outweighs any haul, and leaving it to the other player beats losing it now.
+const final_chick = 100.0
+const loss_next_turn = 50.0
 
 // How things would stand after a move, before a card is drawn or the hen lays.
 data Outlook { nest: Nest, kept: List<Number>, hatched: Int = 0 }
@@ -33,12 +37,14 @@ fn Style.notices(self, move: Move) -> Bool {
 
 fn score(sight: Sight, move: Move, style: Style) -> F64 {
   after = imagine(sight, move) catch _ { panic("a legal move was refused") }
-  draws_last_card = after.kept.size < hand_size and sight.unseen.size == hand_size + 1
-  if draws_last_card { return 100.0 * (F64(sight.lead) + F64(after.hatched)) }
+  draws_last_card = after.kept.size < hand_size and sight.has_one_card_left()
+  if draws_last_card { return final_chick * (F64(sight.lead) + F64(after.hatched)) }
 
   prepared = after.kept.map(card => most_chicks(card, after.nest.eggs)).max() else 0
   gift = expected_gift(after.nest.eggs, sight.unseen)
-  F64(after.hatched) + hope * F64(prepared) - style.caution * gift
+  winning_cards = sight.unseen.count(card => sight.loses_to(card, after.nest.eggs))
+  danger = chance_of_holding(winning_cards, sight.unseen.size)
+  F64(after.hatched) + hope * F64(prepared) - style.caution * gift - loss_next_turn * danger
 }
 
 fn imagine(sight: Sight, move: Move) -> Outlook {

@@ -42,3 +42,21 @@ proof fn rest_is_in_order(eggs: [Egg], numbers: [Number]) {
 
   if has_in_order(eggs[1..], numbers) { rest_is_in_order(eggs[1..], numbers) }
 }
+
+pub proof fn only_primes_when_stuck(hand: Hand, eggs: [Egg]) {
+  require has_to_lay(hand, eggs)
+  claim every egg in eggs { is_prime(egg.number) }
+
+  prove every egg in eggs {
+    every factor: Number { egg.number % factor != 0 or factor >= egg.number }
+  } by {
+    no_crack_when_stuck(hand, eggs, egg, factor)
+  }
+}
+
+proof fn no_crack_when_stuck(hand: Hand, eggs: [Egg], egg: Egg, factor: Number) {
+  require has_to_lay(hand, eggs) and eggs.has(egg)
+  claim egg.number % factor != 0 or factor >= egg.number
+
+  prove not captures_or_cracks(:crack(egg.id, factor), hand, eggs)
+}
