@@ -1,4 +1,4 @@
-import test_tabs { BrowserTab, css, wait }
+import test_tabs { BrowserTab, becomes_true, css, wait }
 import ./pages { click_all, first_record, open_game, open_saved, prompt }
 import ./words { facts_found }
 
@@ -52,4 +52,17 @@ test "the results name the larger brood, and list each player's own multiplicati
   expect tab.texts(css(".facts.second li")) == facts_found(ended.turns, :second)
   tab.click("Menu")
   expect tab.texts(css(".start button")) == ["Let's play!"]
+}
+
+test "a game that ends behind the menu still shows who won" {
+  var saved =
+    first_record(:duck, :small, game => game.winner() == :first and game.to_move == :first)
+  _ = saved.moves.pop()
+  tab = open_saved(saved)
+  expect becomes_true(5s, () => prompt(tab) == "It's a match!")
+  tab.click("Menu")
+  wait(5s)
+  expect tab.texts(css(".start button")) == ["Carry on", "New game"]
+  tab.click("Carry on")
+  expect tab.texts(css("h1")) == ["You won!"]
 }
