@@ -1,5 +1,7 @@
 import test_tabs { BrowserTab, becomes_true, css, wait }
+import ./game { Game, Seat }
 import ./pages { click_all, first_record, open_game, open_saved, prompt }
+import ./strategy { choose_move }
 import ./words { facts_found }
 
 with test_tabs
@@ -65,4 +67,31 @@ test "a game that ends behind the menu still shows who won" {
   expect tab.texts(css(".start button")) == ["Carry on", "New game"]
   tab.click("Carry on")
   expect tab.texts(css("h1")) == ["You won!"]
+}
+
+fn captures_last_card(game: Game) -> Bool {
+  game.cards_left() == 1 and choose_move(game.sight(game.to_move), :sly) is :capture(_, _)
+}
+
+test "whenever the menu is opened in either player's last move, the results are the same" {
+  (seat, move_time) = each((Seat.first, 1400ms), (Seat.second, 3900ms))
+  delay = move_time * each(0..8) / 8
+  saved = first_record(:fox, :small, game => game.to_move == seat and captures_last_card(game))
+  var screens = List<Text>()
+  for opens_menu in [false, true] {
+    tab = open_saved(saved)
+    if seat == :first { follow_hint(tab) }
+    wait(delay)
+    if opens_menu {
+      tab.click("Menu")
+      wait(10s)
+      tab.click(css(".start .go"))
+    }
+
+    expect becomes_true(10s, () => tab.is_visible("Play again"))
+    screens.push(tab.screen())
+    tab.close()
+  }
+
+  expect screens[0] == screens[1]
 }
