@@ -13,13 +13,18 @@ live saved = storage.slot("game", no_game)
 
 var record = if @saved.value.replay() is none { no_game } else { @saved.value }
 pub var game = @record.replay() else panic("the record was just replayed")
-pub var is_on_board = @record != no_game
+
+// What the menu offers is settled as it opens, since a last move may still be playing out behind it.
+type Screen = board | menu(can_carry_on: Bool)
+
+var screen: Screen = if @record == no_game { :menu(false) } else { :board }
 
 // The record that's saved always plays back to the game on the screen.
 tested claim @record.replay() == @game
 
 pub live rival = @record.rival
-pub live can_carry_on = @record != no_game and not @game.is_over()
+pub live is_on_board = @screen == :board
+pub live can_carry_on = @screen == :menu(true)
 pub live is_pages_turn = @rival != :person and @game.to_move == :second and not @game.is_over()
 
 // The player whose cards are on the screen.
@@ -27,8 +32,8 @@ pub live viewer = if @rival == :person { @game.to_move } else { Seat.first }
 
 pub fn name_at(seat: Seat) -> Text { @rival.name_at(seat) }
 
-pub fn open_menu() { @is_on_board = false }
-pub fn open_board() { @is_on_board = true }
+pub fn open_menu() { @screen = :menu(not @game.is_over()) }
+pub fn open_board() { @screen = :board }
 
 pub fn deal(against: Rival, level: Level) {
   @record = Record { rival: against, level, seed: Random.below(1_000_000_000) }
