@@ -1,6 +1,7 @@
 import test_tabs { BrowserTab, becomes_true, css, wait }
 import ./game { Game, Seat }
 import ./pages { click_all, first_record, open_game, open_saved, prompt }
+import ./record { Record }
 import ./strategy { choose_move }
 import ./words { facts_found }
 
@@ -73,25 +74,27 @@ fn captures_last_card(game: Game) -> Bool {
   game.cards_left() == 1 and choose_move(game.sight(game.to_move), :sly) is :capture(_, _)
 }
 
-test "whenever the menu is opened in either player's last move, the results are the same" {
-  (seat, move_time) = each((Seat.first, 1400ms), (Seat.second, 3900ms))
-  delay = move_time * each(0..8) / 8
-  saved = first_record(:fox, :small, game => game.to_move == seat and captures_last_card(game))
-  var screens = List<Text>()
-  for opens_menu in [false, true] {
-    tab = open_saved(saved)
-    if seat == :first { follow_hint(tab) }
+fn results_of(saved: Record, last_mover: Seat, menu_after: Duration?) -> Text {
+  tab = open_saved(saved)
+  if last_mover == :first { follow_hint(tab) }
+  if menu_after is some(delay) {
     wait(delay)
-    if opens_menu {
-      tab.click("Menu")
-      wait(10s)
-      tab.click(css(".start .go"))
-    }
-
-    expect becomes_true(10s, () => tab.is_visible("Play again"))
-    screens.push(tab.screen())
-    tab.close()
+    tab.click("Menu")
+    wait(10s)
+    tab.click(css(".start .go"))
   }
 
-  expect screens[0] == screens[1]
+  wait(10s)
+  expect tab.is_visible("Play again")
+  tab.screen()
+}
+
+test "whenever the menu is opened in either player's last move, the results are the same" {
+  set_time_limit(120s)
+  (seat, move_time) = each((Seat.first, 1400ms), (Seat.second, 3900ms))
+  saved = first_record(:fox, :small, game => game.to_move == seat and captures_last_card(game))
+  left_alone = results_of(saved, seat, none)
+  for eighths in 0..8 {
+    expect results_of(saved, seat, move_time * eighths / 8) == left_alone
+  }
 }
