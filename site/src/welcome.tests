@@ -1,5 +1,7 @@
 import json
 import test_tabs { css, open_blank_tab, open_tab, wait }
+import ./cast { Rival }
+import ./levels { Level }
 import ./pages { cards, click_all, eggs, equation, news, open_game, take_turn }
 import ./record { Record }
 
@@ -74,4 +76,19 @@ test "Enter on a choice in the menu doesn't throw the game away" {
   tab.click("Menu")
   tab.press_in("Small", "enter")
   expect tab.texts(css(".score")) == ["1 chick", "0 chicks"]
+}
+
+test "no click or key replaces a game, except on New game" {
+  controls = Rival.all.map(rival => "{rival.title}")
+    + Level.all.map(level => "{level.title}")
+    + ["Carry on", "New game"]
+  pressed = each("click", "enter", "space")
+  tab = open_game(:fox)
+  saved = tab.stored(:local, "game")
+  for control in controls {
+    if tab.is_visible("Menu") { tab.click("Menu") }
+    expect tab.count(css("input, button, a")) == controls.size
+    if pressed == "click" { tab.click(control) } else { tab.press_in(control, pressed) }
+    expect (tab.stored(:local, "game") != saved) == (control == "New game")
+  }
 }
