@@ -18,15 +18,14 @@ pub view Welcome() {
       <h1>"Crack the " <em>"Number Eggs"</em></h1>
       <div class="chicks"><Chick prime={2}/><Chick prime={7}/></div>
     </header>
-    <form on.submit={turn.start_game(@rival, @level)}>
+    // Enter on any choice submits the form, so that mustn't replace a game that's under way.
+    <form on.submit={if session.can_carry_on { session.open_board() } else { turn.start_game(@rival, @level) }}>
       <RivalChoice rival={edit @rival}/>
       <LevelChoice level={edit @level}/>
       <div class="start">
         if session.can_carry_on {
-          <button type="button" class="chunky go" autofocus on.click={session.open_board()}>
-            "Carry on"
-          </button>
-          <button class="chunky">"New game"</button>
+          <button class="chunky go" autofocus>"Carry on"</button>
+          <button type="button" class="chunky" on.click={turn.start_game(@rival, @level)}>"New game"</button>
         } else {
           <button class="chunky go">"Let's play!"</button>
         }
