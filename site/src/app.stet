@@ -1,9 +1,12 @@
 import ./art/scenery { Scenery }
 import ./game { Game }
 import ./session
+import ./speaker { Speaker, WebAudio }
 import ./views/board { Board }
 import ./views/results { Results }
 import ./views/welcome { Welcome }
+
+with Speaker = WebAudio {}
 
 // No handler or task plays a move that it hasn't seen accepted in a preview.
 claim before session.play(move) { Game.preview(move: move) returned some(_) }

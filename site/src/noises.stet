@@ -1,16 +1,11 @@
 // Cheeps, cracks and plops, made from sliding tones.
-import browser
 import storage
 import ./game { Deed }
 import ./nest { chicks_in }
-
-// Times are in seconds, and pitches in hertz.
-data Tone { delay: F64, length: F64, from: F64, to: F64 }
+import ./speaker { Speaker, Tone }
 
 live mute_setting = storage.slot("muted", false)
 pub live is_muted = @mute_setting.value
-
-var audio: AudioContext? = none
 
 pub fn toggle_mute() { @mute_setting.set(not @is_muted) }
 
@@ -34,30 +29,11 @@ fn cheep(index: Int) -> Tone {
   Tone { delay: 0.5 + 0.17 * F64(index), length: 0.13, from: 2100.0, to: 3300.0 }
 }
 
-// A browser lets sound begin only in answer to a click or a key press.
 pub fn wake_audio() {
-  if @audio is none and not @is_muted and window.supports("AudioContext") {
-    @audio = AudioContext()
-  }
+  if not @is_muted { Speaker.turn_on() }
 }
 
 pub fn make_noise(deed: Deed) {
   if @is_muted { return }
-  context = @audio else return
-  for tone in tones_for(deed) { play_tone(context, tone) }
-}
-
-fn play_tone(context: AudioContext, tone: Tone) {
-  start = context.current_time + tone.delay
-  end = start + tone.length
-  wave = OscillatorNode(context, type: :triangle)
-  wave.frequency.set_value_at_time(tone.from, start)
-  wave.frequency.exponential_ramp_to_value_at_time(tone.to, end)
-  volume = GainNode(context)
-  volume.gain.set_value_at_time(0.16, start)
-  volume.gain.exponential_ramp_to_value_at_time(0.005, end)
-  wave.connect(volume)
-  volume.connect(context.destination)
-  wave.start(start)
-  wave.stop(end)
+  for tone in tones_for(deed) { Speaker.play(tone) }
 }
