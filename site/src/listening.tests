@@ -17,3 +17,9 @@ test "a capture has two chimes, and a cheep for each chick" {
   click_all(tab, ["Turn sound on", "Card 18", "Egg 9", "Prime egg 2", "Capture"])
   expect Speaker.tones == 3
 }
+
+test "turning the sound off stops the cheeps that are still to come" {
+  tab = open_game(:fox)
+  click_all(tab, ["Turn sound on", "Card 18", "Egg 9", "Prime egg 2", "Capture", "Turn sound off"])
+  expect Speaker.tones == 0
+}
