@@ -1,20 +1,11 @@
 import test_tabs { BrowserTab, becomes_true, css, wait }
 import ./game { Game, Seat }
-import ./pages { click_all, first_record, open_game, open_saved, prompt }
+import ./pages { click_all, first_record, follow_hint, open_game, open_saved, prompt }
 import ./record { Record }
 import ./strategy { choose_move }
 import ./words { facts_found }
 
 with test_tabs
-
-fn follow_hint(tab: BrowserTab) {
-  click_all(tab, ["Hint", "Hint"])
-  if prompt(tab).cut_text(" into ") is (_, some(factors)) {
-    click_all(tab, ["Crack", css(".way b", text: factors.replace(".", ""))])
-  } else {
-    tab.click(css(".actions .go"))
-  }
-}
 
 test "a whole game can be played by its hints, and then another begun" {
   set_time_limit(120s)

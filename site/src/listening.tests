@@ -1,5 +1,5 @@
-import test_tabs
-import ./pages { click_all, open_game }
+import test_tabs { wait }
+import ./pages { click_all, follow_hint, open_game }
 import ./speaker { Speaker, Tone }
 
 with test_tabs, Speaker = Ear {}
@@ -22,4 +22,25 @@ test "turning the sound off stops the cheeps that are still to come" {
   tab = open_game(:fox)
   click_all(tab, ["Turn sound on", "Card 18", "Egg 9", "Prime egg 2", "Capture", "Turn sound off"])
   expect Speaker.tones == 0
+}
+
+type Step = toggle | toggle_in_other_tab | move | pause
+
+test "while the sound is off, so is the speaker, and turning it on here wakes it" (
+  steps: [Step; 6],
+) {
+  tab = open_game(:fox)
+  tab.click("Turn sound on")
+  var is_muted = false
+  for step in steps {
+    if step is :toggle | :toggle_in_other_tab { is_muted = not is_muted }
+    match step {
+      :toggle => tab.click(if is_muted { "Turn sound off" } else { "Turn sound on" })
+      :toggle_in_other_tab => tab.store(:local, "muted", "{is_muted}")
+      :move => follow_hint(tab)
+      :pause => wait(3s)
+    }
+
+    if is_muted { expect not Speaker.is_on } else if step == :toggle { expect Speaker.is_on }
+  }
 }

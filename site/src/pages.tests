@@ -52,3 +52,12 @@ pub fn take_turn(tab: BrowserTab, targets: [Str]) {
   click_all(tab, targets)
   wait(1450ms)
 }
+
+pub fn follow_hint(tab: BrowserTab) {
+  click_all(tab, ["Hint", "Hint"])
+  if prompt(tab).cut_text(" into ") is (_, some(factors)) {
+    click_all(tab, ["Crack", css(".way b", text: factors.replace(".", ""))])
+  } else {
+    tab.click(css(".actions .go"))
+  }
+}
