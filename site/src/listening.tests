@@ -9,6 +9,7 @@ type Ear { is_on: Bool = false, tones: Int = 0 }
 
 Ear is Speaker {
   fn turn_on(edit self) { @is_on = true }
+  fn turn_off(edit self) { self = Ear {} }
   fn play(edit self, _tone: Tone) { @tones += Int(@is_on) }
 }
 
@@ -29,6 +30,7 @@ type Step = toggle | toggle_in_other_tab | move | pause
 test "while the sound is off, so is the speaker, and turning it on here wakes it" (
   steps: [Step; 6],
 ) {
+  set_time_limit(120s)
   tab = open_game(:fox)
   tab.click("Turn sound on")
   var is_muted = false

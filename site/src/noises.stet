@@ -7,7 +7,17 @@ import ./speaker { Speaker, Tone }
 live mute_setting = storage.slot("muted", false)
 pub live is_muted = @mute_setting.value
 
-pub fn toggle_mute() { @mute_setting.set(not @is_muted) }
+pub fn toggle_mute() {
+  @mute_setting.set(not @is_muted)
+  wake_audio()
+}
+
+// This follows the setting and not the button, since another tab can change it too.
+task keep_quiet {
+  run while @is_muted
+
+  Speaker.turn_off()
+}
 
 fn tones_for(deed: Deed) -> List<Tone> {
   match deed {

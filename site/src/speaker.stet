@@ -8,6 +8,9 @@ pub port Speaker {
   // A browser allows this only in answer to a click or a key press.
   turn_on()
 
+  // This also drops the tones that are sounding or still to come.
+  turn_off()
+
   // This does nothing while the speaker is off.
   play(tone: Tone)
 }
@@ -16,6 +19,7 @@ pub data WebAudio {}
 
 pub WebAudio is Speaker {
   fn turn_on(self) { open_audio() }
+  fn turn_off(self) { close_audio() }
   fn play(self, tone: Tone) { play_tone(tone) }
 }
 
@@ -23,6 +27,14 @@ var audio: AudioContext? = none
 
 fn open_audio() {
   if @audio is none and window.supports("AudioContext") { @audio = AudioContext() }
+}
+
+action close_audio() {
+  overlap if running
+
+  context = @audio else return
+  @audio = none
+  await context.close()
 }
 
 fn play_tone(tone: Tone) {
