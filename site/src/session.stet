@@ -14,12 +14,12 @@ live saved = storage.slot("game", no_game)
 var record = if @saved.value.replay() is none { no_game } else { @saved.value }
 pub var game = @record.replay() else panic("the record was just replayed")
 
-// What the menu offers is settled as it opens, since a last move may still be playing out behind it.
+// What the menu offers is settled as it opens, since the last move may still land behind it.
 type Screen = board | menu(can_carry_on: Bool)
 
 var screen: Screen = if @record == no_game { :menu(false) } else { :board }
 
-// The record that's saved always plays back to the game on the screen.
+// This tab's record always plays back to the game on the screen.
 tested claim @record.replay() == @game
 
 pub live rival = @record.rival

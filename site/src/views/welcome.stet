@@ -19,13 +19,19 @@ pub view Welcome() {
       <div class="chicks"><Chick prime={2}/><Chick prime={7}/></div>
     </header>
     // Enter on any choice submits the form, so that mustn't replace a game that's under way.
-    <form on.submit={if session.can_carry_on { session.open_board() } else { turn.start_game(@rival, @level) }}>
+    <form
+      on.submit={
+        if session.can_carry_on { session.open_board() } else { turn.start_game(@rival, @level) }
+      }
+    >
       <RivalChoice rival={edit @rival}/>
       <LevelChoice level={edit @level}/>
       <div class="start">
         if session.can_carry_on {
           <button class="chunky go" autofocus>"Carry on"</button>
-          <button type="button" class="chunky" on.click={turn.start_game(@rival, @level)}>"New game"</button>
+          <button type="button" class="chunky" on.click={turn.start_game(@rival, @level)}>
+            "New game"
+          </button>
         } else {
           <button class="chunky go">"Let's play!"</button>
         }
