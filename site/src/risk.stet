@@ -91,10 +91,22 @@ pub fn Sight.cards_helped_by(self, id: Int, factor: Number) -> List<Number> {
   @cards_helped(after)
 }
 
+// Some capture with this card now hatches more than any did before.
+spec fn gains_chicks(card: Number, before: [Egg], after: [Egg]) -> Bool {
+  any ids: List<Int> {
+    every earlier: List<Int> {
+      chicks_from(card, after, ids) > chicks_from(card, before, earlier)
+    }
+  }
+}
+
 // The unseen cards that would hatch more chicks from another nest than from this one, or would win.
 fn Sight.cards_helped(self, after: Nest) -> List<Number> {
-  claim every card in @unseen {
-    if @has_one_card_left() and finishes_ahead(card, after.eggs, @lead) { result.has(card) }
+  claim every card: Number {
+    is_helped = gains_chicks(card, @nest.eggs, after.eggs)
+      or (@has_one_card_left() and finishes_ahead(card, after.eggs, @lead))
+    result.has(card) == (is_helped and @unseen.has(card))
+      and result.count_of(card) == if is_helped { @unseen.count_of(card) } else { 0 }
   }
 
   @unseen.filter(
