@@ -151,20 +151,55 @@ fn sorted_groups_making(target: Int, eggs: [Egg]) -> List<List<Egg>> {
   groups
 }
 
+// Among these moves is each crack, smaller factor first.
+spec fn has_cracks(moves: [Move], eggs: [Egg]) -> Bool {
+  every egg in eggs {
+    every small: Number {
+      every large: Number {
+        if small <= large and small * large == egg.number { moves.has(:crack(egg.id, small)) }
+      }
+    }
+  }
+}
+
+// One of these moves plays this slot's card on eggs that have these numbers.
+spec fn has_capture(moves: [Move], slot: Int, numbers: [Number], eggs: [Egg]) -> Bool {
+  any move in moves {
+    move is :capture(played, ids) and played == slot and is_permutation(chosen(eggs, ids), numbers)
+  }
+}
+
+spec fn has_captures(moves: [Move], cards: [Number], eggs: [Egg]) -> Bool {
+  every slot, card in cards {
+    every ids: List<Int> {
+      if product(chosen(eggs, ids)) == card { has_capture(moves, slot, chosen(eggs, ids), eggs) }
+    }
+  }
+}
+
 fn captures_and_cracks(hand: Hand, eggs: [Egg]) -> List<Move> {
   proved require eggs.all_distinct(egg => egg.id)
   claim every move in result { captures_or_cracks(move, hand, eggs) }
   claim result.is_empty() == has_to_lay(hand, eggs)
+  claim has_captures(result, hand, eggs)
+  claim has_cracks(result, eggs)
 
   var found = List<Move>()
   for slot, card in hand {
+    invariant has_captures(found, hand[..slot], eggs)
     invariant if found.is_empty() {
       every tried in 0..slot {
         every ids: List<Int> { product(chosen(eggs, ids)) != hand[tried] }
       }
     }
 
-    for group in groups_making(card, eggs) {
+    groups = groups_making(card, eggs)
+    for done, group in groups {
+      invariant has_captures(found, hand[..slot], eggs)
+      invariant every listed in groups[..done] {
+        has_capture(found, slot, numbers_of(listed), eggs)
+      }
+
       proof ids_name_group(group, eggs)
       found.push(:capture(slot, group.map(egg => egg.id)))
     }
@@ -172,6 +207,7 @@ fn captures_and_cracks(hand: Hand, eggs: [Egg]) -> List<Move> {
 
   spec captures = found
   for at, egg in eggs {
+    invariant has_captures(found, hand, eggs) and has_cracks(found, eggs[..at])
     invariant if found.is_empty() {
       captures.is_empty() and every tried in eggs[..at] { is_prime(tried.number) }
     }
@@ -194,6 +230,8 @@ pub fn legal_moves(hand: Hand, eggs: [Egg]) -> List<Move> {
   proved require eggs.all_distinct(egg => egg.id)
   claim not result.is_empty()
   claim every move in result { is_legal(move, hand, eggs) }
+  claim has_captures(result, hand, eggs)
+  claim has_cracks(result, eggs)
 
   found = captures_and_cracks(hand, eggs)
   if found.is_empty() { List.filled_by(hand_size, slot => Move.lay(slot)) } else { found }
