@@ -340,7 +340,6 @@ pub proof fn losing_crack_is_a_risk(game: Game, id: Int, factor: Number, reply: 
     }
 
     if reply is :capture(_, ids) {
-      prove product(moves.chosen(cracked.nest.eggs, ids)) == card
       prove moves.chosen(cracked.nest.eggs, ids).count(is_prime) > sight.lead
     }
 
