@@ -88,8 +88,8 @@ fn could_lose_by(game: Game, crack: Move) -> Bool {
   false
 }
 
-test "a chosen crack could lose the game at once only if every crack could" {
-  (level, style) = (each(Level.small, Level.medium, Level.jumbo), each(Style.eager, Style.sly))
+test "a sly player's crack could lose the game at once only if every crack could" {
+  level = each(Level.small, Level.medium, Level.jumbo)
   var narrow_escapes = 0
   for seed in 0..500 {
     var game = Game(level, seed)
@@ -97,7 +97,7 @@ test "a chosen crack could lose the game at once only if every crack could" {
       game.play(legal_moves(game.hand(game.to_move), game.nest.eggs)[0])
     }
 
-    move = choose_move(game.sight(game.to_move), style)
+    move = choose_move(game.sight(game.to_move), :sly)
     if move is not :crack(_, _) { continue }
 
     cracks = legal_moves(game.hand(game.to_move), game.nest.eggs).filter(one => one is :crack(_, _))

@@ -5,17 +5,17 @@ import ./numbers { Number }
 import ./risk { Sight, chance_of_holding, expected_gift, most_chicks }
 
 // Caution is how much a chick for the other player counts, against one of your own.
-pub table Style | largest_group: Int | caution: F64 {
-  eager         | 2                  | 0.4
-  sly           | 7                  | 1.0
+// Dread is how many chicks it's worth to keep them from winning with their next move.
+pub table Style | largest_group: Int | caution: F64 | dread: F64 {
+  eager         | 2                  | 0.4          | 0.0
+  sly           | 7                  | 1.0          | 50.0
 }
 
 // A chick that's only prepared counts for half, since the other player moves first.
 const hope = 0.5
 
-// The end of the game outweighs any haul, and leaving it to the other player beats losing it now.
+// This outweighs any haul or dread, so a player never ends the game to lose it if they can go on.
 const final_chick = 100.0
-const loss_next_turn = 50.0
 
 // How things would stand after a move, before a card is drawn or the hen lays.
 data Outlook { nest: Nest, kept: List<Number>, hatched: Int = 0 }
@@ -44,7 +44,7 @@ fn score(sight: Sight, move: Move, style: Style) -> F64 {
   gift = expected_gift(after.nest.eggs, sight.unseen)
   winning_cards = sight.unseen.count(card => sight.loses_to(card, after.nest.eggs))
   danger = chance_of_holding(winning_cards, sight.unseen.size)
-  F64(after.hatched) + hope * F64(prepared) - style.caution * gift - loss_next_turn * danger
+  F64(after.hatched) + hope * F64(prepared) - style.caution * gift - style.dread * danger
 }
 
 fn imagine(sight: Sight, move: Move) -> Outlook {

@@ -82,8 +82,9 @@ test "the sly style wins two games in three against the eager one" {
 }
 
 // Cracking 36 into 4 × 9 would prepare a chick from the 20, but a 9 would then take the last card.
-test "a player who is behind doesn't crack an egg into the winning one" (style: Style) {
+test "only an eager player cracks an egg into the one that beats them" {
   behind = Sight { nest: nest_of([36, 5]), hand: [20, 49, 49, 49], unseen: [9; 5], lead: -1 }
-  expect choose_move(behind, style) != :crack(0, 4)
-  expect choose_move(Sight { ..behind, unseen: [9; 6] }, style) == :crack(0, 4)
+  expect choose_move(behind, :sly) != :crack(0, 4)
+  expect choose_move(behind, :eager) == :crack(0, 4)
+  expect choose_move(Sight { ..behind, unseen: [9; 6] }, :sly) == :crack(0, 4)
 }
