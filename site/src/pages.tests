@@ -43,6 +43,10 @@ pub fn equation(tab: BrowserTab) -> Text { tab.texts(css(".equation")).join(" ")
 pub fn news(tab: BrowserTab) -> Text { tab.texts(css(".news")).join(" ") }
 pub fn prompt(tab: BrowserTab) -> Text { tab.texts(css(".prompt")).join(" ") }
 
+pub fn scores(tab: BrowserTab) -> Text {
+  tab.texts(css(".score")).map(score => "{score.cut(' ').0}").join(" to ")
+}
+
 pub fn click_all(tab: BrowserTab, targets: [Str]) {
   for target in targets { tab.click(target) }
 }
