@@ -37,6 +37,10 @@ pub fn first_record(rival: Rival, level: Level, is_wanted: fn(Game) -> Bool) -> 
   panic("no game came to that position")
 }
 
+pub fn saved_in(tab: BrowserTab) -> Record {
+  json.decode<Record>(tab.stored(:local, "game") else "")
+}
+
 pub fn eggs(tab: BrowserTab) -> Text { tab.texts(css(".egg")).join(" ") }
 pub fn cards(tab: BrowserTab) -> Text { tab.texts(css(".hand button.playing-card")).join(" ") }
 pub fn equation(tab: BrowserTab) -> Text { tab.texts(css(".equation")).join(" ") }
