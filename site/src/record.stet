@@ -7,6 +7,12 @@ import ./moves { Move }
 
 pub data Record is Json { rival: Rival, level: Level, seed: Int, moves: List<Move> = [] }
 
+// This stands in until the first deal, and gives the menu its first choices.
+pub const no_game = Record { rival: :duck, level: :small, seed: -1 }
+
+// Why the save was left as it was.
+pub type Conflict = fallen_behind
+
 // This is none if one of the moves isn't allowed.
 pub fn Record.replay(self) -> Game? {
   var replayed = Game(@level, @seed)
@@ -15,4 +21,27 @@ pub fn Record.replay(self) -> Game? {
   }
 
   replayed
+}
+
+// This is false if the save is missing or damaged.
+pub fn Record.has_game(self) -> Bool { self != no_game and @replay() is not none }
+
+// Adds to the save a move that a tab made in the game that it had seen.
+pub fn Record.add_move(edit self, seen: Record, move: Move) {
+  claim succeeds == (old self == seen or not old @has_game())
+  claim if fails { identical(self, old self) }
+  claim if succeeds { is_same_deal(self, seen) and @moves == seen.moves + [move] }
+
+  // Whatever the tab had seen, the saved game stays, with all of its moves.
+  claim if old @has_game() {
+    is_same_deal(self, old self) and @moves.starts_with(old @moves)
+  }
+
+  if self != seen and @has_game() { fail Conflict.fallen_behind }
+  self = seen
+  @moves.push(move)
+}
+
+spec fn is_same_deal(one: Record, other: Record) -> Bool {
+  one.rival == other.rival and one.level == other.level and one.seed == other.seed
 }

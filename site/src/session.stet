@@ -1,17 +1,14 @@
-// The game that this tab is playing, which is saved after every move.
+// This tab's copy of the game that all tabs share, which is saved after every move.
 import storage
 import ./cast { Rival }
 import ./game { Game, Seat }
 import ./levels { Level }
 import ./moves { Move }
-import ./record { Record }
-
-// This stands in until the first deal, and gives the menu its first choices.
-const no_game = Record { rival: :duck, level: :small, seed: -1 }
+import ./record { Record, no_game }
 
 live saved = storage.slot("game", no_game)
 
-var record = if @saved.value.replay() is none { no_game } else { @saved.value }
+var record = if @saved.value.has_game() { @saved.value } else { no_game }
 pub var game = @record.replay() else panic("the record was just replayed")
 
 // What the menu offers is settled as it opens, since the last move may still land behind it.
@@ -42,9 +39,20 @@ pub fn deal(against: Rival, level: Level) {
   open_board()
 }
 
-// The move has to be one that the game allows.
+// The move has to be one that the game allows. It's dropped if another tab has changed the game.
 pub fn play(move: Move) {
+  seen = @record
   @game.play(move) catch _ { panic("a move was played without being tried") }
   @record.moves.push(move)
-  @saved.set(@record)
+  @saved.change(it => it.add_move(seen, move)) catch _ { _ = catch_up() }
+}
+
+// Takes up what another tab has saved, and returns whether that changed the game.
+pub fn catch_up() -> Bool {
+  @saved.read_again()
+  if @saved.value == @record or not @saved.value.has_game() { return false }
+  @record = @saved.value
+  @game = @record.replay() else panic("the record was just replayed")
+  if @screen == :menu(false) { open_menu() }
+  true
 }

@@ -1,8 +1,12 @@
 import json
+import random
 import test_tabs { BrowserTab, css, open_tab, wait }
 import ./cast { Rival }
 import ./game { Game }
-import ./pages { eggs, follow_hint, open_game, saved_in, scores, take_turn }
+import ./pages {
+  cards, click_all, eggs, equation, news, prompt, follow_hint, open_game, saved_in, scores,
+  take_turn,
+}
 import ./strategy { choose_move }
 
 with test_tabs
@@ -11,14 +15,95 @@ test "a move in a forgotten tab doesn't wipe out the game" {
   (one, other) = (open_game(:person), open_tab("/"))
   take_turn(one, ["Show my cards", "Card 18", "Egg 9", "Prime egg 2", "Capture"])
   take_turn(one, ["Show my cards", "Card 15", "Prime egg 3", "Prime egg 5", "Capture"])
-  take_turn(other, [
-    "Show my cards",
-    css(`[aria-label="Egg 15"]:nth-child(5)`),
-    "Crack",
-    css(".way"),
-  ])
-  one.reload()
-  expect scores(one) == "1 to 2"
+  expect eggs(other) == "15 6 4 6 15 10" and scores(other) == "1 to 2" and cards(other) == ""
+  take_turn(other, ["Show my cards", "Egg 10", "Crack", css(".way")])
+  for tab in [one, other] {
+    expect eggs(tab) == "15 6 4 6 15 2 5" and scores(tab) == "1 to 2"
+    tab.reload()
+    expect eggs(tab) == "15 6 4 6 15 2 5" and scores(tab) == "1 to 2"
+  }
+}
+
+test "a move that's still playing out is dropped when another lands" {
+  (one, other) = (open_game(:person), open_tab("/"))
+  other.click("Show my cards")
+  click_all(one, ["Show my cards", "Card 18", "Egg 9", "Prime egg 2", "Capture"])
+  wait(1s)
+  take_turn(other, ["Egg 15", "Crack", css(".way")])
+  for tab in [one, other] {
+    expect eggs(tab) == "3 5 15 6 4 6" and scores(tab) == "1 to 0"
+    expect prompt(tab) == "Bear's turn. No peeking, Bunny!"
+  }
+}
+
+test "of two moves that land at once, one stands in both tabs" {
+  (one, other) = (open_game(:fox), open_tab("/"))
+  click_all(one, ["Egg 6", "Crack", css(".way")])
+  take_turn(other, ["Egg 15", "Crack", css(".way")])
+  expect eggs(one) is "2 9 3 5 15 2 3" | "2 9 3 5 3 5 6"
+  expect shows_saved_game(one) and shows_saved_game(other)
+}
+
+test "the page takes its turn once, however many tabs are open" {
+  tabs = [open_game(:fox)] + List.filled_by(each(1, 3), _ => open_tab("/"))
+  click_all(tabs[0], ["Card 18", "Egg 9", "Prime egg 2", "Capture"])
+  wait(10s)
+  for tab in tabs {
+    expect news(tab) == "Fennel captured 3 × 5 = 15 and hatched 2 chicks!"
+    expect eggs(tab) == "15 6 4 6 15 10" and scores(tab) == "1 to 2"
+    expect tab.texts(css(".has-turn h2, .pile")) == ["You", "14 cards left"]
+  }
+}
+
+test "a new game appears in another tab, which drops its picks and covers the cards" {
+  (one, other) = (open_game(:fox), open_tab("/"))
+  click_all(other, ["Card 18", "Egg 9"])
+  click_all(one, ["Menu", "Two players", "New game"])
+  expect eggs(other) == eggs(one) and cards(other) == ""
+  other.click("Show my cards")
+  expect equation(other) == "? × ? = ?"
+}
+
+test "a tab that shows the menu stays there, and offers the shared game" {
+  (one, other) = (open_tab("/"), open_tab("/"))
+  click_all(one, ["Two players", "Let's play!", "Turn sound off", "Show my cards"])
+  follow_hint(one)
+  wait(2s)
+  expect other.texts(css(".start button")) == ["Carry on", "New game"]
+  other.click("Carry on")
+  expect saved_in(one).moves.size == 1 and other.screen() == one.screen()
+}
+
+test "a tab that missed a move drops its own, and catches up" {
+  tab = open_game(:person)
+  miss_a_move(tab)
+  saved = saved_in(tab)
+  take_turn(tab, ["Show my cards", "Egg 15", "Crack", css(".way")])
+  expect saved_in(tab) == saved and shows_saved_game(tab)
+}
+
+test "a tab that's shown again catches up, and the page thinks afresh" {
+  tab = open_game(:fox)
+  take_turn(tab, ["Card 18", "Egg 9", "Prime egg 2", "Capture"])
+  wait(1500ms)
+  tab.hide()
+  miss_a_move(tab)
+  miss_a_move(tab)
+  tab.show()
+  expect shows_saved_game(tab) and equation(tab) == "? × ? = ?"
+  reply = choose_move(saved_game(tab).sight(:second), :sly)
+  wait(10s)
+  expect saved_in(tab).moves[3..] == [reply]
+}
+
+test "a game outlasts its save being removed or damaged" {
+  tab = open_game(:person)
+  take_turn(tab, ["Show my cards", "Card 18", "Egg 9", "Prime egg 2", "Capture"])
+  illegal = `{"rival":"fox","level":"small","seed":0,"moves":[{"crack":[0,2]}]}`
+  tab.store(:local, "game", each(some(illegal), some("nonsense"), none))
+  take_turn(tab, ["Show my cards", "Card 15", "Prime egg 3", "Prime egg 5", "Capture"])
+  tab.reload()
+  expect scores(tab) == "1 to 2"
 }
 
 fn saved_game(tab: BrowserTab) -> Game { saved_in(tab).replay() else panic("the save is spoiled") }
@@ -42,15 +127,12 @@ fn miss_a_move(tab: BrowserTab) {
 
 type Step = move | pause | long_pause | reload | miss
 
-test "whatever two tabs do, no saved move is undone, and they show the saved game" (
-  rival: Rival,
-  steps: [(Bool, Step); 10],
-) {
+test "whatever two tabs do, no saved move is undone, and they show the saved game" {
   set_time_limit(120s)
-  tabs = [open_game(rival), open_tab("/")]
-  var may_be_behind = false
-  for (is_second, step) in steps {
-    tab = tabs[Int(is_second)]
+  tabs = [open_game(each(Rival.duck, Rival.fox, Rival.person)), open_tab("/")]
+  var rng = random.new(each(0..5)), may_be_behind = false
+  for _ in 0..20 {
+    (tab, step) = (tabs[rng.below(2)], Step.all[rng.below(Step.all.size)])
     before = saved_in(tab)
     match step {
       :move => {

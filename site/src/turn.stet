@@ -1,4 +1,6 @@
 // The turn that's being taken: what has been picked so far, and what the page says about it.
+import storage
+import tab
 import ./cast { Rival }
 import ./game { Deed }
 import ./levels { Level }
@@ -46,6 +48,21 @@ fn usual_prompt() -> Text {
 pub fn start_game(rival: Rival, level: Level) {
   perform.stop()
   session.deal(rival, level)
+  begin()
+}
+
+live other_tabs = storage.watch("game", on.outside_change: follow_other_tabs())
+
+// A tab that the browser has frozen hears nothing, so it looks for itself when it's shown again.
+task follow_when_shown {
+  run while tab.visible
+
+  follow_other_tabs()
+}
+
+fn follow_other_tabs() {
+  if not session.catch_up() { return }
+  perform.stop()
   begin()
 }
 
@@ -167,6 +184,7 @@ pub fn hint() {
 // The page takes its turn slowly enough for a child to follow.
 task take_pages_turn {
   run while session.is_on_board and session.is_pages_turn and @stage is not :showing(_)
+  restart on session.game
 
   style = session.rival.style else return
   await sleep(1s)

@@ -63,13 +63,6 @@ test "a game goes on when it can't be saved" {
   expect tab.texts(css(".score")) == ["1 chick", "2 chicks"]
 }
 
-test "two tabs that move at once each keep their own game" {
-  (one, other) = (open_game(:fox), open_tab("/"))
-  click_all(one, ["Card 18", "Egg 9", "Prime egg 2", "Capture"])
-  take_turn(other, ["Egg 15", "Crack", css(".way")])
-  expect eggs(one) == "3 5 15 6 4 6" and eggs(other) == "2 9 3 5 3 5 6"
-}
-
 test "Enter on a choice in the menu doesn't throw the game away" {
   tab = open_game(:person)
   take_turn(tab, ["Show my cards", "Card 18", "Egg 9", "Prime egg 2", "Capture"])
