@@ -1,8 +1,10 @@
 import ./art/scenery { Scenery }
 import ./game { Game }
+import ./noises
 import ./session
 import ./speaker { Speaker, WebAudio }
 import ./views/board { Board }
+import ./views/question { Question }
 import ./views/results { Results }
 import ./views/welcome { Welcome }
 
@@ -10,6 +12,10 @@ with Speaker = WebAudio {}
 
 // No handler or task plays a move that it hasn't seen accepted in a preview.
 claim before session.play(move) { Game.preview(move: move) returned some(_) }
+
+// Nothing else saves a game. The first two go by Record's rules, and the third by the question.
+claim never uses Storage.set except [session.play, session.deal, session.start_over, noises.toggle_mute]
+claim never uses session.start_over except [Question]
 
 view Page() {
   <div class="farm light">
@@ -21,5 +27,6 @@ view Page() {
     } else {
       <Board/>
     }
+    if session.is_asking { <Question/> }
   </div>
 }

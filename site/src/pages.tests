@@ -41,6 +41,16 @@ pub fn saved_in(tab: BrowserTab) -> Record {
   json.decode<Record>(tab.stored(:local, "game") else "")
 }
 
+pub fn saved_game(tab: BrowserTab) -> Game { saved_in(tab).replay() else panic("the save is spoiled") }
+
+// Saves a move that the tab doesn't hear of, as if it had been frozen.
+pub fn miss_a_move(tab: BrowserTab) {
+  game = saved_game(tab)
+  var saved = saved_in(tab)
+  saved.moves.push(choose_move(game.sight(game.to_move), :sly))
+  tab.store(:local, "game", json.encode(saved), is_heard: false)
+}
+
 pub fn eggs(tab: BrowserTab) -> Text { tab.texts(css(".egg")).join(" ") }
 pub fn cards(tab: BrowserTab) -> Text { tab.texts(css(".hand button.playing-card")).join(" ") }
 pub fn equation(tab: BrowserTab) -> Text { tab.texts(css(".equation")).join(" ") }

@@ -11,7 +11,7 @@ pub data Record is Json { rival: Rival, level: Level, seed: Int, moves: List<Mov
 pub const no_game = Record { rival: :duck, level: :small, seed: -1 }
 
 // Why the save was left as it was.
-pub type Conflict = fallen_behind
+pub type Conflict = fallen_behind | under_way
 
 // This is none if one of the moves isn't allowed.
 pub fn Record.replay(self) -> Game? {
@@ -40,6 +40,18 @@ pub fn Record.add_move(edit self, seen: Record, move: Move) {
   if self != seen and @has_game() { fail Conflict.fallen_behind }
   self = seen
   @moves.push(move)
+}
+
+// Puts a new deal in the save, unless that would lose a game that's under way.
+pub fn Record.give_way_to(edit self, dealt: Record) {
+  claim fails == (old @replay() is some(game) and old @moves.size > 0 and game.cards_left() > 0)
+  claim if fails { identical(self, old self) } else { self == dealt }
+
+  if not @moves.is_empty() and @replay() is some(game) and not game.is_over() {
+    fail Conflict.under_way
+  }
+
+  self = dealt
 }
 
 spec fn is_same_deal(one: Record, other: Record) -> Bool {

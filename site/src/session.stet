@@ -12,7 +12,8 @@ var record = if @saved.value.has_game() { @saved.value } else { no_game }
 pub var game = @record.replay() else panic("the record was just replayed")
 
 // What the menu offers is settled as it opens, since the last move may still land behind it.
-type Screen = board | menu(can_carry_on: Bool)
+// The question is drawn over the menu, and holds the deal that's waiting for an answer.
+type Screen = board | menu(can_carry_on: Bool) | question(dealt: Record)
 
 var screen: Screen = if @record == no_game { :menu(false) } else { :board }
 
@@ -21,7 +22,8 @@ tested claim @record.replay() == @game
 
 pub live rival = @record.rival
 pub live is_on_board = @screen == :board
-pub live can_carry_on = @screen == :menu(true)
+pub live is_asking = @screen is :question(_)
+pub live can_carry_on = @screen == :menu(true) or @is_asking
 pub live is_pages_turn = @rival != :person and @game.to_move == :second and not @game.is_over()
 
 // The player whose cards are on the screen.
@@ -32,11 +34,29 @@ pub fn name_at(seat: Seat) -> Text { @rival.name_at(seat) }
 pub fn open_menu() { @screen = :menu(not @game.is_over()) }
 pub fn open_board() { @screen = :board }
 
-pub fn deal(against: Rival, level: Level) {
-  @record = Record { rival: against, level, seed: Random.below(1_000_000_000) }
-  @game = Game(level, @record.seed)
-  @saved.set(@record)
+// If the shared game is under way, this asks first, and returns false.
+pub fn deal(against: Rival, level: Level) -> Bool {
+  dealt = Record { rival: against, level, seed: Random.below(1_000_000_000) }
+  @saved.change(it => it.give_way_to(dealt)) catch _ {
+    @screen = :question(dealt)
+    return false
+  }
+
+  load(dealt)
   open_board()
+  true
+}
+
+pub fn start_over() {
+  :question(dealt) = @screen else panic("nobody was asked")
+  @saved.set(dealt)
+  load(dealt)
+  open_board()
+}
+
+fn load(shared: Record) {
+  @record = shared
+  @game = shared.replay() else panic("only a record that has a game is loaded")
 }
 
 // The move has to be one that the game allows. It's dropped if another tab has changed the game.
@@ -51,8 +71,7 @@ pub fn play(move: Move) {
 pub fn catch_up() -> Bool {
   @saved.read_again()
   if @saved.value == @record or not @saved.value.has_game() { return false }
-  @record = @saved.value
-  @game = @record.replay() else panic("the record was just replayed")
+  load(@saved.value)
   if @screen == :menu(false) { open_menu() }
   true
 }

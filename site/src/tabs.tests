@@ -2,10 +2,9 @@ import json
 import random
 import test_tabs { BrowserTab, css, open_tab, wait }
 import ./cast { Rival }
-import ./game { Game }
 import ./pages {
-  cards, click_all, eggs, equation, news, prompt, follow_hint, open_game, saved_in, scores,
-  take_turn,
+  cards, click_all, eggs, equation, miss_a_move, news, saved_game, prompt, follow_hint, open_game,
+  saved_in, scores, take_turn,
 }
 import ./strategy { choose_move }
 
@@ -72,6 +71,8 @@ test "a tab that shows the menu stays there, and offers the shared game" {
   expect other.texts(css(".start button")) == ["Carry on", "New game"]
   other.click("Carry on")
   expect saved_in(one).moves.size == 1 and other.screen() == one.screen()
+  click_all(other, ["Menu", "New game"])
+  expect other.is_visible("Start over") and saved_in(one).moves.size == 1
 }
 
 test "a tab that missed a move drops its own, and catches up" {
@@ -106,8 +107,6 @@ test "a game outlasts its save being removed or damaged" {
   expect scores(tab) == "1 to 2"
 }
 
-fn saved_game(tab: BrowserTab) -> Game { saved_in(tab).replay() else panic("the save is spoiled") }
-
 fn shows_saved_game(tab: BrowserTab) -> Bool {
   game = saved_game(tab)
 
@@ -115,14 +114,6 @@ fn shows_saved_game(tab: BrowserTab) -> Bool {
   numbers = tab.texts(css(".egg")).map(pieces => "{pieces.cut(' ').0}")
   numbers == game.nest.eggs.map(egg => "{egg.number}")
     and scores(tab) == "{game.brood(:first).size} to {game.brood(:second).size}"
-}
-
-// Saves a move that the tab doesn't hear of, as if it had been frozen.
-fn miss_a_move(tab: BrowserTab) {
-  game = saved_game(tab)
-  var saved = saved_in(tab)
-  saved.moves.push(choose_move(game.sight(game.to_move), :sly))
-  tab.store(:local, "game", json.encode(saved), is_heard: false)
 }
 
 type Step = move | pause | long_pause | reload | miss

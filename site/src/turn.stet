@@ -46,9 +46,12 @@ fn usual_prompt() -> Text {
 }
 
 pub fn start_game(rival: Rival, level: Level) {
-  perform.stop()
-  session.deal(rival, level)
-  begin()
+  if session.deal(rival, level) { abandon() } else { follow_other_tabs() }
+}
+
+pub fn start_over() {
+  session.start_over()
+  abandon()
 }
 
 live other_tabs = storage.watch("game", on.outside_change: follow_other_tabs())
@@ -61,7 +64,10 @@ task follow_when_shown {
 }
 
 fn follow_other_tabs() {
-  if not session.catch_up() { return }
+  if session.catch_up() { abandon() }
+}
+
+fn abandon() {
   perform.stop()
   begin()
 }

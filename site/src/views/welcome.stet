@@ -7,6 +7,7 @@ import ../levels { Level }
 import ../session
 import ../turn
 import ./lessons { Lessons }
+import ./question
 
 pub view Welcome() {
   var rival = session.rival
@@ -29,7 +30,11 @@ pub view Welcome() {
       <div class="start">
         if session.can_carry_on {
           <button class="chunky go" autofocus>"Carry on"</button>
-          <button type="button" class="chunky" on.click={turn.start_game(@rival, @level)}>
+          <button type="button" class="chunky" on.click={
+            is_by_key = event.click_count == 0
+            if is_by_key { question.sit_out_double_press() }
+            turn.start_game(@rival, @level)
+          }>
             "New game"
           </button>
         } else {

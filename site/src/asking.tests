@@ -1,0 +1,85 @@
+import json
+import test_tabs { BrowserTab, css, open_tab, wait }
+import ./pages { click_all, first_record, open_game, open_saved, saved_in, scores, take_turn }
+import ./record { Record }
+
+with test_tabs
+
+const question = "Start a new game? This one will be lost."
+
+// Bunny has captured 9 × 2 with the 18.
+const under_way = Record { rival: :person, level: :small, seed: 0, moves: [:capture(1, [1, 0])] }
+
+fn is_back_at_game(tab: BrowserTab) -> Bool {
+  not tab.is_visible(question) and scores(tab) == "1 to 0" and saved_in(tab) == under_way
+}
+
+test "a game with no move is replaced without asking" {
+  tab = open_game(:person)
+  click_all(tab, ["Menu", "New game"])
+  expect scores(tab) == "0 to 0" and saved_in(tab).seed != 0
+}
+
+test "New game asks first, and Keep playing, Enter or Escape goes back to the game" {
+  tab = open_saved(under_way)
+  click_all(tab, ["Menu", "New game"])
+  expect tab.is_visible(question) and tab.is_focused("Keep playing")
+  answer = each("click", "enter", "escape")
+  if answer == "click" { tab.click("Keep playing") } else { tab.press(answer) }
+  expect is_back_at_game(tab)
+}
+
+test "Start over deals the rival and level that were chosen" {
+  tab = open_saved(under_way)
+  click_all(tab, ["Menu", "Fennel", "Jumbo", "New game", "Start over"])
+  expect scores(tab) == "0 to 0" and tab.texts(css(".coop h2")) == ["You", "Fennel"]
+  expect saved_in(tab).level == :jumbo and not tab.is_visible(question)
+}
+
+test "a double click on New game doesn't answer the question" {
+  (width, height) = each((360, 640), (360, 900), (740, 360), (1280, 800))
+  tab = open_saved(under_way)
+  tab.resize(width, height)
+  tab.click("Menu")
+  wait(1s)
+  tab.double_click("New game")
+  wait(1s)
+  expect tab.is_visible(question) and tab.is_focused("Keep playing")
+}
+
+test "nor does a double press of a key" {
+  key = each("enter", "space")
+  tab = open_saved(under_way)
+  tab.click("Menu")
+  tab.press_in("New game", key)
+  wait(200ms)
+  tab.press(key)
+  wait(1s)
+  expect tab.is_visible(question)
+  tab.press(key)
+  expect is_back_at_game(tab)
+}
+
+test "a tab that hasn't heard of the game under way still asks" {
+  control = each("Let's play!", "New game", "Play again")
+  tab = match control {
+    "New game" => open_game(:fox)
+    "Play again" => open_saved(first_record(:fox, :small, game => game.is_over()))
+    else => open_tab("/")
+  }
+
+  if control == "New game" { tab.click("Menu") }
+  tab.store(:local, "game", json.encode(under_way), is_heard: false)
+  tab.click(control)
+  expect tab.is_visible(question)
+  tab.click("Keep playing")
+  expect is_back_at_game(tab)
+}
+
+test "the question stays while another tab moves" {
+  (one, other) = (open_saved(under_way), open_tab("/"))
+  click_all(other, ["Menu", "New game"])
+  take_turn(one, ["Show my cards", "Card 15", "Prime egg 3", "Prime egg 5", "Capture"])
+  other.click("Keep playing")
+  expect scores(other) == "1 to 2"
+}
