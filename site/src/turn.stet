@@ -12,19 +12,22 @@ import ./session
 import ./strategy { choose_move }
 import ./words
 
-// When two people share the screen, each turn starts with the cards covered.
-pub type Stage = covered | picking | splitting(Egg) | showing(Deed)
+pub type Stage = picking | splitting(Egg) | showing(Deed)
 
-pub var stage = first_stage()
+pub var stage = Stage.picking
 pub var picked_slot: Slot? = none
 pub var picked_ids: List<Int> = []
 var has_had_hint = false
+
+// When two people share the screen, the cards are covered at each turn, and by the menu.
+var has_asked_for_cards = false
+pub live is_covered = session.rival == :person and not @has_asked_for_cards
 
 // This is shown in place of the usual prompt, until the player does something else.
 var notice: Text? = none
 
 pub live can_pick =
-  (@stage is :picking | :splitting(_)) and not session.is_pages_turn and not session.game.is_over()
+  (@stage is :picking | :splitting(_)) and not @is_covered and not session.is_pages_turn and not session.game.is_over()
 
 live hand = session.game.hand(session.game.to_move)
 pub live sight = session.game.sight(session.game.to_move)
@@ -36,7 +39,7 @@ pub live prompt = @notice else usual_prompt()
 fn usual_prompt() -> Text {
   other = session.name_at(session.game.to_move.other())
   match @stage {
-    :covered => "{session.name_at(session.game.to_move)}'s turn. No peeking, {other}!"
+    :picking if @is_covered => "{session.name_at(session.game.to_move)}'s turn. No peeking, {other}!"
     :picking if session.is_pages_turn => "{session.rival.title} is thinking…"
     :picking if @must_lay => "Nothing to capture or crack! Pick a card to lay as an egg."
     :picking => "Pick a card and eggs that multiply to make it, or crack an egg."
@@ -77,11 +80,18 @@ fn begin() {
   @picked_ids = []
   @notice = none
   @has_had_hint = false
-  @stage = first_stage()
+  @has_asked_for_cards = false
+  @stage = :picking
 }
 
-fn first_stage() -> Stage {
-  if session.rival == :person { :covered } else { :picking }
+pub fn show_cards() { @has_asked_for_cards = true }
+
+pub fn open_menu() {
+  session.open_menu()
+  @has_asked_for_cards = false
+
+  // A hint or a wrong try would give a card away.
+  if @is_covered and not perform.running { begin() }
 }
 
 pub fn go_to_picking() {

@@ -4,8 +4,8 @@ import ./splits { Splits }
 
 pub view Bench() {
   <section class="bench" aria-label="Your move" tabindex="-1">
-    if turn.stage == :covered {
-      <button class="chunky go" autofocus on.click={turn.go_to_picking()}>"Show my cards"</button>
+    if turn.is_covered and turn.stage == :picking {
+      <button class="chunky go" autofocus on.click={turn.show_cards()}>"Show my cards"</button>
     } else if turn.stage is :splitting(egg) {
       <Splits egg={egg}/>
     } else {

@@ -20,7 +20,7 @@ pub view Board() {
       >
         <Icon name={if noises.is_muted { icons.volume_x } else { icons.volume_2 }}/>
       </button>
-      <button on.click={session.open_menu()}><Icon name={icons.house}/>"Menu"</button>
+      <button on.click={turn.open_menu()}><Icon name={icons.house}/>"Menu"</button>
     </header>
     <Coop seat={:first}/>
     <Coop seat={:second}/>

@@ -6,7 +6,7 @@ import ../turn
 pub view HandView() {
   <section class="hand" aria-label="Hand">
     for slot, card in session.game.hand(session.viewer) key slot {
-      if turn.stage == :covered {
+      if turn.is_covered {
         <div class="playing-card face-down"></div>
       } else {
         <Card key={card} card={card} place={slot}/>

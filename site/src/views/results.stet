@@ -24,7 +24,7 @@ pub view Results() {
       <button class="chunky go" on.click={turn.start_game(session.rival, session.game.level)}>
         "Play again"
       </button>
-      <button class="chunky" on.click={session.open_menu()}>"Menu"</button>
+      <button class="chunky" on.click={turn.open_menu()}>"Menu"</button>
     </div>
   </main>
 }
