@@ -1,7 +1,7 @@
 import test_tabs { css }
-import ./moves { Move, is_stuck }
+import ./moves { Move }
 import ./pages {
-  cards, click_all, eggs, equation, first_record, news, open_game, open_saved, prompt, take_turn,
+  cards, click_all, eggs, equation, open_stuck, news, open_game, open_saved, prompt, take_turn,
 }
 import ./record { Record }
 
@@ -54,13 +54,7 @@ test "a player can think better of a crack" {
 }
 
 test "a player who is stuck lays a card as an egg" {
-  tab = open_saved(
-    first_record(
-      :fox,
-      :jumbo,
-      game => game.to_move == :first and is_stuck(game.hand(:first), game.nest.eggs),
-    )
-  )
+  tab = open_stuck(:fox, :first)
   expect eggs(tab) == "3 5 5 2 3 3 3 3 7 3" and cards(tab) == "60 28 132 108"
   expect prompt(tab) == "Nothing to capture or crack! Pick a card to lay as an egg."
   tab.click("Lay an egg")

@@ -1,20 +1,7 @@
-import test_tabs { BrowserTab, css, wait }
-import ./cast { Rival }
-import ./game { Seat }
-import ./moves { is_stuck }
-import ./pages { cards, click_all, eggs, first_record, news, open_saved, prompt, take_turn }
+import test_tabs { css, wait }
+import ./pages { cards, click_all, eggs, news, open_stuck, prompt, take_turn }
 
 with test_tabs
-
-fn open_stuck(rival: Rival, seat: Seat) -> BrowserTab {
-  open_saved(
-    first_record(
-      rival,
-      :jumbo,
-      game => game.to_move == seat and is_stuck(game.hand(seat), game.nest.eggs),
-    )
-  )
-}
 
 test "a hint picks a card to lay" {
   tab = open_stuck(:fox, :first)

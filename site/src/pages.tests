@@ -2,7 +2,7 @@
 import json
 import test_tabs { BrowserTab, css, open_blank_tab, wait }
 import ./cast { Rival }
-import ./game { Game }
+import ./game { Game, Seat }
 import ./levels { Level }
 import ./record { Record }
 import ./strategy { choose_move }
@@ -20,6 +20,15 @@ pub fn open_saved(saved: Record) -> BrowserTab {
 // 24, 18, 12, 9 and 15, 6, 12, 8, and the pile begins with 25, 8 and 30.
 pub fn open_game(rival: Rival) -> BrowserTab {
   open_saved(Record { rival, level: :small, seed: 0 })
+}
+
+const stuck_save: [u8] = embed "saves/stuck.json"
+
+// In this Jumbo game, the first player is stuck after 14 moves, and the second after the last.
+pub fn open_stuck(rival: Rival, seat: Seat) -> BrowserTab {
+  var saved = Record { ..json.decode<Record>(stuck_save), rival }
+  if seat == :first { saved.moves.truncate(14) }
+  open_saved(saved)
 }
 
 // Lets the page play both sides of one deal after another, until it comes to a wanted position.

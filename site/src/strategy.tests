@@ -88,3 +88,22 @@ test "only an eager player cracks an egg into the one that beats them" {
   expect choose_move(behind, :eager) == :crack(0, 4)
   expect choose_move(Sight { ..behind, unseen: [9; 6] }, :sly) == :crack(0, 4)
 }
+
+// These totals were recorded from the page as it was, and almost any other choice changes them.
+test "the sly style, which Fennel and the hints use, chooses as it always has" {
+  var totals = List<(Int, Int, Int)>()
+  for level in Level.all {
+    var turns = 0, first = 0, second = 0
+    for seed in 0..30 {
+      var game = Game(level, seed)
+      while not game.is_over() { game.play(choose_move(game.sight(game.to_move), :sly)) }
+      turns += game.turns.size
+      first += game.brood(:first).size
+      second += game.brood(:second).size
+    }
+
+    totals.push((turns, first, second))
+  }
+
+  expect totals == [(719, 289, 228), (768, 344, 271), (763, 301, 353)]
+}
