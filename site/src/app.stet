@@ -14,7 +14,13 @@ with Speaker = WebAudio {}
 claim before session.play(move) { Game.preview(move: move) returned some(_) }
 
 // Nothing else saves a game. The first two go by Record's rules, and the third by the question.
-claim never uses Storage.set except [session.play, session.deal, session.start_over, noises.toggle_mute]
+claim never uses Storage.set except [
+  session.play,
+  session.deal,
+  session.start_over,
+  noises.toggle_mute,
+]
+
 claim never uses session.start_over except [Question]
 
 view Page() {

@@ -49,8 +49,13 @@ test "the results name the larger brood, and list each player's own multiplicati
 }
 
 test "a game that ends behind the menu still shows who won" {
-  var saved =
-    first_record(:duck, :small, game => game.winner() == :first and game.to_move == :first)
+  var saved = first_record(
+    :duck,
+    :small,
+    game => game.winner() == :first
+      and game.to_move == :first
+      and game.turns.last()?.deed is some(:captured(_, _)),
+  )
   _ = saved.moves.pop()
   tab = open_saved(saved)
   expect becomes_true(5s, () => prompt(tab) == "It's a match!")

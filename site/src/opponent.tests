@@ -57,10 +57,14 @@ test "the page says how it judged a crack" {
   expect becomes_true(3s, () => equation(tab) == "20 = 2 × 10")
 }
 
-test "Fennel pounces on a gift of three eggs, and Dot finds only two" {
-  (rival, brood) = each((Rival.fox, "2 2 3"), (Rival.duck, "3 5"))
+test "Fennel pounces on a gift of three eggs, and Dot overlooks even two chicks" {
+  (rival, brood, report) = each(
+    (Rival.fox, "2 2 3", "Fennel captured 2 × 2 × 3 = 12 and hatched 3 chicks!"),
+    (Rival.duck, "", "Dot captured the 15, but only primes hatch."),
+  )
   tab = open_game(rival)
   take_turn(tab, ["Egg 6", "Crack", css(".way")])
   wait(10s)
   expect tab.texts(css(".coop.second .chick")).sorted().join(" ") == brood
+  expect news(tab) == report
 }

@@ -50,7 +50,9 @@ pub fn saved_in(tab: BrowserTab) -> Record {
   json.decode<Record>(tab.stored(:local, "game") else "")
 }
 
-pub fn saved_game(tab: BrowserTab) -> Game { saved_in(tab).replay() else panic("the save is spoiled") }
+pub fn saved_game(tab: BrowserTab) -> Game {
+  saved_in(tab).replay() else panic("the save is spoiled")
+}
 
 // Saves a move that the tab doesn't hear of, as if it had been frozen.
 pub fn miss_a_move(tab: BrowserTab) {

@@ -4,11 +4,12 @@ import ./nest { Nest, chicks_in, id_after }
 import ./numbers { Number }
 import ./risk { Sight, chance_of_holding, expected_gift, most_chicks }
 
+// A player overlooks a capture of more eggs than their largest group, or chicks than their haul.
 // Caution is how much a chick for the other player counts, against one of your own.
 // Dread is how many chicks it's worth to keep them from winning with their next move.
-pub table Style | largest_group: Int | caution: F64 | dread: F64 {
-  eager         | 2                  | 0.4          | 0.0
-  sly           | 7                  | 1.0          | 50.0
+pub table Style | largest_group: Int | largest_haul: Int | caution: F64 | dread: F64 {
+  eager         | 2                  | 1                 | 0.4          | 0.0
+  sly           | 7                  | 7                 | 1.0          | 50.0
 }
 
 // A chick that's only prepared counts for half, since the other player moves first.
@@ -26,17 +27,20 @@ pub fn choose_move(sight: Sight, style: Style) -> Move {
   claim terminates
 
   choices = legal_moves(sight.hand, sight.nest.eggs)
-  ranks = choices.map(move => (style.notices(move), score(sight, move, style)))
+  ranks = choices.map(move => rank_of(sight, move, style))
   choices[ranks.find_max_by(rank => rank) else panic("there is always a legal move")]
 }
 
-fn Style.notices(self, move: Move) -> Bool {
-  :capture(_, ids) = move else return true
-  ids.size <= @largest_group
+// A player who is left with only moves that they overlook takes as few extra chicks as they can.
+fn rank_of(sight: Sight, move: Move, style: Style) -> (Bool, Int, F64) {
+  after = imagine(sight, move) catch _ { panic("a legal move was refused") }
+  group = if move is :capture(_, ids) { ids.size } else { 0 }
+  extra_chicks = max(after.hatched - style.largest_haul, 0)
+  is_noticed = group <= style.largest_group and extra_chicks == 0
+  (is_noticed, -extra_chicks, score(sight, after, style))
 }
 
-fn score(sight: Sight, move: Move, style: Style) -> F64 {
-  after = imagine(sight, move) catch _ { panic("a legal move was refused") }
+fn score(sight: Sight, after: Outlook, style: Style) -> F64 {
   draws_last_card = after.kept.size < hand_size and sight.has_one_card_left()
   if draws_last_card { return final_chick * (F64(sight.lead) + F64(after.hatched)) }
 

@@ -1,3 +1,4 @@
+import random
 import ./game { Game, Seat }
 import ./helpers { nest_of }
 import ./levels { Level }
@@ -28,6 +29,47 @@ test "an eager player overlooks a group of three" {
   sight = Sight { nest: nest_of([2, 2, 3, 4]), hand: [12, 49, 49, 49], unseen: [25; 6] }
   expect choose_move(sight, :sly) == :capture(0, [0, 1, 2])
   expect choose_move(sight, :eager) != :capture(0, [0, 1, 2])
+}
+
+test "an eager player hatches one chick at a time, or else as few as she can" {
+  sight = Sight { nest: nest_of([3, 5, 4]), hand: [15, 12, 49, 49], unseen: [49; 6] }
+  expect choose_move(sight, :sly) == :capture(0, [0, 1])
+  expect choose_move(Sight { ..sight, hand: [15, 49, 49, 49] }, :eager) == :crack(2, 2)
+
+  primes = Sight { ..sight, nest: nest_of([2, 2, 3, 5]) }
+  expect choose_move(primes, :sly) == :capture(1, [0, 1, 2])
+  expect choose_move(primes, :eager) == :capture(0, [2, 3])
+}
+
+fn beginners_choices(game: Game) -> List<Move> {
+  choices = legal_moves(game.hand(game.to_move), game.nest.eggs)
+  captures = choices.filter(move => move is :capture(_, ids) and ids.size <= 2)
+  cracks = choices.filter(move => move is :crack(_, _))
+  if not captures.is_empty() { captures } else if not cracks.is_empty() { cracks } else { choices }
+}
+
+test "a beginner wins at least half of 500 games, but Dot wins one in twenty, and cracks eggs" {
+  set_time_limit(120s)
+  level = each(Level.small, Level.medium, Level.jumbo)
+  var rng = random.new(1), wins = 0, losses = 0, cracks = 0
+  for seed in 0..500 {
+    var game = Game(level, seed)
+    while not game.is_over() {
+      if game.to_move == :first {
+        choices = beginners_choices(game)
+        game.play(choices[rng.below(choices.size)])
+      } else {
+        game.play(choose_move(game.sight(:second), :eager))
+      }
+    }
+
+    wins += Int(game.winner() == :first)
+    losses += Int(game.winner() == :second)
+    cracks += game.turns.count(turn => turn.seat == :second and turn.deed is :cracked(_, _))
+  }
+
+  expect wins >= 250 and losses >= 25
+  expect cracks >= 500
 }
 
 test "a player draws the last card to win, and not to lose" {

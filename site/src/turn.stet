@@ -26,8 +26,10 @@ pub live is_covered = session.rival == :person and not @has_asked_for_cards
 // This is shown in place of the usual prompt, until the player does something else.
 var notice: Text? = none
 
-pub live can_pick =
-  (@stage is :picking | :splitting(_)) and not @is_covered and not session.is_pages_turn and not session.game.is_over()
+pub live can_pick = (@stage is :picking | :splitting(_))
+  and not @is_covered
+  and not session.is_pages_turn
+  and not session.game.is_over()
 
 live hand = session.game.hand(session.game.to_move)
 pub live sight = session.game.sight(session.game.to_move)
@@ -39,7 +41,8 @@ pub live prompt = @notice else usual_prompt()
 fn usual_prompt() -> Text {
   other = session.name_at(session.game.to_move.other())
   match @stage {
-    :picking if @is_covered => "{session.name_at(session.game.to_move)}'s turn. No peeking, {other}!"
+    :picking if @is_covered =>
+      "{session.name_at(session.game.to_move)}'s turn. No peeking, {other}!"
     :picking if session.is_pages_turn => "{session.rival.title} is thinking…"
     :picking if @must_lay => "Nothing to capture or crack! Pick a card to lay as an egg."
     :picking => "Pick a card and eggs that multiply to make it, or crack an egg."

@@ -30,11 +30,15 @@ pub view Welcome() {
       <div class="start">
         if session.can_carry_on {
           <button class="chunky go" autofocus>"Carry on"</button>
-          <button type="button" class="chunky" on.click={
-            is_by_key = event.click_count == 0
-            if is_by_key { question.sit_out_double_press() }
-            turn.start_game(@rival, @level)
-          }>
+          <button
+            type="button"
+            class="chunky"
+            on.click={
+              is_by_key = event.click_count == 0
+              if is_by_key { question.sit_out_double_press() }
+              turn.start_game(@rival, @level)
+            }
+          >
             "New game"
           </button>
         } else {
