@@ -24,6 +24,17 @@ test "a wrong product is explained, costs nothing and can be put right" {
   expect news(tab) == "You captured 3 × 6 = 18 and hatched 1 chick!"
 }
 
+test "once a capture is refused, the strip says that the two sides differ" {
+  tab = open_game(:fox)
+  click_all(tab, ["Card 12", "Egg 9", "Prime egg 3"])
+  expect equation(tab) == "9 × 3 = 12"
+  tab.click("Capture")
+  expect equation(tab) == "9 × 3 ≠ 12"
+  expect prompt(tab) == "9 × 3 makes 27, not 12. Multiply, don't add!"
+  tab.click("Prime egg 3")
+  expect equation(tab) == "9 = 12"
+}
+
 test "a capture that's half made says what's missing" {
   tab = open_game(:fox)
   click_all(tab, ["Card 12", "Capture"])
