@@ -1,3 +1,4 @@
+import random
 import test_tabs { css }
 import ./pages { cards, click_all, eggs, equation, news, open_game, prompt, take_turn }
 
@@ -59,4 +60,28 @@ test "presses are ignored while eggs hatch" {
   expect equation(tab) == "6 × 3 = 18" and tab.count(css(".hatchling")) == 1
   take_turn(tab, ["Capture", "Crack"])
   expect eggs(tab) == "2 9 5 15 4 6" and tab.texts(css(".score")) == ["1 chick", "0 chicks"]
+}
+
+test "the strip has ≠ exactly from a refusal until the picks change" {
+  set_time_limit(120s)
+  presses = [
+    "Card 12", "Card 24", "Egg 9", "Prime egg 3", "Capture", "Capture", "Crack", "Hint", "Menu",
+  ]
+  tab = open_game(:fox)
+  var rng = random.new(each(0..4)), is_refused = false
+  for _ in 0..40 {
+    pressed = presses[rng.below(presses.size)]
+    picks = equation(tab).replace("≠", "=")
+    tab.click(pressed)
+    for way_back in ["Back", "Carry on"] {
+      if tab.is_visible(way_back) { tab.click(way_back) }
+    }
+
+    if equation(tab).replace("≠", "=") != picks { is_refused = false }
+    if pressed == "Capture" {
+      is_refused = not picks.contains("?") and prompt(tab) != "It's a match!"
+    }
+
+    expect equation(tab).contains("≠") == is_refused
+  }
 }
