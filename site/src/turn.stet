@@ -19,6 +19,9 @@ pub var picked_slot: Slot? = none
 pub var picked_ids: List<Int> = []
 var has_had_hint = false
 
+// Whether Capture has been refused since the picks last changed.
+pub var is_refused = false
+
 // When two people share the screen, the cards are covered at each turn, and by the menu.
 var has_asked_for_cards = false
 pub live is_covered = session.rival == :person and not @has_asked_for_cards
@@ -81,6 +84,7 @@ fn abandon() {
 fn begin() {
   @picked_slot = none
   @picked_ids = []
+  @is_refused = false
   @notice = none
   @has_had_hint = false
   @has_asked_for_cards = false
@@ -105,12 +109,14 @@ pub fn go_to_picking() {
 pub fn pick_card(slot: Slot) {
   if not @can_pick { return }
   @picked_slot = if @picked_slot == slot { none } else { slot }
+  @is_refused = false
   go_to_picking()
 }
 
 pub fn pick_egg(id: Int) {
   if not @can_pick { return }
   if @picked_ids.has(id) { @picked_ids.retain(other => other != id) } else { @picked_ids.push(id) }
+  @is_refused = false
   go_to_picking()
 }
 
@@ -123,6 +129,7 @@ pub fn capture() {
 
   move = Move.capture(slot, @picked_ids)
   if session.game.preview(move) is none {
+    @is_refused = true
     return say(words.wrong_product(numbers_on(@picked_eggs), @hand[slot]))
   }
 
@@ -173,6 +180,7 @@ action perform(move: Move) {
 // Picks a move's card and eggs, as a player would.
 fn point_out(move: Move) {
   go_to_picking()
+  @is_refused = false
   @picked_slot = match move {
     :capture(slot, _) | :lay(slot) => slot
     :crack(_, _) => none

@@ -47,7 +47,7 @@ view Equation() {
     if turn.picked_eggs.is_empty() {
       <span class="factor blank">"?"</span> " × " <span class="factor blank">"?"</span>
     }
-    " = "
+    if turn.is_refused { " ≠ " } else { " = " }
     if turn.picked_card is some(card) {
       <span class="target">"{card}"</span>
     } else {
