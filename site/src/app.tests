@@ -21,7 +21,7 @@ test "moves are made with the sound on, and it stays off once it's turned off" {
 }
 
 test "the whole board fits a phone, a tablet and a laptop" {
-  (width, height) = each((360, 640), (820, 1180), (1366, 650))
+  (width, height) = each((360, 640), (740, 360), (820, 1180), (1366, 650))
   tab = open_game(:fox)
   tab.resize(width, height)
   wait(1s)
