@@ -1,0 +1,82 @@
+import json
+import test_tabs { BoundingBox, BrowserTab, css, wait }
+import ./pages { click_all, open_saved, open_stuck }
+import ./record { Record }
+
+with test_tabs
+
+// The second has the most eggs that turned up in 6,000 Jumbo games.
+const crowded_save: [u8] = embed "saves/crowded.json"
+const fullest_save: [u8] = embed "saves/fullest.json"
+
+table Phone | width: Int | height: Int {
+  sideways  | 740        | 360
+}
+
+fn is_inside(inner: BoundingBox, outer: BoundingBox) -> Bool {
+  outer.x <= inner.x
+    and outer.y <= inner.y
+    and inner.x + inner.width <= outer.x + outer.width
+    and inner.y + inner.height <= outer.y + outer.height
+}
+
+fn are_apart(boxes: [BoundingBox]) -> Bool {
+  boxes.all(box => boxes.count(other => other.overlaps(box)) == 1)
+}
+
+// Nothing has to be scrolled to, nothing covers anything else, and a finger can press each control.
+fn expect_fit(tab: BrowserTab, phone: Phone) {
+  tab.resize(phone.width, phone.height)
+  wait(600ms)
+  window = BoundingBox { x: 0.0, y: 0.0, width: F64(phone.width), height: F64(phone.height) }
+  expect tab.bounding_box(css(".farm")) == window
+  parts = tab.bounding_boxes(css(".board button, .coop, .speech, .equation, .playing-card"))
+  for part in parts { expect is_inside(part, window) }
+  expect are_apart(parts)
+  for control in tab.bounding_boxes(css(".egg, .bench button, .hand button")) {
+    expect control.width >= 36.0 and control.height >= 36.0
+  }
+}
+
+test "a crowded nest fits a phone, however many of its eggs are picked" (phone: Phone) {
+  set_time_limit(120s)
+  (saved, count) = each((crowded_save, 18), (fullest_save, 24))
+  tab = open_saved(json.decode<Record>(saved))
+  expect tab.count(css(".egg")) == count
+  expect_fit(tab, phone)
+  tab.click(css(".hand button:first-child"))
+  for egg in 1..=count {
+    tab.click(css(".egg:nth-child({egg})"))
+    if egg % 4 == 0 or egg == count {
+      tab.click("Capture")
+      expect_fit(tab, phone)
+    }
+  }
+}
+
+test "the ways to crack an 18 fit a phone, with their risks" (phone: Phone) {
+  tab = open_saved(Record { rival: :fox, level: :small, seed: 2 })
+  click_all(tab, ["Egg 18", "Crack"])
+  expect_fit(tab, phone)
+  expect tab.texts(css(".way")) == ["2 × 9 72% risk", "3 × 6 90% risk"]
+}
+
+test "every stage of a turn fits a phone" (phone: Phone) {
+  set_time_limit(120s)
+  tab = open_stuck(:person, :first)
+  expect_fit(tab, phone)
+  for pressed in [
+    "Show my cards", "Card 132", "Lay an egg", "Show my cards", "Prime egg 7", "Crack",
+    "Prime egg 7", "Egg 132", "Crack",
+  ] {
+    tab.click(pressed)
+    expect_fit(tab, phone)
+  }
+
+  // No egg has more ways to crack than this.
+  expect tab.count(css(".way small")) == 5
+  for pressed in ["Back", "Hint", "Hint"] {
+    tab.click(pressed)
+    expect_fit(tab, phone)
+  }
+}
