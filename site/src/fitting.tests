@@ -1,6 +1,6 @@
 import json
 import test_tabs { BoundingBox, BrowserTab, css, wait }
-import ./pages { click_all, open_saved, open_stuck }
+import ./pages { first_record, open_saved, open_stuck }
 import ./record { Record }
 
 with test_tabs
@@ -38,8 +38,16 @@ fn expect_fit(tab: BrowserTab, phone: Phone) {
   }
 }
 
-test "a crowded nest fits a phone, however many of its eggs are picked" (phone: Phone) {
+fn press_and_fit(tab: BrowserTab, phone: Phone, targets: [Str]) {
+  for target in targets {
+    tab.click(target)
+    expect_fit(tab, phone)
+  }
+}
+
+test "a crowded nest fits a phone, however many of its eggs are picked" {
   set_time_limit(120s)
+  phone = Phone.all[each(0..Phone.all.size)]
   (saved, count) = each((crowded_save, 18), (fullest_save, 24))
   tab = open_saved(json.decode<Record>(saved))
   expect tab.count(css(".egg")) == count
@@ -54,29 +62,35 @@ test "a crowded nest fits a phone, however many of its eggs are picked" (phone: 
   }
 }
 
-test "the ways to crack an 18 fit a phone, with their risks" (phone: Phone) {
+test "the ways to crack an 18 fit a phone, with their risks" {
+  phone = Phone.all[each(0..Phone.all.size)]
   tab = open_saved(Record { rival: :fox, level: :small, seed: 2 })
-  click_all(tab, ["Egg 18", "Crack"])
-  expect_fit(tab, phone)
+  press_and_fit(tab, phone, ["Egg 18", "Crack"])
   expect tab.texts(css(".way")) == ["2 × 9 72% risk", "3 × 6 90% risk"]
 }
 
-test "every stage of a turn fits a phone" (phone: Phone) {
+test "so do three ways, which is the most that have dots" {
+  phone = Phone.all[each(0..Phone.all.size)]
+  tab = open_saved(
+    first_record(
+      :fox,
+      :jumbo,
+      game => game.to_move == :first and game.nest.eggs.count(egg => egg.number == 24) == 1,
+    )
+  )
+  press_and_fit(tab, phone, ["Egg 24", "Crack"])
+  expect tab.bounding_boxes(css(".way svg")).size == 3
+}
+
+test "every stage of a turn fits a phone" {
   set_time_limit(120s)
+  phone = Phone.all[each(0..Phone.all.size)]
   tab = open_stuck(:person, :first)
   expect_fit(tab, phone)
-  for pressed in [
-    "Show my cards", "Card 132", "Lay an egg", "Show my cards", "Prime egg 7", "Crack",
-    "Prime egg 7", "Egg 132", "Crack",
-  ] {
-    tab.click(pressed)
-    expect_fit(tab, phone)
-  }
+  press_and_fit(tab, phone, ["Show my cards", "Card 132", "Lay an egg", "Show my cards"])
+  press_and_fit(tab, phone, ["Prime egg 7", "Crack", "Prime egg 7", "Card 44", "Egg 132", "Crack"])
 
   // No egg has more ways to crack than this.
   expect tab.count(css(".way small")) == 5
-  for pressed in ["Back", "Hint", "Hint"] {
-    tab.click(pressed)
-    expect_fit(tab, phone)
-  }
+  press_and_fit(tab, phone, ["Back", "Hint", "Hint"])
 }

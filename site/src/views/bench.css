@@ -66,3 +66,35 @@
     min-height: 7.4rem;
   }
 }
+
+@media (max-width: 52rem) and (max-height: 42rem), (max-height: 30rem) {
+  .bench {
+    min-height: 6.4rem;
+  }
+
+  .equation {
+    min-height: 3rem;
+    padding-inline: 0.5rem;
+    font-size: 1.15rem;
+  }
+
+  /* More than six eggs lose their shells, so that they don't push the hand off the screen. */
+  .equation:has(.factor:nth-child(7)) {
+    gap: 0 0.2em;
+    font-size: 0.85rem;
+    line-height: 1.2;
+
+    & span {
+      min-width: 0;
+      height: auto;
+      padding: 0;
+      border: 0;
+      background: none;
+    }
+  }
+
+  .actions button {
+    min-height: 2.6rem;
+    padding-inline: 0.8rem;
+  }
+}

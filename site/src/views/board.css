@@ -109,3 +109,42 @@ h1 {
     padding-inline: 0.5rem;
   }
 }
+
+@media (max-width: 52rem) and (max-height: 42rem), (max-height: 30rem) {
+  .board {
+    gap: 0.4rem 0.5rem;
+    padding: 0.4rem 0.6rem 0.6rem;
+  }
+
+  header button {
+    min-height: 2.25rem;
+  }
+}
+
+/* A phone that's held sideways has the nest on one side, and the rest of the turn on the other. */
+@media (min-width: 35rem) and (max-height: 30rem) {
+  .board {
+    --card-width: 3rem;
+    grid-template:
+      "first second header" auto
+      "first second news" 1.5rem
+      "middle middle news" auto
+      "middle middle bench" 1fr
+      "middle middle cards" auto
+      / minmax(0, 1fr) minmax(0, 1fr) minmax(18rem, 1.75fr);
+  }
+
+  h1 {
+    font-size: 0.95rem;
+  }
+
+  .speech {
+    min-height: 4.9rem;
+    padding: 0.2rem 0.5rem;
+  }
+
+  .news { font-size: 0.8rem }
+  .prompt { font-size: 0.9rem }
+  .cards { gap: 0.5rem }
+  .hen { display: none }
+}

@@ -42,6 +42,11 @@ span {
   .to-second { --coop: 20vw -30vh }
 }
 
+@media (min-width: 35rem) and (max-height: 30rem) {
+  .to-first { --coop: -12vw -45vh }
+  .to-second { --coop: 12vw -45vh }
+}
+
 @keyframes shake {
   25% { rotate: -7deg }
   75% { rotate: 7deg }

@@ -109,6 +109,6 @@ small {
   .huddled .chick span { width: 1.9rem }
 }
 
-@media (max-width: 52rem) and (max-height: 42rem) {
+@media (max-width: 52rem) and (max-height: 42rem), (max-height: 30rem) {
   .huddled { display: none }
 }

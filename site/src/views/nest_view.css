@@ -39,3 +39,8 @@
   filter: drop-shadow(4px 0 white) drop-shadow(-4px 0 white) drop-shadow(0 4px white)
     drop-shadow(0 -4px white) drop-shadow(0 0 10px #fff3b8);
 }
+
+@media (max-width: 52rem) and (max-height: 42rem), (max-height: 30rem) {
+  .hollow { inset: 11% }
+  .tilt { inset: 2% }
+}

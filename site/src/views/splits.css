@@ -41,7 +41,7 @@ small {
 .some-risk { background: #ffe9a3 }
 .high-risk { background: #ffc9b8 }
 
-@media (max-width: 52rem) {
+@media (max-width: 52rem), (max-height: 30rem) {
   .way {
     grid-template: "dots" "factors" "risk";
     padding: 0.4rem 0.3rem;
@@ -56,4 +56,13 @@ small {
   .splits:has(.way:nth-child(4)) svg {
     display: none;
   }
+}
+
+@media (max-width: 52rem) and (max-height: 42rem), (max-height: 30rem) {
+  .splits { column-gap: 0.3rem }
+  .splits button { padding: 0.15rem 0.5rem }
+  .splits .way { padding-inline: 0.2rem }
+  svg { width: 3.8rem }
+  b { font-size: 1.15rem }
+  small { padding-inline: 0.25rem }
 }
