@@ -94,3 +94,10 @@ test "every stage of a turn fits a phone" {
   expect tab.count(css(".way small")) == 5
   press_and_fit(tab, phone, ["Back", "Hint", "Hint"])
 }
+
+test "a small phone shows the chicks of each brood" {
+  tab = open_saved(json.decode<Record>(crowded_save))
+  tab.resize(360, 640)
+  expect tab.bounding_boxes(css(".coop.first .chick")).size == 5
+  expect tab.bounding_boxes(css(".coop.second .chick")).size == 8
+}
