@@ -1,6 +1,7 @@
 import json
 import test_tabs { BoundingBox, BrowserTab, css, wait }
-import ./pages { first_record, open_saved, open_stuck }
+import ./game { Seat }
+import ./pages { first_record, open_saved, open_stuck, saved_game }
 import ./record { Record }
 
 with test_tabs
@@ -11,6 +12,7 @@ const fullest_save: [u8] = embed "saves/fullest.json"
 
 table Phone | width: Int | height: Int {
   sideways  | 740        | 360
+  upright   | 360        | 640
 }
 
 fn is_inside(inner: BoundingBox, outer: BoundingBox) -> Bool {
@@ -22,6 +24,18 @@ fn is_inside(inner: BoundingBox, outer: BoundingBox) -> Bool {
 
 fn are_apart(boxes: [BoundingBox]) -> Bool {
   boxes.all(box => boxes.count(other => other.overlaps(box)) == 1)
+}
+
+// A coop shows whole chicks, under the line below its score, until there's no room for another.
+fn expect_chicks(tab: BrowserTab, seat: Seat) {
+  coop = tab.bounding_box(css(".coop.{seat.name}"))
+  expect coop.height - tab.bounding_box(css(".coop.{seat.name} header")).height > 24.0
+  hatched = saved_game(tab).brood(seat).size
+  if hatched == 0 { return }
+
+  shown = tab.bounding_boxes(css(".coop.{seat.name} .chick")).filter(chick => chick.overlaps(coop))
+  expect shown.all(chick => is_inside(chick, coop) and chick.width >= 18.0) and are_apart(shown)
+  expect shown.size == hatched or F64(shown.size + 1) * shown[0].width > coop.width
 }
 
 // Nothing has to be scrolled to, nothing covers anything else, and a finger can press each control.
@@ -36,6 +50,9 @@ fn expect_fit(tab: BrowserTab, phone: Phone) {
   for control in tab.bounding_boxes(css(".egg, .bench button, .hand button")) {
     expect control.width >= 36.0 and control.height >= 36.0
   }
+
+  for seat in Seat.all { expect_chicks(tab, seat) }
+  expect not tab.overflows_horizontally(css(".coop header"))
 }
 
 fn press_and_fit(tab: BrowserTab, phone: Phone, targets: [Str]) {
