@@ -112,12 +112,18 @@ h1 {
 
 @media (max-width: 52rem) and (max-height: 42rem), (max-height: 30rem) {
   .board {
+    grid-template-rows: auto auto auto minmax(12rem, 1fr) auto auto;
     gap: 0.4rem 0.5rem;
     padding: 0.4rem 0.6rem 0.6rem;
   }
 
   header button {
     min-height: 2.25rem;
+  }
+
+  .speech {
+    min-height: 4.9rem;
+    padding: 0.2rem 0.5rem;
   }
 }
 
@@ -136,11 +142,6 @@ h1 {
 
   h1 {
     font-size: 0.95rem;
-  }
-
-  .speech {
-    min-height: 4.9rem;
-    padding: 0.2rem 0.5rem;
   }
 
   .news { font-size: 0.8rem }

@@ -109,6 +109,43 @@ small {
   .huddled .chick span { width: 1.9rem }
 }
 
+/* On a short screen the score has one line, and chicks that don't fit the row wrap out of sight. */
 @media (max-width: 52rem) and (max-height: 42rem), (max-height: 30rem) {
-  .huddled { display: none }
+  .coop:has(.huddled) {
+    border-radius: 0.8rem;
+
+    & header {
+      grid-template-columns: 1.5rem 1fr auto;
+      align-items: center;
+      gap: 0.25rem;
+      padding: 0.1rem 0.3rem;
+      border-bottom-width: 2px;
+    }
+
+    & .portrait { grid-row: auto }
+    & h2 { align-self: center; font-size: 0.8rem }
+    & .score { font-size: 0.9rem }
+  }
+
+  .huddled {
+    display: flex;
+    flex-wrap: wrap;
+    place-content: start center;
+    gap: 1rem 0;
+    height: 1.9rem;
+    min-height: 0;
+    padding: 0 0.2rem;
+  }
+
+  .huddled .chick {
+    display: flex;
+    flex: 1 0 1.15rem;
+    align-items: center;
+    min-width: 0;
+    max-width: 1.65rem;
+    height: 100%;
+  }
+
+  .huddled .chick span { width: 100% }
+  .huddled small { font-size: 0.75rem; line-height: 1.9rem }
 }

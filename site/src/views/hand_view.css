@@ -59,3 +59,7 @@
 .pile b {
   font-size: 2.3em;
 }
+
+@media (max-width: 52rem) and (max-height: 42rem), (max-height: 30rem) {
+  .playing-card[aria-pressed="true"] { translate: 0 -0.3rem }
+}
