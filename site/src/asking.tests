@@ -76,6 +76,16 @@ test "a tab that hasn't heard of the game under way still asks" {
   expect is_back_at_game(tab)
 }
 
+test "a game that only this tab has is asked about too" {
+  tab = open_game(:person)
+  is_full = each(true, false)
+  tab.set_storage_full(is_full)
+  take_turn(tab, ["Show my cards", "Card 18", "Egg 9", "Prime egg 2", "Capture"])
+  if not is_full { tab.store(:local, "game", none) }
+  click_all(tab, ["Menu", "New game", "Keep playing"])
+  expect scores(tab) == "1 to 0"
+}
+
 test "the question stays while another tab moves" {
   (one, other) = (open_saved(under_way), open_tab("/"))
   click_all(other, ["Menu", "New game"])

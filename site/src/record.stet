@@ -42,15 +42,20 @@ pub fn Record.add_move(edit self, seen: Record, move: Move) {
   @moves.push(move)
 }
 
-// Puts a new deal in the save, unless that would lose a game that's under way.
-pub fn Record.give_way_to(edit self, dealt: Record) {
-  claim fails == (old @replay() is some(game) and old @moves.size > 0 and game.cards_left() > 0)
+fn Record.is_under_way(self) -> Bool {
+  claim result == (@moves.size > 0 and @replay() is some(game) and game.cards_left() > 0)
+
+  not @moves.is_empty() and @replay() is some(game) and not game.is_over()
+}
+
+// Puts a new deal in the save, unless that would lose a game that's under way. If the save has no
+// game, the one that the tab has seen may be the only copy.
+pub fn Record.give_way_to(edit self, dealt: Record, seen: Record) {
+  claim fails == (old @is_under_way() or (not old @has_game() and seen.is_under_way()))
   claim if fails { identical(self, old self) } else { self == dealt }
 
-  if not @moves.is_empty() and @replay() is some(game) and not game.is_over() {
-    fail Conflict.under_way
-  }
-
+  current = if @has_game() { self } else { seen }
+  if current.is_under_way() { fail Conflict.under_way }
   self = dealt
 }
 

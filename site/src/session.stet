@@ -37,7 +37,8 @@ pub fn open_board() { @screen = :board }
 // If the shared game is under way, this asks first, and returns false.
 pub fn deal(against: Rival, level: Level) -> Bool {
   dealt = Record { rival: against, level, seed: Random.below(1_000_000_000) }
-  @saved.change(it => it.give_way_to(dealt)) catch _ {
+  seen = @record
+  @saved.change(it => it.give_way_to(dealt, seen)) catch _ {
     @screen = :question(dealt)
     return false
   }
