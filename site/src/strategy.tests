@@ -29,6 +29,11 @@ test "an eager player overlooks a group of three" {
   sight = Sight { nest: nest_of([2, 2, 3, 4]), hand: [12, 49, 49, 49], unseen: [25; 6] }
   expect choose_move(sight, :sly) == :capture(0, [0, 1, 2])
   expect choose_move(sight, :eager) != :capture(0, [0, 1, 2])
+
+  // This group would win the game, and hatches only one chick.
+  last_turn = Sight { nest: nest_of([2, 4, 9]), hand: [72, 49, 49, 49], unseen: [25; 5] }
+  expect choose_move(last_turn, :sly) == :capture(0, [0, 1, 2])
+  expect choose_move(last_turn, :eager) is :crack(_, _)
 }
 
 test "an eager player hatches one chick at a time, or else as few as she can" {
