@@ -13,3 +13,9 @@ test "the cards and the eggs are made of the same primes" (level: Level) {
     expect is_in_cards == level.basket().any(egg => egg % factor == 0)
   }
 }
+
+test "the 7s have each card from 7 × 2 to 7 × 12, and no other" {
+  var different = List<Number>()
+  for card in Level.one_table(7).cards() { different.push_unique(card) }
+  expect different == [14, 21, 28, 35, 42, 49, 56, 63, 70, 77, 84]
+}

@@ -5,6 +5,9 @@ pub const largest_number = 144
 // The number on an egg or a card. There is no 1, since it would fit into every group for free.
 pub type Number = Int where 2 <= it <= largest_number
 
+// A number that has a times table.
+pub type Factor = Int where 2 <= it <= 12
+
 pub fn is_prime(number: Number) -> Bool {
   claim result == every factor in 2..number { number % factor != 0 }
 

@@ -3,6 +3,7 @@ import ./strategy { choose_move }
 const small_save: [u8] = embed "saves/small.json"
 const medium_save: [u8] = embed "saves/medium.json"
 const jumbo_save: [u8] = embed "saves/jumbo.json"
+const sevens_save: [u8] = embed "saves/sevens.json"
 
 test "a saved game comes back as it was" (level: Level, seed: u32, length: u8) {
   var game = Game(level, seed), record = Record { rival: :fox, level, seed }
@@ -24,6 +25,7 @@ test "a whole game that an earlier version saved still ends as it did" {
     (small_save, (6, 17), ([24, 24, 25, 30], [20, 16, 12, 8])),
     (medium_save, (7, 16), ([40, 28, 63, 54], [16, 30, 42, 45])),
     (jumbo_save, (14, 16), ([84, 36, 20, 60], [132, 66, 56, 33])),
+    (sevens_save, (7, 11), ([70, 56, 49, 84], [63, 70, 42, 28])),
   )
   ended = json.decode<Record>(saved).replay() else panic("a saved move was refused")
   expect ended.is_over() and (ended.brood(:first).size, ended.brood(:second).size) == chicks

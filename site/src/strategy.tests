@@ -1,8 +1,9 @@
 import random
 import ./game { Game, Seat }
 import ./helpers { nest_of }
-import ./levels { Level }
+import ./levels { Level, mixed_levels }
 import ./moves { Hand, Slot }
+import ./numbers { Factor }
 
 // Nothing can be captured, and the hand gains nothing from cracking either the 4 or the 9.
 fn forced_to_crack(unseen: List<Number>) -> Sight {
@@ -53,21 +54,26 @@ fn beginners_choices(game: Game) -> List<Move> {
   if not captures.is_empty() { captures } else if not cracks.is_empty() { cracks } else { choices }
 }
 
+fn beginner_against_dot(level: Level, seed: Int, edit rng: random.Rng) -> Game {
+  var game = Game(level, seed)
+  while not game.is_over() {
+    if game.to_move == :first {
+      choices = beginners_choices(game)
+      game.play(choices[rng.below(choices.size)])
+    } else {
+      game.play(choose_move(game.sight(:second), :eager))
+    }
+  }
+
+  game
+}
+
 test "a beginner wins at least half of 500 games, but Dot wins one in twenty, and cracks eggs" {
   set_time_limit(120s)
   level = each(Level.small, Level.medium, Level.jumbo)
   var rng = random.new(1), wins = 0, losses = 0, cracks = 0
   for seed in 0..500 {
-    var game = Game(level, seed)
-    while not game.is_over() {
-      if game.to_move == :first {
-        choices = beginners_choices(game)
-        game.play(choices[rng.below(choices.size)])
-      } else {
-        game.play(choose_move(game.sight(:second), :eager))
-      }
-    }
-
+    game = beginner_against_dot(level, seed, edit rng)
     wins += Int(game.winner() == :first)
     losses += Int(game.winner() == :second)
     cracks += game.turns.count(turn => turn.seat == :second and turn.deed is :cracked(_, _))
@@ -75,6 +81,35 @@ test "a beginner wins at least half of 500 games, but Dot wins one in twenty, an
 
   expect wins >= 250 and losses >= 25
   expect cracks >= 500
+}
+
+// Over 500 games: the beginner's wins, their two-egg captures of the table's facts, and the number
+// of games in which they captured the rarest of those facts.
+data Practice { wins: Int, captures: Int, rarest: Int }
+
+fn practise(factor: Factor) -> Practice {
+  var rng = random.new(1), wins = 0, captures = 0, games_with = [0; 13]
+  for seed in 0..500 {
+    game = beginner_against_dot(:one_table(factor), seed, edit rng)
+    wins += Int(game.winner() == :first)
+    for other in 2..=12 {
+      count = game.turns.count(
+        turn => turn.seat == :first
+          and turn.deed is :captured(_, [left, right])
+          and [(factor, other), (other, factor)].has((left.number, right.number))
+      )
+      captures += count
+      games_with[other] += Int(count > 0)
+    }
+  }
+
+  Practice { wins, captures, rarest: games_with[2..].min() else panic("there are eleven facts") }
+}
+
+test "at each table, a beginner captures four facts a game, meets them all, and wins 40%" {
+  set_time_limit(120s)
+  practice = practise(each(2..13))
+  expect practice.captures >= 4 * 500 and practice.rarest >= 50 and practice.wins >= 200
 }
 
 test "a player draws the last card to win, and not to lose" {
@@ -139,7 +174,7 @@ test "only an eager player cracks an egg into the one that beats them" {
 // These totals were recorded from the page as it was, and almost any other choice changes them.
 test "the sly style, which Fennel and the hints use, chooses as it always has" {
   var totals = List<(Int, Int, Int)>()
-  for level in Level.all {
+  for level in mixed_levels {
     var turns = 0, first = 0, second = 0
     for seed in 0..30 {
       var game = Game(level, seed)

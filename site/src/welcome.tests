@@ -1,7 +1,7 @@
 import json
 import test_tabs { css, open_blank_tab, open_tab, wait }
 import ./cast { Rival }
-import ./levels { Level }
+import ./levels { mixed_levels }
 import ./pages { cards, click_all, eggs, equation, news, open_game, take_turn }
 import ./record { Record }
 
@@ -75,7 +75,7 @@ test "Enter on a choice in the menu doesn't throw the game away" {
 
 test "no click or key replaces a game, except on New game" {
   controls = Rival.all.map(rival => "{rival.title}")
-    + Level.all.map(level => "{level.title}")
+    + mixed_levels.map(level => "{level.title}")
     + ["Carry on", "New game"]
   pressed = each("click", "enter", "space")
   tab = open_game(:fox)

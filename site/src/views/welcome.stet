@@ -3,7 +3,7 @@ import ../art/birds { Chick, Hen }
 import ../art/faces { Face }
 import ../art/shell { Shell }
 import ../cast { Rival }
-import ../levels { Level }
+import ../levels { Level, mixed_levels }
 import ../session
 import ../turn
 import ./lessons { Lessons }
@@ -71,7 +71,7 @@ view RivalChoice(edit rival: Rival) {
 view LevelChoice(edit level: Level) {
   <fieldset>
     <legend>"How big are the numbers?"</legend>
-    for choice in Level.all {
+    for index, choice in mixed_levels key index {
       <Tile
         group="level"
         title={choice.title}
@@ -79,7 +79,7 @@ view LevelChoice(edit level: Level) {
         is_chosen={@level == choice}
         on.choose={@level = choice}
       >
-        <span class="sample" style.height="{66 + 17 * Int(choice)}%">
+        <span class="sample" style.height="{66 + 17 * index}%">
           <Shell number={choice.top_table}/>
         </span>
       </Tile>
