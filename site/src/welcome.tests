@@ -74,15 +74,20 @@ test "Enter on a choice in the menu doesn't throw the game away" {
 }
 
 test "no click or key replaces a game, except on New game" {
+  tables = List.filled_by(11, index => "{index + 2}")
   controls = Rival.all.map(rival => "{rival.title}")
     + mixed_levels.map(level => "{level.title}")
+    + ["One table"]
+    + tables
     + ["Carry on", "New game"]
   pressed = each("click", "enter", "space")
   tab = open_game(:fox)
   saved = tab.stored(:local, "game")
   for control in controls {
     if tab.is_visible("Menu") { tab.click("Menu") }
-    expect tab.count(css("input, button, a")) == controls.size
+    if tables.has(control) { tab.click("One table") }
+    folded = if tab.is_checked("One table") { 0 } else { tables.size }
+    expect tab.count(css("input, button, a")) == controls.size - folded
     if pressed == "click" { tab.click(control) } else { tab.press_in(control, pressed) }
     expect (tab.stored(:local, "game") != saved) == (control == "New game")
   }

@@ -13,7 +13,13 @@ import ./nest_view { NestView }
 pub view Board() {
   <main class="board">
     <header>
-      <h1>"Crack the Number Eggs"</h1>
+      <h1>
+        if session.game.level is :one_table(factor) {
+          "The {factor}s"
+        } else {
+          "Crack the Number Eggs"
+        }
+      </h1>
       <button
         aria-label={if noises.is_muted { "Turn sound on" } else { "Turn sound off" }}
         on.click={noises.toggle_mute()}

@@ -60,6 +60,15 @@ fieldset {
   border: 0;
 }
 
+.levels {
+  grid-template-columns: repeat(4, minmax(0, 1fr));
+}
+
+.tables {
+  grid-column: 1 / -1;
+  grid-template-columns: repeat(auto-fit, minmax(2.6rem, 1fr));
+}
+
 legend {
   margin: 0;
   color: var(--ink);
@@ -104,6 +113,7 @@ input {
 
 small {
   color: var(--soft-ink);
+  text-wrap: balance;
 }
 
 .picture {
@@ -116,6 +126,19 @@ small {
 
 .sample {
   align-self: end;
+}
+
+.times {
+  display: grid;
+  place-items: center;
+  aspect-ratio: 0.8;
+  height: 100%;
+  border: 2px solid var(--ink);
+  border-radius: 0.5rem;
+  background: white;
+  color: var(--barn);
+  font-size: clamp(1rem, 2.6vw, 1.5rem);
+  font-weight: 800;
 }
 
 .start {

@@ -4,6 +4,7 @@ import ../art/faces { Face }
 import ../art/shell { Shell }
 import ../cast { Rival }
 import ../levels { Level, mixed_levels }
+import ../numbers { Factor }
 import ../session
 import ../turn
 import ./lessons { Lessons }
@@ -69,7 +70,14 @@ view RivalChoice(edit rival: Rival) {
 }
 
 view LevelChoice(edit level: Level) {
-  <fieldset>
+  var factor: Factor = if @level is :one_table(latest) { latest } else { 2 }
+
+  fn choose_table(chosen: Factor) {
+    @factor = chosen
+    @level = :one_table(chosen)
+  }
+
+  <fieldset class="levels">
     <legend>"How big are the numbers?"</legend>
     for index, choice in mixed_levels key index {
       <Tile
@@ -83,6 +91,30 @@ view LevelChoice(edit level: Level) {
           <Shell number={choice.top_table}/>
         </span>
       </Tile>
+    }
+    <Tile
+      group="level"
+      title={Level.one_table(@factor).title}
+      detail="2 to 12"
+      is_chosen={@level is :one_table(_)}
+      on.choose={choose_table(@factor)}
+    >
+      <span class="times" aria-hidden="true">"×{@factor}"</span>
+    </Tile>
+  </fieldset>
+  if @level is :one_table(chosen) {
+    <TableChoice chosen={chosen} on.choose={choose_table(value)}/>
+  }
+}
+
+view TableChoice(chosen: Factor, on.choose: Factor) {
+  <fieldset class="tables">
+    <legend>"Which table?"</legend>
+    for factor in 2..=12 {
+      <label>
+        <input type="radio" name="table" checked={chosen == factor} on.change={on.choose(factor)}/>
+        <b>"{factor}"</b>
+      </label>
     }
   </fieldset>
 }
