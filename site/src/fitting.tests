@@ -6,9 +6,14 @@ import ./record { Record }
 
 with test_tabs
 
-// The second has the most eggs that turned up in 6,000 Jumbo games.
+// The second has the most eggs that turned up in 6,000 Jumbo games, and the third in 6,000 games at
+// each table.
 const crowded_save: [u8] = embed "saves/crowded.json"
 const fullest_save: [u8] = embed "saves/fullest.json"
+const fullest_eights_save: [u8] = embed "saves/fullest_eights.json"
+
+// In this game of the 12s, Fennel has just laid the 144, and every crack has the widest label.
+const largest_egg_save: [u8] = embed "saves/largest_egg.json"
 
 table Phone | width: Int | height: Int {
   sideways  | 740        | 360
@@ -65,7 +70,7 @@ fn press_and_fit(tab: BrowserTab, phone: Phone, targets: [Str]) {
 test "a crowded nest fits a phone, however many of its eggs are picked" {
   set_time_limit(120s)
   phone = Phone.all[each(0..Phone.all.size)]
-  (saved, count) = each((crowded_save, 18), (fullest_save, 24))
+  (saved, count) = each((crowded_save, 18), (fullest_save, 24), (fullest_eights_save, 25))
   tab = open_saved(json.decode<Record>(saved))
   expect tab.count(css(".egg")) == count
   expect_fit(tab, phone)
@@ -99,6 +104,14 @@ test "so do three ways, which is the most that have dots" {
   expect tab.bounding_boxes(css(".way svg")).size == 3
 }
 
+test "so do the seven ways to crack 144, which no egg has more than" {
+  phone = Phone.all[each(0..Phone.all.size)]
+  tab = open_saved(json.decode<Record>(largest_egg_save))
+  press_and_fit(tab, phone, ["Egg 144", "Crack"])
+  expect tab.count(css(".way small", text: "100% risk")) == 7
+  expect not tab.overflows_horizontally(css(".way"))
+}
+
 test "every stage of a turn fits a phone" {
   set_time_limit(120s)
   phone = Phone.all[each(0..Phone.all.size)]
@@ -107,7 +120,7 @@ test "every stage of a turn fits a phone" {
   press_and_fit(tab, phone, ["Show my cards", "Card 132", "Lay an egg", "Show my cards"])
   press_and_fit(tab, phone, ["Prime egg 7", "Crack", "Prime egg 7", "Card 44", "Egg 132", "Crack"])
 
-  // No egg has more ways to crack than this.
+  // No Jumbo egg has more ways to crack than this.
   expect tab.count(css(".way small")) == 5
   press_and_fit(tab, phone, ["Back", "Hint", "Hint"])
 }
@@ -117,4 +130,11 @@ test "a small phone shows the chicks of each brood" {
   tab.resize(360, 640)
   expect tab.bounding_boxes(css(".coop.first .chick")).size == 5
   expect tab.bounding_boxes(css(".coop.second .chick")).size == 8
+}
+
+test "the large broods of the 12s don't push the hand off a laptop's screen" {
+  tab = open_saved(json.decode<Record>(largest_egg_save))
+  tab.resize(1366, 650)
+  expect tab.bounding_boxes(css(".coop.second .chick")).size == 37
+  expect tab.bounding_box(css(".farm")).height == 650.0
 }

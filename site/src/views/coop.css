@@ -61,6 +61,11 @@ h2 {
   --chicks-in-row: 6;
 }
 
+/* One table can hatch more than fifty. */
+.huddled:has(.chick:nth-child(31)) {
+  --chicks-in-row: 9;
+}
+
 small {
   grid-column: 1 / -1;
   color: #4b6830;

@@ -65,4 +65,12 @@ small {
   svg { width: 3.8rem }
   b { font-size: 1.15rem }
   small { padding-inline: 0.25rem }
+
+  /* Seven ways and Back have to make just two rows, however wide their risks are. */
+  .splits:has(.way:nth-child(7)) {
+    display: grid;
+    grid-template-columns: repeat(4, minmax(0, 5rem));
+
+    & .way { padding-inline: 0 }
+  }
 }
