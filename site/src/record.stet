@@ -10,6 +10,11 @@ pub data Record is Json { rival: Rival, level: Level, seed: Int, moves: List<Mov
 // This stands in until the first deal, and gives the menu its first choices.
 pub const no_game = Record { rival: :duck, level: :small, seed: -1 }
 
+// A turn is known by its deal and the number of moves before it, so it's the same in every tab, and
+// after a reload.
+pub data Deal is Json { rival: Rival, level: Level, seed: Int }
+pub data TurnId { deal: Deal, number: Int }
+
 // Why the save was left as it was.
 pub type Conflict = fallen_behind | under_way
 
