@@ -1,4 +1,5 @@
 import ./art/scenery { Scenery }
+import ./charts
 import ./game { Game }
 import ./noises
 import ./session
@@ -19,6 +20,8 @@ claim never uses Storage.set except [
   session.deal,
   session.start_over,
   noises.toggle_mute,
+  charts.count_try,
+  charts.note_hint,
 ]
 
 claim never uses session.start_over except [Question]

@@ -2,6 +2,8 @@
 import json
 import test_tabs { BrowserTab, css, open_blank_tab, wait }
 import ./cast { Rival }
+import ./chart { Chart }
+import ./facts { Fact, Tally }
 import ./game { Game, Seat }
 import ./levels { Level }
 import ./record { Record }
@@ -52,6 +54,20 @@ pub fn saved_in(tab: BrowserTab) -> Record {
 
 pub fn saved_game(tab: BrowserTab) -> Game {
   saved_in(tab).replay() else panic("the save is spoiled")
+}
+
+// Each fact that's been tried on a saved chart, as "2×9 +1 -0" for one right try and no wrong one.
+pub fn tries(tab: BrowserTab, player: Str) -> List<Text> {
+  saved = json.decode<Chart>(tab.stored(:local, "chart/{player}") else return [])
+  var tried = List<Text>()
+  for small in 2..=12 {
+    for large in small..=12 {
+      tally = saved.tally(Fact(small, large))
+      if tally != Tally {} { tried.push("{small}×{large} +{tally.right} -{tally.wrong}") }
+    }
+  }
+
+  tried
 }
 
 // Saves a move that the tab doesn't hear of, as if it had been frozen.

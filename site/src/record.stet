@@ -1,7 +1,7 @@
 // What's saved of a game. Its moves are played again to load it, so a save can't break the rules.
 import json { Json }
 import ./cast { Rival }
-import ./game { Game }
+import ./game { Game, Seat }
 import ./levels { Level }
 import ./moves { Move }
 
@@ -26,6 +26,26 @@ pub fn Record.replay(self) -> Game? {
   }
 
   replayed
+}
+
+pub fn Record.turn_id(self) -> TurnId {
+  TurnId { deal: Deal { rival: @rival, level: @level, seed: @seed }, number: @moves.size }
+}
+
+// Whose chart a turn counts for. This is none if it's Dot's or Fennel's.
+pub fn TurnId.player(self) -> Seat? {
+  if @number % 2 == 0 { :first } else if @deal.rival == :person { :second } else { none }
+}
+
+// A turn counts for whoever is to move, if that's a person, and no two turns share an id.
+pub proof fn turn_is_the_movers(record: Record, other: Record) {
+  claim if record.replay() returns some(game) {
+    is_person = game.to_move == :first or record.rival.style is none
+    record.turn_id().player() == if is_person { some(game.to_move) } else { none }
+  }
+
+  claim (record.turn_id() == other.turn_id())
+    == (is_same_deal(record, other) and record.moves.size == other.moves.size)
 }
 
 // This is false if the save is missing or damaged.

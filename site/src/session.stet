@@ -21,6 +21,7 @@ var screen: Screen = if @record == no_game { :menu(false) } else { :board }
 tested claim @record.replay() == @game
 
 pub live rival = @record.rival
+pub live turn_id = @record.turn_id()
 pub live is_on_board = @screen == :board
 pub live is_asking = @screen is :question(_)
 pub live can_carry_on = @screen == :menu(true) or @is_asking
@@ -60,12 +61,18 @@ fn load(shared: Record) {
   @game = shared.replay() else panic("only a record that has a game is loaded")
 }
 
-// The move has to be one that the game allows. It's dropped if another tab has changed the game.
-pub fn play(move: Move) {
+// The move has to be one that the game allows. If another tab has changed the game, this drops the
+// move and returns false.
+pub fn play(move: Move) -> Bool {
   seen = @record
   @game.play(move) catch _ { panic("a move was played without being tried") }
   @record.moves.push(move)
-  @saved.change(it => it.add_move(seen, move)) catch _ { _ = catch_up() }
+  @saved.change(it => it.add_move(seen, move)) catch _ {
+    _ = catch_up()
+    return false
+  }
+
+  true
 }
 
 // Takes up what another tab has saved, and returns whether that changed the game.

@@ -2,6 +2,7 @@
 import storage
 import tab
 import ./cast { Rival }
+import ./charts
 import ./game { Deed }
 import ./levels { Level }
 import ./moves { Move, Slot, is_stuck }
@@ -130,6 +131,7 @@ pub fn capture() {
   move = Move.capture(slot, @picked_ids)
   if session.game.preview(move) is none {
     @is_refused = true
+    charts.count_try(session.turn_id, @picked_eggs, is_right: false)
     return say(words.wrong_product(numbers_on(@picked_eggs), @hand[slot]))
   }
 
@@ -173,7 +175,9 @@ action perform(move: Move) {
   if not session.is_pages_turn { wake_audio() }
   make_noise(deed)
   await sleep(time_to_show(deed))
-  session.play(move)
+  turn_id = session.turn_id
+  has_landed = session.play(move)
+  if has_landed and deed is :captured(_, eggs) { charts.count_try(turn_id, eggs, is_right: true) }
   begin()
 }
 
@@ -196,6 +200,7 @@ fn point_out(move: Move) {
 // The first hint at a capture gives only the card, which leaves the child the multiplying to do.
 pub fn hint() {
   if not @can_pick { return }
+  charts.note_hint(session.turn_id)
   move = choose_move(@sight, :sly)
   if move is :capture(slot, ids) and not @has_had_hint {
     point_out(:capture(slot, []))

@@ -1,0 +1,30 @@
+// Bunny's chart and Bear's. Each is saved apart from the other and from the game, so that damage
+// doesn't spread, and a try or a hint isn't news to another tab's board.
+import storage
+import ./chart { Chart }
+import ./facts { fact_on }
+import ./game { Seat }
+import ./nest { Egg }
+import ./record { TurnId }
+
+live bunny = storage.slot("chart/bunny", Chart())
+live bear = storage.slot("chart/bear", Chart())
+
+pub fn count_try(turn: TurnId, eggs: [Egg], is_right: Bool) {
+  player = turn.player() else return
+  fact = fact_on(eggs) else return
+  change(player, it => it.add_try(turn, fact, is_right))
+}
+
+pub fn note_hint(turn: TurnId) {
+  player = turn.player() else return
+  change(player, it => it.add_hint(turn))
+}
+
+// This changes the newest saved chart, even if the tab hasn't heard of it.
+fn change(player: Seat, make_change: pure fn(edit Chart)) {
+  match player {
+    :first => @bunny.change(make_change)
+    :second => @bear.change(make_change)
+  }
+}

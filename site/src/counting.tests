@@ -1,0 +1,154 @@
+import json
+import test_tabs { BrowserTab, css, open_tab, wait }
+import ./game { Game }
+import ./pages {
+  click_all, equation, first_record, miss_a_move, news, open_game, open_saved, saved_in, scores,
+  take_turn, tries,
+}
+import ./record { Record }
+
+with test_tabs
+
+const right_9_2 = ["Card 18", "Egg 9", "Prime egg 2", "Capture"]
+const wrong_9_2 = ["Card 12", "Egg 9", "Prime egg 2", "Capture"]
+
+// Leaves the turn and comes back to it, with no picks.
+fn come_back(tab: BrowserTab) -> BrowserTab {
+  match each("reload", "menu", "another tab") {
+    "reload" => tab.reload()
+    "menu" => click_all(tab, ["Menu", "Carry on"])
+    else => return open_tab("/")
+  }
+
+  for egg in 1..=6 {
+    picked = css(".egg:nth-child({egg})[aria-pressed=true]")
+    if tab.is_visible(picked) { tab.click(picked) }
+  }
+
+  click_all(tab, ["Card 9", "Card 9"])
+  tab
+}
+
+test "a refused try is saved at once, and the right answer can't replace it in that turn" {
+  first = open_game(:fox)
+  click_all(first, wrong_9_2)
+  expect tries(first, "bunny") == ["2×9 +0 -1"]
+  tab = come_back(first)
+  take_turn(tab, right_9_2)
+  expect scores(tab) == "1 to 0" and tries(tab, "bunny") == ["2×9 +0 -1"]
+}
+
+test "another fact still counts in that turn, and Fennel's capture counts for nobody" {
+  tab = open_game(:fox)
+  click_all(tab, wrong_9_2)
+  tab.reload()
+  take_turn(tab, ["Card 18", "Prime egg 3", "Egg 6", "Capture"])
+  wait(10s)
+  expect news(tab) == "Fennel captured 2 × 6 = 12 and hatched 1 chick!"
+  expect tries(tab, "bunny") == ["2×9 +0 -1", "3×6 +1 -0"] and tries(tab, "bear").is_empty()
+}
+
+test "nothing counts but a card and two eggs up to 12" {
+  presses: List<List<Str>> = [
+    ["Card 9", "Egg 9", "Capture"],
+    ["Egg 15", "Crack"],
+    ["Card 24", "Prime egg 2", "Egg 15", "Capture"],
+    ["Card 24", "Prime egg 2", "Prime egg 3", "Prime egg 5", "Capture"],
+    ["Egg 9", "Prime egg 2", "Capture"],
+  ]
+  tab = open_game(:fox)
+  click_all(tab, presses[each(0..5)])
+  if tab.is_visible(css(".way")) { tab.click(css(".way")) }
+  wait(10s)
+  expect tries(tab, "bunny").is_empty() and tries(tab, "bear").is_empty()
+}
+
+test "after a hint, nothing counts in that turn" {
+  first = open_game(:fox)
+  first.click("Hint")
+  tab = if each(true, false) { come_back(first) } else { first }
+  take_turn(tab, ["Card 24", "Egg 9", "Prime egg 2", "Capture", "Card 18", "Capture"])
+  expect scores(tab) == "1 to 0" and tries(tab, "bunny").is_empty()
+}
+
+test "a hint spoils neither an earlier try nor the next turn" {
+  tab = open_game(:person)
+  tab.click("Show my cards")
+  click_all(tab, wrong_9_2)
+  take_turn(tab, ["Hint", "Card 9", "Egg 9", "Capture"])
+  take_turn(tab, ["Show my cards", "Card 15", "Prime egg 3", "Prime egg 5", "Capture"])
+  click_all(tab, ["Show my cards", "Card 24", "Prime egg 2", "Egg 4", "Capture"])
+  expect tries(tab, "bunny") == ["2×4 +0 -1", "2×9 +0 -1"] and tries(tab, "bear") == ["3×5 +1 -0"]
+}
+
+test "a capture counts once it lands, and not if it's given back or dropped" {
+  tab = open_game(:fox)
+  click_all(tab, right_9_2)
+  wait(1s)
+  expect tries(tab, "bunny").is_empty()
+  ending = each("lands", "reload", "new game", "fallen behind")
+  match ending {
+    "reload" => tab.reload()
+    "new game" => click_all(tab, ["Menu", "New game"])
+    "fallen behind" => miss_a_move(tab)
+    else => {}
+  }
+
+  wait(10s)
+  expect tries(tab, "bunny").join("") == if ending == "lands" { "2×9 +1 -0" } else { "" }
+}
+
+test "a capture that lands in two tabs at once counts once" {
+  (one, other) = (open_game(:fox), open_tab("/"))
+  click_all(one, right_9_2)
+  take_turn(other, right_9_2)
+  expect tries(one, "bunny") == ["2×9 +1 -0"]
+}
+
+test "a wrong try or a hint leaves another tab's picks and move alone" {
+  (one, other) = (open_game(:fox), open_tab("/"))
+  click_all(one, ["Card 18", "Prime egg 3", "Egg 6"])
+  is_hatching = each(true, false)
+  if is_hatching { one.click("Capture") }
+  click_all(other, wrong_9_2)
+  other.click("Hint")
+  expect equation(one) == "3 × 6 = 18"
+  if not is_hatching { one.click("Capture") }
+  wait(1450ms)
+  expect news(other) == "You captured 3 × 6 = 18 and hatched 1 chick!"
+}
+
+fn can_capture_12_12(game: Game) -> Bool {
+  game.to_move == :first
+    and not game.is_over()
+    and game.hand(:first).count(card => card == 144) == 1
+    and game.nest.eggs[..2].all(egg => egg.number == 12)
+}
+
+test "in the 12s, 12 × 12 hatches nothing and counts as right" {
+  tab = open_saved(first_record(:duck, :one_table(12), can_capture_12_12))
+  take_turn(tab, ["Card 144", css(".egg:nth-child(1)"), css(".egg:nth-child(2)"), "Capture"])
+  expect news(tab) == "You captured 12 × 12 = 144, but only primes hatch."
+  expect tries(tab, "bunny") == ["12×12 +1 -0"]
+}
+
+test "an old save loads with empty charts, and damage to a game or a chart doesn't spread" {
+  tab = open_game(:fox)
+  old_save = `{"rival":"fox","level":"small","seed":0,"moves":[{"capture":[1,[1,0]]}]}`
+  tab.store(:local, "game", old_save)
+  tab.reload()
+  wait(10s)
+  expect scores(tab) == "1 to 2" and tries(tab, "bunny").is_empty()
+  click_all(tab, ["Card 24", "Egg 4", "Egg 10", "Capture"])
+  damaged = each("game", "chart/bunny", "chart/bear")
+  tab.store(:local, damaged, "junk")
+  tab.reload()
+  expect tab.is_visible("Let's play!") == (damaged == "game")
+  expect damaged == "game" or scores(tab) == "1 to 2"
+  if damaged == "chart/bunny" {
+    take_turn(tab, ["Card 24", "Egg 4", css(".egg:nth-child(2)"), "Capture"])
+    expect tries(tab, "bunny") == ["4×6 +1 -0"]
+  } else {
+    expect tries(tab, "bunny") == ["4×10 +0 -1"]
+  }
+}
