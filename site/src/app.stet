@@ -5,6 +5,7 @@ import ./noises
 import ./session
 import ./speaker { Speaker, WebAudio }
 import ./views/board { Board }
+import ./views/chart_view { ChartView }
 import ./views/question { Question }
 import ./views/results { Results }
 import ./views/welcome { Welcome }
@@ -29,13 +30,11 @@ claim never uses session.start_over except [Question]
 view Page() {
   <div class="farm light">
     <Scenery/>
-    if not session.is_on_board {
-      <Welcome/>
-    } else if session.game.is_over() {
-      <Results/>
-    } else {
-      <Board/>
+    if session.is_in_menu { <Welcome/> }
+    if session.is_on_board {
+      if session.game.is_over() { <Results/> } else { <Board/> }
     }
+    if session.is_chart_open { <ChartView/> }
     if session.is_asking { <Question/> }
   </div>
 }

@@ -1,6 +1,6 @@
 // One player's tries at each fact, and the rules for which of them count.
 import json { Json }
-import ./facts { Fact, Tally }
+import ./facts { Fact, Tally, all_facts }
 import ./record { Deal, TurnId }
 
 // What has happened so far in one turn.
@@ -21,6 +21,10 @@ pub fn Chart.new() -> Chart {
 }
 
 pub fn Chart.tally(self, fact: Fact) -> Tally { @tallies.get(fact) else Tally {} }
+
+pub fn Chart.count_learned(self) -> Int {
+  all_facts.count(fact => @tally(fact).standing() == :learned)
+}
 
 fn Chart.would_count(self, turn: TurnId, fact: Fact) -> Bool {
   @note_for(turn) is some(note) and not note.is_hinted and not note.counted.has(fact)

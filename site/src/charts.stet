@@ -1,5 +1,6 @@
 // Bunny's chart and Bear's. Each is saved apart from the other and from the game, so that damage
 // doesn't spread, and a try or a hint isn't news to another tab's board.
+import json
 import storage
 import ./chart { Chart }
 import ./facts { fact_on }
@@ -7,8 +8,21 @@ import ./game { Seat }
 import ./nest { Egg }
 import ./record { TurnId }
 
-live bunny = storage.slot("chart/bunny", Chart())
-live bear = storage.slot("chart/bear", Chart())
+live bunny = storage.slot("chart/bunny", Chart(), from_text: read_chart)
+live bear = storage.slot("chart/bear", Chart(), from_text: read_chart)
+
+// A damaged chart is empty in every tab. Left to itself, a slot that's open would keep its own
+// copy.
+fn read_chart(text: Str) -> Chart? { some(json.try_decode<Chart>(text) else Chart()) }
+
+pub fn chart_of(player: Seat) -> Chart {
+  if player == :first { @bunny.value } else { @bear.value }
+}
+
+pub fn catch_up() {
+  @bunny.read_again()
+  @bear.read_again()
+}
 
 pub fn count_try(turn: TurnId, eggs: [Egg], is_right: Bool) {
   player = turn.player() else return

@@ -11,6 +11,19 @@ pub fn Fact.new(one: Factor, other: Factor) -> Fact {
   Fact { small: min(one, other), large: max(one, other) }
 }
 
+pub const all_facts = list_facts()
+
+fn list_facts() -> List<Fact> {
+  var facts = List<Fact>()
+  for small in 2..=12 {
+    for large in small..=12 { facts.push(Fact { small, large }) }
+  }
+
+  facts
+}
+
+claim all_facts.size == 66 and every fact: Fact { all_facts.count_of(fact) == 1 }
+
 // The fact that's tried by pressing Capture on these eggs, if any is.
 pub fn fact_on(eggs: [Egg]) -> Fact? {
   claim (result is not none) == (eggs.size == 2 and eggs.all(egg => egg.number <= 12))

@@ -45,7 +45,7 @@ test "the results name the larger brood, and list each player's own multiplicati
   expect tab.count(css(".coop.first .chick")) - tab.count(css(".coop.second .chick")) == lead
   expect tab.texts(css(".facts.second li")) == facts_found(ended.turns, :second)
   tab.click("Menu")
-  expect tab.texts(css(".start button")) == ["Let's play!"]
+  expect tab.texts(css(".start button")) == ["Let's play!", "Chart"]
 }
 
 test "a game that ends behind the menu still shows who won" {
@@ -61,7 +61,7 @@ test "a game that ends behind the menu still shows who won" {
   expect becomes_true(5s, () => prompt(tab) == "It's a match!")
   tab.click("Menu")
   wait(5s)
-  expect tab.texts(css(".start button")) == ["Carry on", "New game"]
+  expect tab.texts(css(".start button")) == ["Carry on", "New game", "Chart"]
   tab.click("Carry on")
   expect tab.texts(css("h1")) == ["You won!"]
 }

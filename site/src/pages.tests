@@ -88,6 +88,25 @@ pub fn scores(tab: BrowserTab) -> Text {
   tab.texts(css(".score")).map(score => "{score.cut(' ').0}").join(" to ")
 }
 
+// What a screen reader calls each square of the open chart that has been tried.
+pub fn squares(tab: BrowserTab) -> List<Text> {
+  expect tab.count(css(".square")) == 121
+  var names = List<Text>()
+  for row in 2..=12 {
+    for product in tab.texts(css("tbody tr:nth-child({row - 1}) .square:not(.not_tried)")) {
+      column = (product.to_int() else panic("a square shows its product")) / row
+      names.push(tab.name_of(css("#square-{row}-{column}")))
+    }
+  }
+
+  names
+}
+
+pub fn tally_at(tab: BrowserTab, row: Int, column: Int) -> Text {
+  tab.click(css("#square-{row}-{column}"))
+  tab.texts(css(".tally")).join(" ")
+}
+
 pub fn click_all(tab: BrowserTab, targets: [Str]) {
   for target in targets { tab.click(target) }
 }

@@ -17,12 +17,16 @@ type Screen = board | menu(can_carry_on: Bool) | question(dealt: Record)
 
 var screen: Screen = if @record == no_game { :menu(false) } else { :board }
 
+// The chart covers the menu or the results, which go on following other tabs behind it.
+pub var is_chart_open = false
+
 // This tab's record always plays back to the game on the screen.
 tested claim @record.replay() == @game
 
 pub live rival = @record.rival
 pub live turn_id = @record.turn_id()
-pub live is_on_board = @screen == :board
+pub live is_in_menu = @screen != :board
+pub live is_on_board = not @is_in_menu and not @is_chart_open
 pub live is_asking = @screen is :question(_)
 pub live can_carry_on = @screen == :menu(true) or @is_asking
 pub live is_pages_turn = @rival != :person and @game.to_move == :second and not @game.is_over()
@@ -34,6 +38,8 @@ pub fn name_at(seat: Seat) -> Text { @rival.name_at(seat) }
 
 pub fn open_menu() { @screen = :menu(not @game.is_over()) }
 pub fn open_board() { @screen = :board }
+pub fn open_chart() { @is_chart_open = true }
+pub fn close_chart() { @is_chart_open = false }
 
 // If the shared game is under way, this asks first, and returns false.
 pub fn deal(against: Rival, level: Level) -> Bool {

@@ -68,7 +68,7 @@ test "a tab that shows the menu stays there, and offers the shared game" {
   click_all(one, ["Two players", "Let's play!", "Turn sound off", "Show my cards"])
   follow_hint(one)
   wait(2s)
-  expect other.texts(css(".start button")) == ["Carry on", "New game"]
+  expect other.texts(css(".start button")) == ["Carry on", "New game", "Chart"]
   other.click("Carry on")
   expect saved_in(one).moves.size == 1 and other.screen() == one.screen()
   click_all(other, ["Menu", "New game"])

@@ -79,12 +79,15 @@ test "no click or key replaces a game, except on New game" {
     + mixed_levels.map(level => "{level.title}")
     + ["One table"]
     + tables
-    + ["Carry on", "New game"]
+    + ["Chart", "Carry on", "New game"]
   pressed = each("click", "enter", "space")
   tab = open_game(:fox)
   saved = tab.stored(:local, "game")
   for control in controls {
-    if tab.is_visible("Menu") { tab.click("Menu") }
+    for way_back in ["Menu", "Back"] {
+      if tab.is_visible(way_back) { tab.click(way_back) }
+    }
+
     if tables.has(control) { tab.click("One table") }
     folded = if tab.is_checked("One table") { 0 } else { tables.size }
     expect tab.count(css("input, button, a")) == controls.size - folded

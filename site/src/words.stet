@@ -1,8 +1,9 @@
 // The sentences that the page says about a game.
+import ./facts { Tally }
 import ./game { Deed, Seat, Turn }
 import ./moves { Move }
 import ./nest { chicks_in, numbers_on }
-import ./numbers { Number, multiply }
+import ./numbers { Factor, Number, multiply }
 
 pub fn times(factors: [Number]) -> Text { factors.map(factor => "{factor}").join(" × ") }
 
@@ -77,6 +78,12 @@ pub fn suggestion(move: Move, picked: [Number]) -> Text {
     :crack(_, factor) => "Try cracking {picked[0]} into {factor} × {picked[0] / factor}."
     :lay(_) => "Try laying this card as an egg."
   }
+}
+
+pub fn times_fact(one: Factor, other: Factor) -> Text { "{one} × {other} = {one * other}" }
+
+pub fn tries_at(one: Factor, other: Factor, tally: Tally) -> Text {
+  "{times_fact(one, other)}: {tally.right} right, {tally.wrong} wrong"
 }
 
 // The multiplications in a player's captures and cracks, once each, from the smallest product up.

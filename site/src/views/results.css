@@ -67,6 +67,7 @@ li {
 
 .again {
   display: flex;
+  flex-wrap: wrap;
   justify-content: center;
   gap: 0.8rem;
 }

@@ -3,6 +3,7 @@ import ../game { Seat }
 import ../session
 import ../turn
 import ../words
+import ./chart_view { ChartButton }
 import ./coop { Coop }
 
 pub view Results() {
@@ -24,6 +25,7 @@ pub view Results() {
       <button class="chunky go" on.click={turn.start_game(session.rival, session.game.level)}>
         "Play again"
       </button>
+      <ChartButton/>
       <button class="chunky" on.click={turn.open_menu()}>"Menu"</button>
     </div>
   </main>

@@ -143,6 +143,7 @@ small {
 
 .start {
   display: flex;
+  flex-wrap: wrap;
   grid-column: 1 / -1;
   justify-content: center;
   gap: 0.8rem;

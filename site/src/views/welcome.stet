@@ -7,12 +7,16 @@ import ../levels { Level, mixed_levels }
 import ../numbers { Factor }
 import ../session
 import ../turn
+import ./chart_view { ChartButton }
 import ./lessons { Lessons }
 import ./question
 
 pub view Welcome() {
   var rival = session.rival
   var level = session.game.level
+
+  // Behind the chart this draws nothing, but keeps its choices.
+  if session.is_chart_open { return }
 
   <main class="welcome">
     <header>
@@ -45,6 +49,7 @@ pub view Welcome() {
         } else {
           <button class="chunky go">"Let's play!"</button>
         }
+        <ChartButton/>
       </div>
     </form>
     <Lessons/>

@@ -1,0 +1,59 @@
+// The screen that shows what Bunny or Bear has learned.
+import tab
+import widgets/tabs { Panel, Tabs }
+import ../art/faces { Face }
+import ../cast { Rival }
+import ../charts
+import ../game { Seat }
+import ../session
+import ./fact_grid { FactGrid }
+
+pub view ChartButton() {
+  <button id="open-chart" type="button" class="chunky" on.click={session.open_chart()}>
+    "Chart"
+  </button>
+}
+
+fn go_back() {
+  session.close_chart()
+  if session.is_in_menu or session.game.is_over() { Window.focus("open-chart") }
+}
+
+pub view ChartView() {
+  var player = Seat.first
+  live shown = charts.chart_of(@player)
+  live title = "{Rival.person.name_at(@player)}'s chart"
+
+  // A tab that the browser has frozen hears nothing, so it looks for itself.
+  task follow_when_shown {
+    run while tab.visible
+
+    charts.catch_up()
+  }
+
+  // This fills the window and takes the focus, so it hears Escape wherever the last click was.
+  <main class="chart" tabindex="-1" on.keydown.escape={go_back()}>
+    <div class="sheet">
+      <header>
+        <h1 tabindex="-1" autofocus>"{@shown.count_learned()} of 66 learned"</h1>
+        <Tabs
+          id="charts"
+          class="players"
+          aria-label="Whose chart"
+          items={Seat.all}
+          selected={@player}
+          on.select={@player = value}
+        >
+          view label(seat) {
+            <span class="face"><Face rival={:person} seat={seat}/></span>
+            {Rival.person.name_at(seat)}
+          }
+        </Tabs>
+      </header>
+      <Panel id="charts" class="panel"><FactGrid shown={@shown} label={@title}/></Panel>
+      <footer>
+        <button class="chunky" on.click={go_back()}>"Back"</button>
+      </footer>
+    </div>
+  </main>
+}
