@@ -1,6 +1,7 @@
 // One player's tries at each fact, and the rules for which of them count.
 import json { Json }
 import ./facts { Fact, Tally, all_facts }
+import ./numbers { Factor }
 import ./record { Deal, TurnId }
 
 // What has happened so far in one turn.
@@ -24,6 +25,31 @@ pub fn Chart.tally(self, fact: Fact) -> Tally { @tallies.get(fact) else Tally {}
 
 pub fn Chart.count_learned(self) -> Int {
   all_facts.count(fact => @tally(fact).standing() == :learned)
+}
+
+fn Chart.count_tricky(self, factor: Factor) -> Int {
+  all_facts.count(
+    fact => (fact.small == factor or fact.large == factor) and @tally(fact).standing() == :tricky
+  )
+}
+
+// The table with the most tricky facts, or the largest of those that tie.
+pub fn Chart.table_to_practise(self) -> Factor? {
+  claim (result is none) == every fact: Fact { @tally(fact).standing() != :tricky }
+  claim if result is some(best) {
+    every other: Factor {
+      @count_tricky(other) < @count_tricky(best)
+        or (@count_tricky(other) == @count_tricky(best) and other <= best)
+    }
+  }
+
+  var trickiest: Factor? = none, most = 1
+  for factor in 2..=12 {
+    count = @count_tricky(factor)
+    if count >= most { (trickiest, most) = (factor, count) }
+  }
+
+  trickiest
 }
 
 fn Chart.would_count(self, turn: TurnId, fact: Fact) -> Bool {

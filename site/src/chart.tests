@@ -1,6 +1,4 @@
-fn turn_of(seed: Int, number: Int) -> TurnId {
-  TurnId { deal: Deal { rival: :fox, level: :small, seed }, number }
-}
+import ./helpers { chart_with, turn_of }
 
 test "in one turn, only each fact's first try stands" {
   var chart = Chart()
@@ -28,6 +26,17 @@ test "going back to an earlier turn or game makes neither turn new" {
   chart.add_try(current, Fact(6, 6), false)
   expect chart.tally(Fact(7, 8)).wrong == 2 and chart.tally(Fact(6, 6)).wrong == 1
 }
+
+fn to_practise(tricky: [Fact]) -> Factor? {
+  chart_with(tricky.map(fact => (fact, false))).table_to_practise()
+}
+
+expect to_practise([Fact(6, 7), Fact(7, 7), Fact(7, 8), Fact(8, 9)]) == 7
+expect to_practise([Fact(7, 7), Fact(8, 9)]) == 9
+expect to_practise([Fact(2, 2)]) == 2
+expect to_practise(all_facts) == 12
+expect to_practise([]) is none
+expect chart_with([(Fact(7, 8), false), (Fact(7, 8), true)]).table_to_practise() is none
 
 test "a saved chart comes back as it was" (chart: Chart) {
   expect json.decode<Chart>(json.encode(chart)) == chart

@@ -18,7 +18,9 @@ type Screen = board | menu(can_carry_on: Bool) | question(dealt: Record)
 var screen: Screen = if @record == no_game { :menu(false) } else { :board }
 
 // The chart covers the menu or the results, which go on following other tabs behind it.
-pub var is_chart_open = false
+// While it's open, this is the rival that Practise would deal against.
+pub var chart_rival: Rival? = none
+pub live is_chart_open = @chart_rival is not none
 
 // This tab's record always plays back to the game on the screen.
 tested claim @record.replay() == @game
@@ -37,9 +39,13 @@ pub live viewer = if @rival == :person { @game.to_move } else { Seat.first }
 pub fn name_at(seat: Seat) -> Text { @rival.name_at(seat) }
 
 pub fn open_menu() { @screen = :menu(not @game.is_over()) }
-pub fn open_board() { @screen = :board }
-pub fn open_chart() { @is_chart_open = true }
-pub fn close_chart() { @is_chart_open = false }
+pub fn open_chart(against: Rival) { @chart_rival = against }
+pub fn close_chart() { @chart_rival = none }
+
+pub fn open_board() {
+  @screen = :board
+  close_chart()
+}
 
 // If the shared game is under way, this asks first, and returns false.
 pub fn deal(against: Rival, level: Level) -> Bool {

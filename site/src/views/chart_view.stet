@@ -5,11 +5,14 @@ import ../art/faces { Face }
 import ../cast { Rival }
 import ../charts
 import ../game { Seat }
+import ../numbers { Factor }
 import ../session
+import ../turn
 import ./fact_grid { FactGrid }
+import ./question
 
-pub view ChartButton() {
-  <button id="open-chart" type="button" class="chunky" on.click={session.open_chart()}>
+pub view ChartButton(rival: Rival) {
+  <button id="open-chart" type="button" class="chunky" on.click={session.open_chart(rival)}>
     "Chart"
   </button>
 }
@@ -17,6 +20,10 @@ pub view ChartButton() {
 fn go_back() {
   session.close_chart()
   if session.is_in_menu or session.game.is_over() { Window.focus("open-chart") }
+}
+
+fn practise(factor: Factor) {
+  turn.start_game(session.chart_rival else panic("the chart isn't open"), :one_table(factor))
 }
 
 pub view ChartView() {
@@ -52,6 +59,18 @@ pub view ChartView() {
       </header>
       <Panel id="charts" class="panel"><FactGrid shown={@shown} label={@title}/></Panel>
       <footer>
+        if @shown.table_to_practise() is some(factor) {
+          <button
+            class="chunky go"
+            on.click={
+              is_by_key = event.click_count == 0
+              if is_by_key { question.sit_out_double_press() }
+              practise(factor)
+            }
+          >
+            "Practise the {factor}s"
+          </button>
+        }
         <button class="chunky" on.click={go_back()}>"Back"</button>
       </footer>
     </div>

@@ -25,7 +25,7 @@ pub view Results() {
       <button class="chunky go" on.click={turn.start_game(session.rival, session.game.level)}>
         "Play again"
       </button>
-      <ChartButton/>
+      <ChartButton rival={session.rival}/>
       <button class="chunky" on.click={turn.open_menu()}>"Menu"</button>
     </div>
   </main>

@@ -49,7 +49,7 @@ pub view Welcome() {
         } else {
           <button class="chunky go">"Let's play!"</button>
         }
-        <ChartButton/>
+        <ChartButton rival={@rival}/>
       </div>
     </form>
     <Lessons/>
