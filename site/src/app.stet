@@ -1,4 +1,5 @@
 import ./art/scenery { Scenery }
+import ./chart { Chart }
 import ./charts
 import ./game { Game }
 import ./noises
@@ -6,7 +7,7 @@ import ./session
 import ./speaker { Speaker, WebAudio }
 import ./views/board { Board }
 import ./views/chart_view { ChartView }
-import ./views/question { Question }
+import ./views/question { ClearQuestion, Question }
 import ./views/results { Results }
 import ./views/welcome { Welcome }
 
@@ -15,7 +16,7 @@ with Speaker = WebAudio {}
 // No handler or task plays a move that it hasn't seen accepted in a preview.
 claim before session.play(move) { Game.preview(move: move) returned some(_) }
 
-// Nothing else saves a game. The first two go by Record's rules, and the third by the question.
+// Nothing else saves a game or a chart. Each goes by Record's rules or Chart's, or by a question.
 claim never uses Storage.set except [
   session.play,
   session.deal,
@@ -23,9 +24,11 @@ claim never uses Storage.set except [
   noises.toggle_mute,
   charts.count_try,
   charts.note_hint,
+  charts.clear,
 ]
 
 claim never uses session.start_over except [Question]
+claim never uses Chart.clear except [ClearQuestion]
 
 view Page() {
   <div class="farm light">

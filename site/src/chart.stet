@@ -107,6 +107,14 @@ pub fn Chart.add_hint(edit self, turn: TurnId) {
   @latest[turn.deal] = Note { ..note, is_hinted: true }
 }
 
+// The notes stay, so that clearing doesn't make it a new turn.
+pub fn Chart.clear(edit self) {
+  claim every fact: Fact { @tally(fact) == Tally {} }
+  claim identical(@latest, old @latest)
+
+  @tallies.clear()
+}
+
 spec fn is_before(one: TurnId, other: TurnId) -> Bool {
   one.deal == other.deal and one.number < other.number
 }

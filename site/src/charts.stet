@@ -35,6 +35,8 @@ pub fn note_hint(turn: TurnId) {
   change(player, it => it.add_hint(turn))
 }
 
+pub fn clear(player: Seat) { change(player, it => it.clear()) }
+
 // This changes the newest saved chart, even if the tab hasn't heard of it.
 fn change(player: Seat, make_change: pure fn(edit Chart)) {
   match player {

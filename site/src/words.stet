@@ -1,4 +1,5 @@
 // The sentences that the page says about a game.
+import ./cast { Rival }
 import ./facts { Tally }
 import ./game { Deed, Seat, Turn }
 import ./moves { Move }
@@ -79,6 +80,8 @@ pub fn suggestion(move: Move, picked: [Number]) -> Text {
     :lay(_) => "Try laying this card as an egg."
   }
 }
+
+pub fn chart_title(player: Seat) -> Text { "{Rival.person.name_at(player)}'s chart" }
 
 pub fn times_fact(one: Factor, other: Factor) -> Text { "{one} × {other} = {one * other}" }
 

@@ -8,8 +8,9 @@ import ../game { Seat }
 import ../numbers { Factor }
 import ../session
 import ../turn
+import ../words
 import ./fact_grid { FactGrid }
-import ./question
+import ./question { ClearQuestion }
 
 pub view ChartButton(rival: Rival) {
   <button id="open-chart" type="button" class="chunky" on.click={session.open_chart(rival)}>
@@ -28,8 +29,8 @@ fn practise(factor: Factor) {
 
 pub view ChartView() {
   var player = Seat.first
+  var is_asking = false
   live shown = charts.chart_of(@player)
-  live title = "{Rival.person.name_at(@player)}'s chart"
 
   // A tab that the browser has frozen hears nothing, so it looks for itself.
   task follow_when_shown {
@@ -57,14 +58,15 @@ pub view ChartView() {
           }
         </Tabs>
       </header>
-      <Panel id="charts" class="panel"><FactGrid shown={@shown} label={@title}/></Panel>
+      <Panel id="charts" class="panel">
+        <FactGrid shown={@shown} label={words.chart_title(@player)}/>
+      </Panel>
       <footer>
         if @shown.table_to_practise() is some(factor) {
           <button
             class="chunky go"
             on.click={
-              is_by_key = event.click_count == 0
-              if is_by_key { question.sit_out_double_press() }
+              question.note_press(event.click_count)
               practise(factor)
             }
           >
@@ -72,7 +74,19 @@ pub view ChartView() {
           </button>
         }
         <button class="chunky" on.click={go_back()}>"Back"</button>
+        <button
+          class="chunky"
+          on.click={
+            question.note_press(event.click_count)
+            @is_asking = true
+          }
+        >
+          "Clear"
+        </button>
       </footer>
     </div>
   </main>
+  if @is_asking {
+    <ClearQuestion player={@player} on.answer={@is_asking = false}/>
+  }
 }

@@ -39,8 +39,7 @@ pub view Welcome() {
             type="button"
             class="chunky"
             on.click={
-              is_by_key = event.click_count == 0
-              if is_by_key { question.sit_out_double_press() }
+              question.note_press(event.click_count)
               turn.start_game(@rival, @level)
             }
           >

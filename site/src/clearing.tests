@@ -1,0 +1,98 @@
+import json
+import test_tabs { BrowserTab, css, open_tab, wait }
+import ./chart { Chart }
+import ./facts { Fact }
+import ./helpers { chart_with }
+import ./pages { click_all, open_game, scores, squares, take_turn, tally_at, tries }
+
+with test_tabs
+
+const question = "Clear Bunny's chart?"
+
+fn open_learned_chart() -> BrowserTab {
+  tab = open_game(:fox)
+  history = [true, true, true, false, true, true, true].map(is_right => (Fact(7, 8), is_right))
+  tab.store(:local, "chart/bunny", json.encode(chart_with(history)))
+  click_all(tab, ["Menu", "Chart"])
+  tab
+}
+
+test "Clear asks first, and Keep it, Enter or Escape leaves the chart open and as it was" {
+  tab = open_learned_chart()
+  tab.click("Clear")
+  expect tab.is_visible(question) and tab.is_focused("Keep it")
+  answer = each("click", "enter", "escape")
+  if answer == "click" { tab.click("Keep it") } else { tab.press(answer) }
+  expect not tab.is_visible(question) and tab.is_focused("Clear")
+  expect tab.texts(css("h1")) == ["1 of 66 learned"]
+  expect tally_at(tab, 7, 8) == "7 × 8 = 56: 6 right, 1 wrong"
+}
+
+test "a double click on Clear doesn't answer the question" {
+  set_time_limit(120s)
+  (width, height) = each((360, 640), (740, 360))
+  tab = open_learned_chart()
+  tab.resize(width, height)
+  wait(1s)
+  tab.double_click("Clear")
+  wait(1s)
+  expect tab.is_visible(question) and tab.is_focused("Keep it")
+}
+
+test "nor does a double press of a key on Clear" {
+  key = each("enter", "space")
+  tab = open_learned_chart()
+  tab.press_in("Clear", key)
+  wait(200ms)
+  tab.press(key)
+  wait(1s)
+  expect tab.is_visible(question)
+}
+
+test "Clear it empties that chart alone, in every tab, and the game goes on" {
+  (one, other) = (open_game(:person), open_tab("/"))
+  take_turn(one, ["Show my cards", "Card 18", "Egg 9", "Prime egg 2", "Capture"])
+  take_turn(one, ["Show my cards", "Card 15", "Prime egg 3", "Prime egg 5", "Capture"])
+  for tab in [one, other] {
+    click_all(tab, ["Menu", "Chart", "Bear"])
+    expect squares(tab) == ["3 × 5 = 15, learning", "5 × 3 = 15, learning"]
+  }
+
+  one.click("Clear")
+  expect one.is_visible("Clear Bear's chart?")
+  one.click("Clear it")
+  for tab in [one, other] {
+    expect squares(tab).is_empty()
+    tab.click("Bunny")
+    expect squares(tab) == ["2 × 9 = 18, learning", "9 × 2 = 18, learning"]
+    click_all(tab, ["Back", "Carry on"])
+    expect scores(tab) == "1 to 2"
+  }
+}
+
+test "a tab that slept through a clearing doesn't bring the tries back" {
+  tab = open_game(:person)
+  take_turn(tab, ["Show my cards", "Card 18", "Egg 9", "Prime egg 2", "Capture"])
+  take_turn(tab, ["Show my cards", "Card 15", "Prime egg 3", "Prime egg 5", "Capture"])
+  (key, bunnys, bears) =
+    each(("chart/bear", "2×9 +1 -0, 4×6 +1 -0", ""), ("chart/bunny", "4×6 +1 -0", "3×5 +1 -0"))
+  var cleared = json.decode<Chart>(tab.stored(:local, key) else "")
+  cleared.clear()
+  tab.store(:local, key, json.encode(cleared), is_heard: false)
+  take_turn(tab, ["Show my cards", "Card 24", css(".egg:nth-child(2)"), "Egg 4", "Capture"])
+  expect tries(tab, "bunny").join(", ") == bunnys and tries(tab, "bear").join(", ") == bears
+}
+
+test "clearing doesn't make it a new turn" {
+  tab = open_game(:fox)
+  if each(true, false) {
+    tab.click("Hint")
+  } else {
+    click_all(tab, ["Card 12", "Egg 9", "Prime egg 2", "Capture"])
+  }
+
+  click_all(tab, ["Menu", "Chart", "Clear", "Clear it"])
+  tab.reload()
+  take_turn(tab, ["Card 18", "Egg 9", "Prime egg 2", "Capture"])
+  expect scores(tab) == "1 to 0" and tries(tab, "bunny").is_empty()
+}
