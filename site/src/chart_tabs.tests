@@ -1,0 +1,116 @@
+import random
+import test_tabs { BrowserTab, css, open_tab, wait }
+import ./cast { Rival }
+import ./game { Seat }
+import ./moves { legal_moves }
+import ./pages { click_all, equation, miss_a_move, open_game, saved_game, tries }
+
+with test_tabs
+
+test "a tab that slept through its turn counts no fact twice, in that turn or the next" {
+  (asleep, awake) = (open_game(:fox), open_tab("/"))
+  click_all(asleep, ["Card 12", "Egg 9", "Prime egg 3", "Capture"])
+  miss_a_move(asleep)
+  miss_a_move(asleep)
+  awake.reload()
+  click_all(awake, ["Card 24", "Egg 9", "Egg 4", "Capture"])
+  asleep.click("Capture")
+  expect equation(asleep) == "9 × 3 ≠ 12"
+  asleep.click("Hint")
+  click_all(awake, ["Capture", "Egg 4", "Egg 10", "Capture"])
+  expect tries(awake, "bunny") == ["3×9 +0 -1", "4×9 +0 -1", "9×10 +0 -1"]
+}
+
+// A plain model of both charts, which remembers every try and hint of one game.
+data Try { turn: Int, seat: Seat, numbers: List<Int>, is_right: Bool, is_cleared: Bool = false }
+data Model { tries: List<Try> = [], hinted_turns: List<Int> = [] }
+
+fn Model.add(edit self, turn: Int, seat: Seat, eggs: [Int], is_right: Bool) {
+  numbers = eggs.sorted()
+  if numbers.size != 2 or numbers[1] > 12 or @hinted_turns.has(turn) { return }
+  if @tries.any(earlier => earlier.turn == turn and earlier.numbers == numbers) { return }
+  @tries.push(Try { turn, seat, numbers, is_right })
+}
+
+fn Model.chart(self, seat: Seat) -> List<Text> {
+  own = @tries.filter(one => one.seat == seat and not one.is_cleared)
+  var lines = List<Text>()
+  for numbers in own.map(one => one.numbers).sorted() {
+    right = own.count(one => one.numbers == numbers and one.is_right)
+    wrong = own.count(one => one.numbers == numbers and not one.is_right)
+    lines.push_unique("{numbers[0]}×{numbers[1]} +{right} -{wrong}")
+  }
+
+  lines
+}
+
+fn pick(tab: BrowserTab, buttons: Str, count: Int, places: [Int]) {
+  for place in 0..count {
+    target = css("{buttons}:nth-child({place + 1})")
+    if (tab.attribute(target, "aria-pressed") == "true") != places.has(place) { tab.click(target) }
+  }
+}
+
+// A whole turn is a capture that's left to land, and to be answered.
+type Step = whole_turn | right_card | other_card | hint | pause | reload | clear
+
+const steps: List<Step> = [
+  :whole_turn, :whole_turn, :whole_turn, :whole_turn, :whole_turn, :right_card, :right_card,
+  :other_card, :other_card, :other_card, :pause, :hint, :reload, :clear,
+]
+
+test "whatever two tabs do, the charts agree with a plain model" {
+  set_time_limit(120s)
+  (rival, seed) = each((Rival.fox, 0), (Rival.duck, 1), (Rival.person, 2), (Rival.person, 3))
+  tabs = [open_game(rival), open_tab("/")]
+  var rng = random.new(seed), model = Model {}
+  for _ in 0..50 {
+    if saved_game(tabs[0]).is_over() { break }
+    (tab, step) = (tabs[rng.below(2)], steps[rng.below(steps.size)])
+    if tab.is_visible("Show my cards") { tab.click("Show my cards") }
+    (game, can_pick) = (saved_game(tab), not tab.is_disabled("Hint"))
+    (turn, eggs) = (game.turns.size, game.nest.eggs)
+    match step {
+      :whole_turn | :right_card | :other_card => {
+        choices = legal_moves(game.hand(game.to_move), eggs)
+        pairs = choices.filter(move => move is :capture(_, [_, _]))
+        captures = choices.filter(move => move is :capture(_, _)) + pairs + pairs
+        if can_pick
+            and not captures.is_empty()
+            and captures[rng.below(captures.size)] is :capture(slot, ids) {
+          places = ids.filter_map(id => eggs.find_where(egg => egg.id == id))
+          pick(tab, ".hand button", 4, [if step == :other_card { (slot + 1) % 4 } else { slot }])
+          pick(tab, ".egg", eggs.size, places)
+          tab.click("Capture")
+          if equation(tab).contains("≠") {
+            model.add(turn, game.to_move, places.map(place => Int(eggs[place].number)), false)
+          }
+        }
+
+        if step == :whole_turn { wait(6s) }
+      }
+      :hint => {
+        tab.click("Hint")
+        if can_pick { model.hinted_turns.push(turn) }
+      }
+      :pause => wait(3s)
+      :reload => tab.reload()
+      :clear => {
+        seat = Seat.all[rng.below(2)]
+        name = Rival.person.name_at(seat)
+        click_all(tab, ["Menu", "Chart", name, "Clear", "Clear it", "Back", "Carry on"])
+        for edit one in model.tries { one.is_cleared = one.is_cleared or one.seat == seat }
+      }
+    }
+
+    for later, landed in saved_game(tab).turns[turn..] {
+      if landed.deed is :captured(_, taken) and (landed.seat == :first or rival == :person) {
+        model.add(turn + later, landed.seat, taken.map(egg => Int(egg.number)), true)
+      }
+    }
+
+    expect tries(tab, "bunny") == model.chart(:first) and tries(tab, "bear") == model.chart(:second)
+  }
+
+  expect model.tries.any(one => one.is_right) and model.tries.any(one => not one.is_right)
+}
