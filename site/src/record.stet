@@ -20,8 +20,12 @@ pub type Conflict = fallen_behind | under_way
 
 // This is none if one of the moves isn't allowed.
 pub fn Record.replay(self) -> Game? {
+  claim if result is some(game) { (game.to_move == :first) == (@moves.size % 2 == 0) }
+
   var replayed = Game(@level, @seed)
-  for move in @moves {
+  for played, move in @moves {
+    invariant (replayed.to_move == :first) == (played % 2 == 0)
+
     replayed.play(move) catch _ { return none }
   }
 
