@@ -1,4 +1,7 @@
+import json
 import test_tabs { BrowserTab, css, open_tab, wait }
+import ./facts { Fact }
+import ./helpers { chart_with }
 import ./pages {
   click_all, first_record, news, open_game, open_saved, saved_in, scores, squares, take_turn,
   tally_at,
@@ -106,8 +109,10 @@ test "the chart works by keyboard" {
 }
 
 test "the chart and the ways to it fit 360 pixels across" {
+  set_time_limit(120s)
   ended = first_record(:fox, :one_table(12), game => game.is_over())
   tab = open_saved(ended)
+  tab.store(:local, "chart/bunny", json.encode(chart_with([(Fact(12, 12), false)])))
   tab.resize(360, 640)
   for target in ["Chart", "Back", "Play again", "Menu", "Chart"] {
     tab.click(target)
@@ -117,6 +122,7 @@ test "the chart and the ways to it fit 360 pixels across" {
     }
   }
 
+  expect tab.is_visible("Practise the 12s")
   expect not tab.overflows_horizontally(css("html, table, .square"))
   tally = tab.bounding_box(css(".tally"))
   expect tally.y + tally.height <= 640.0

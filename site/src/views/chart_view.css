@@ -66,3 +66,7 @@ h1 {
   display: flex;
   width: 2rem;
 }
+
+@media (max-width: 27rem) {
+  .go { flex-basis: 90% }
+}
