@@ -11,8 +11,7 @@ import ./record { TurnId }
 live bunny = storage.slot("chart/bunny", Chart(), from_text: read_chart)
 live bear = storage.slot("chart/bear", Chart(), from_text: read_chart)
 
-// A damaged chart is empty in every tab. Left to itself, a slot that's open would keep its own
-// copy.
+// A damaged chart is empty in every tab. Left to itself, an open slot would keep its own copy.
 fn read_chart(text: Str) -> Chart? { some(json.try_decode<Chart>(text) else Chart()) }
 
 pub fn chart_of(player: Seat) -> Chart {

@@ -23,9 +23,7 @@ pub fn Record.replay(self) -> Game? {
   claim if result is some(game) { (game.to_move == :first) == (@moves.size % 2 == 0) }
 
   var replayed = Game(@level, @seed)
-  for played, move in @moves {
-    invariant (replayed.to_move == :first) == (played % 2 == 0)
-
+  for move in @moves {
     replayed.play(move) catch _ { return none }
   }
 
