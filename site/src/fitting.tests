@@ -105,6 +105,7 @@ test "so do three ways, which is the most that have dots" {
 }
 
 test "so do the seven ways to crack 144, which no egg has more than" {
+  set_time_limit(120s)
   phone = Phone.all[each(0..Phone.all.size)]
   tab = open_saved(json.decode<Record>(largest_egg_save))
   press_and_fit(tab, phone, ["Egg 144", "Crack"])

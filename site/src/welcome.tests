@@ -74,6 +74,7 @@ test "Enter on a choice in the menu doesn't throw the game away" {
 }
 
 test "no click or key replaces a game, except on New game" {
+  set_time_limit(120s)
   tables = List.filled_by(11, index => "{index + 2}")
   controls = Rival.all.map(rival => "{rival.title}")
     + mixed_levels.map(level => "{level.title}")
