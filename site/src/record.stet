@@ -5,7 +5,14 @@ import ./game { Game, Seat }
 import ./levels { Level }
 import ./moves { Move }
 
-pub data Record is Json { rival: Rival, level: Level, seed: Int, moves: List<Move> = [] }
+// Take-backs are counted so that a tab which slept through a move and its undoing sees a change.
+pub data Record is Json {
+  rival: Rival,
+  level: Level,
+  seed: Int,
+  moves: List<Move> = [],
+  take_backs: Int = 0,
+}
 
 // This stands in until the first deal, and gives the menu its first choices.
 pub const no_game = Record { rival: :duck, level: :small, seed: -1 }
@@ -16,7 +23,7 @@ pub data Deal is Json { rival: Rival, level: Level, seed: Int }
 pub data TurnId { deal: Deal, number: Int }
 
 // Why the save was left as it was.
-pub type Conflict = fallen_behind | under_way
+pub type Conflict = fallen_behind | under_way | nothing_to_take_back
 
 // This is none if one of the moves isn't allowed.
 pub fn Record.replay(self) -> Game? {
@@ -67,6 +74,35 @@ pub fn Record.add_move(edit self, seen: Record, move: Move) {
   if self != seen and @has_game() { fail Conflict.fallen_behind }
   self = seen
   @moves.push(move)
+}
+
+// Takes the latest move that a person made, and any reply, off the game that a tab had seen.
+pub fn Record.take_back(edit self, seen: Record) {
+  claim succeeds == (seen.is_under_way() and (old self == seen or not old @has_game()))
+  claim if fails { identical(self, old self) }
+  claim if succeeds {
+    is_same_deal(self, seen)
+      and seen.moves.starts_with(@moves)
+      and @take_backs > seen.take_backs
+      and @moves.size < seen.moves.size
+      and is_persons_move(seen, @moves.size)
+      and every later in @moves.size + 1..seen.moves.size { not is_persons_move(seen, later) }
+  }
+
+  // No tab undoes a move that it hasn't seen, and a finished game stays finished.
+  claim if old @has_game() and (old self != seen or not old @is_under_way()) {
+    identical(self, old self)
+  }
+
+  if self != seen and @has_game() { fail Conflict.fallen_behind }
+  if not seen.is_under_way() { fail Conflict.nothing_to_take_back }
+  has_reply = seen.rival != :person and seen.moves.size % 2 == 0
+  kept = seen.moves.size - if has_reply { 2 } else { 1 }
+  self = Record { ..seen, moves: seen.moves[..kept], take_backs: seen.take_backs + 1 }
+}
+
+spec fn is_persons_move(record: Record, index: Int) -> Bool {
+  index % 2 == 0 or record.rival.style is none
 }
 
 fn Record.is_under_way(self) -> Bool {
