@@ -23,15 +23,15 @@ pub fn catch_up() {
   @bear.read_again()
 }
 
-pub fn count_try(turn: TurnId, eggs: [Egg], is_right: Bool) {
+pub fn count_try(turn: TurnId, eggs: [Egg], is_right: Bool, is_behind: Bool) {
   player = turn.player() else return
   fact = fact_on(eggs) else return
-  change(player, it => it.add_try(turn, fact, is_right))
+  change(player, it => it.add_try(turn, fact, is_right, is_behind))
 }
 
-pub fn note_hint(turn: TurnId) {
+pub fn note_hint(turn: TurnId, is_behind: Bool) {
   player = turn.player() else return
-  change(player, it => it.add_hint(turn))
+  change(player, it => it.add_hint(turn, is_behind))
 }
 
 pub fn clear(player: Seat) { change(player, it => it.clear()) }

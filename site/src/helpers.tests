@@ -11,8 +11,8 @@ pub fn nest_of(eggs: [Number]) -> Nest {
   built
 }
 
-pub fn turn_of(seed: Int, number: Int) -> TurnId {
-  TurnId { deal: Deal { rival: :fox, level: :small, seed }, number }
+pub fn turn_of(seed: Int, number: Size, eggs: List<Number> = []) -> TurnId {
+  TurnId { deal: Deal { rival: :fox, level: :small, seed }, number, eggs, cards: [] }
 }
 
 // Each try is made in a game of its own, and is true if it's right.

@@ -4,6 +4,8 @@ import ./cast { Rival }
 import ./game { Game, Seat }
 import ./levels { Level }
 import ./moves { Move }
+import ./nest { numbers_on }
+import ./numbers { Number }
 
 // Take-backs are counted so that a tab which slept through a move and its undoing sees a change.
 pub data Record is Json {
@@ -17,10 +19,10 @@ pub data Record is Json {
 // This stands in until the first deal, and gives the menu its first choices.
 pub const no_game = Record { rival: :duck, level: :small, seed: -1 }
 
-// A turn is known by its deal and the number of moves before it, so it's the same in every tab, and
-// after a reload.
+// A turn is known by its deal, the number of moves before it and what the mover has to play with.
+// So it's the same in every tab, after a reload, and when it's taken again.
 pub data Deal is Json { rival: Rival, level: Level, seed: Int }
-pub data TurnId { deal: Deal, number: Int }
+pub data TurnId is Json { deal: Deal, number: Size, eggs: List<Number>, cards: List<Number> }
 
 // Why the save was left as it was.
 pub type Conflict = fallen_behind | under_way | nothing_to_take_back
@@ -37,8 +39,14 @@ pub fn Record.replay(self) -> Game? {
   replayed
 }
 
-pub fn Record.turn_id(self) -> TurnId {
-  TurnId { deal: Deal { rival: @rival, level: @level, seed: @seed }, number: @moves.size }
+// The game is the one that this record plays back to.
+pub fn Record.turn_id(self, game: Game) -> TurnId {
+  TurnId {
+    deal: Deal { rival: @rival, level: @level, seed: @seed },
+    number: @moves.size,
+    eggs: numbers_on(game.nest.eggs).sorted(),
+    cards: game.hand(game.to_move).sorted(),
+  }
 }
 
 // Whose chart a turn counts for. This is none if it's Dot's or Fennel's.
@@ -46,15 +54,22 @@ pub fn TurnId.player(self) -> Seat? {
   if @number % 2 == 0 { :first } else if @deal.rival == :person { :second } else { none }
 }
 
-// A turn counts for whoever is to move, if that's a person, and no two turns share an id.
-pub proof fn turn_is_the_movers(record: Record, other: Record) {
+// A turn counts for whoever is to move, if that's a person.
+pub proof fn turn_is_the_movers(record: Record) {
   claim if record.replay() returns some(game) {
     is_person = game.to_move == :first or record.rival.style is none
-    record.turn_id().player() == if is_person { some(game.to_move) } else { none }
+    record.turn_id(game).player() == if is_person { some(game.to_move) } else { none }
   }
+}
 
-  claim (record.turn_id() == other.turn_id())
-    == (is_same_deal(record, other) and record.moves.size == other.moves.size)
+// Two turns share an id only if they have the same eggs and cards, after as many moves of one deal.
+// A take-back, or the order in which anything lies, doesn't make a new one.
+pub proof fn turns_are_told_apart(one: Record, game: Game, other: Record, other_game: Game) {
+  claim (one.turn_id(game) == other.turn_id(other_game))
+    == (is_same_deal(one, other)
+      and one.moves.size == other.moves.size
+      and is_permutation(numbers_on(game.nest.eggs), numbers_on(other_game.nest.eggs))
+      and is_permutation(game.hand(game.to_move), other_game.hand(other_game.to_move)))
 }
 
 // This is false if the save is missing or damaged.

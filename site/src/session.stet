@@ -26,7 +26,7 @@ pub live is_chart_open = @chart_rival is not none
 tested claim @record.replay() == @game
 
 pub live rival = @record.rival
-pub live turn_id = @record.turn_id()
+pub live turn_id = @record.turn_id(@game)
 pub live is_in_menu = @screen != :board
 pub live is_on_board = not @is_in_menu and not @is_chart_open
 pub live is_asking = @screen is :question(_)
@@ -87,10 +87,15 @@ pub fn play(move: Move) -> Bool {
   true
 }
 
+// Whether another tab has saved a change that this one hasn't taken up.
+pub fn is_behind() -> Bool {
+  @saved.read_again()
+  @saved.value != @record and @saved.value.has_game()
+}
+
 // Takes up what another tab has saved, and returns whether that changed the game.
 pub fn catch_up() -> Bool {
-  @saved.read_again()
-  if @saved.value == @record or not @saved.value.has_game() { return false }
+  if not is_behind() { return false }
   load(@saved.value)
   if @screen == :menu(false) { open_menu() }
   true

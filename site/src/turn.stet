@@ -131,7 +131,7 @@ pub fn capture() {
   move = Move.capture(slot, @picked_ids)
   if session.game.preview(move) is none {
     @is_refused = true
-    charts.count_try(session.turn_id, @picked_eggs, is_right: false)
+    charts.count_try(session.turn_id, @picked_eggs, is_right: false, is_behind: session.is_behind())
     return say(words.wrong_product(numbers_on(@picked_eggs), @hand[slot]))
   }
 
@@ -177,7 +177,10 @@ action perform(move: Move) {
   await sleep(time_to_show(deed))
   turn_id = session.turn_id
   has_landed = session.play(move)
-  if has_landed and deed is :captured(_, eggs) { charts.count_try(turn_id, eggs, is_right: true) }
+  if has_landed and deed is :captured(_, eggs) {
+    charts.count_try(turn_id, eggs, is_right: true, is_behind: false)
+  }
+
   begin()
 }
 
@@ -200,7 +203,7 @@ fn point_out(move: Move) {
 // The first hint at a capture gives only the card, which leaves the child the multiplying to do.
 pub fn hint() {
   if not @can_pick { return }
-  charts.note_hint(session.turn_id)
+  charts.note_hint(session.turn_id, is_behind: session.is_behind())
   move = choose_move(@sight, :sly)
   if move is :capture(slot, ids) and not @has_had_hint {
     point_out(:capture(slot, []))
