@@ -19,6 +19,7 @@ claim before session.play(move) { Game.preview(move: move) returned some(_) }
 // Nothing else saves a game or a chart. Each goes by Record's rules or Chart's, or by a question.
 claim never uses Storage.set except [
   session.play,
+  session.take_back,
   session.deal,
   session.start_over,
   noises.toggle_mute,
@@ -28,6 +29,7 @@ claim never uses Storage.set except [
 ]
 
 claim never uses session.start_over except [Question]
+claim never uses session.take_back except [Board]
 claim never uses Chart.clear except [ClearQuestion]
 
 view Page() {

@@ -52,7 +52,7 @@ fn expect_fit(tab: BrowserTab, phone: Phone) {
   parts = tab.bounding_boxes(css(".board button, .coop, .speech, .equation, .playing-card"))
   for part in parts { expect is_inside(part, window) }
   expect are_apart(parts)
-  for control in tab.bounding_boxes(css(".egg, .bench button, .hand button")) {
+  for control in tab.bounding_boxes(css(".board button")) {
     expect control.width >= 36.0 and control.height >= 36.0
   }
 
@@ -123,7 +123,7 @@ test "every stage of a turn fits a phone" {
 
   // No Jumbo egg has more ways to crack than this.
   expect tab.count(css(".way small")) == 5
-  press_and_fit(tab, phone, ["Back", "Hint", "Hint"])
+  press_and_fit(tab, phone, ["Back", "Hint", "Hint", "Take back"])
 }
 
 test "a small phone shows the chicks of each brood" {

@@ -80,6 +80,7 @@ pub fn miss_a_move(tab: BrowserTab) {
 
 pub fn eggs(tab: BrowserTab) -> Text { tab.texts(css(".egg")).join(" ") }
 pub fn cards(tab: BrowserTab) -> Text { tab.texts(css(".hand button.playing-card")).join(" ") }
+pub fn pile(tab: BrowserTab) -> Text { tab.texts(css(".pile")).join(" ") }
 pub fn equation(tab: BrowserTab) -> Text { tab.texts(css(".equation")).join(" ") }
 pub fn news(tab: BrowserTab) -> Text { tab.texts(css(".news")).join(" ") }
 pub fn prompt(tab: BrowserTab) -> Text { tab.texts(css(".prompt")).join(" ") }
@@ -115,6 +116,23 @@ pub fn click_all(tab: BrowserTab, targets: [Str]) {
 pub fn take_turn(tab: BrowserTab, targets: [Str]) {
   click_all(tab, targets)
   wait(1450ms)
+}
+
+// Waits long enough that another press isn't half of a double one.
+pub fn take_back(tab: BrowserTab) {
+  tab.click("Take back")
+  wait(600ms)
+}
+
+// Bunny cracks 9 into 3 × 3, Bear captures the egg 15, and Bunny captures 2 × 3 × 3.
+pub fn open_after_three_moves() -> BrowserTab {
+  tab = open_game(:person)
+  take_turn(tab, ["Show my cards", "Egg 9", "Crack", css(".way")])
+  take_turn(tab, ["Show my cards", "Card 15", "Egg 15", "Capture"])
+  click_all(tab, ["Show my cards", "Card 18"])
+  for place in 1..=3 { tab.click(css(".egg:nth-child({place})")) }
+  take_turn(tab, ["Capture"])
+  tab
 }
 
 pub fn follow_hint(tab: BrowserTab) {

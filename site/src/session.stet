@@ -27,6 +27,7 @@ tested claim @record.replay() == @game
 
 pub live rival = @record.rival
 pub live turn_id = @record.turn_id(@game)
+pub live is_under_way = not @game.turns.is_empty() and not @game.is_over()
 pub live is_in_menu = @screen != :board
 pub live is_on_board = not @is_in_menu and not @is_chart_open
 pub live is_asking = @screen is :question(_)
@@ -85,6 +86,17 @@ pub fn play(move: Move) -> Bool {
   }
 
   true
+}
+
+// If another tab has changed the game, this only catches up.
+pub fn take_back() {
+  seen = @record
+  @saved.change(it => it.take_back(seen)) catch _ {
+    _ = catch_up()
+    return
+  }
+
+  load(@saved.value)
 }
 
 // Whether another tab has saved a change that this one hasn't taken up.

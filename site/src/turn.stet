@@ -35,6 +35,8 @@ pub live can_pick = (@stage is :picking | :splitting(_))
   and not session.is_pages_turn
   and not session.game.is_over()
 
+pub live can_take_back = session.is_under_way and @stage is not :showing(_)
+
 live hand = session.game.hand(session.game.to_move)
 pub live sight = session.game.sight(session.game.to_move)
 pub live must_lay = not session.is_pages_turn and is_stuck(@hand, session.game.nest.eggs)
@@ -62,6 +64,22 @@ pub fn start_game(rival: Rival, level: Level) {
 pub fn start_over() {
   session.start_over()
   abandon()
+}
+
+pub fn take_back(click_count: Int) {
+  if not @can_take_back { return }
+  is_second_half = click_count > 1 or sit_out_double_press.running
+  sit_out_double_press()
+  if is_second_half { return }
+  session.take_back()
+  begin()
+}
+
+// A key or a finger has no click count to go by.
+action sit_out_double_press() {
+  restart if running
+
+  await sleep(500ms)
 }
 
 live other_tabs = storage.watch("game", on.outside_change: follow_other_tabs())
@@ -92,7 +110,12 @@ fn begin() {
   @stage = :picking
 }
 
-pub fn show_cards() { @has_asked_for_cards = true }
+pub fn show_cards() {
+  @has_asked_for_cards = true
+
+  // Two presses of Take back aren't a double one if this came between them.
+  sit_out_double_press.stop()
+}
 
 pub fn open_menu() {
   session.open_menu()

@@ -28,6 +28,11 @@ header button {
   background: var(--paper);
   color: var(--ink);
   font-weight: 700;
+  white-space: nowrap;
+}
+
+header button[aria-disabled="true"] {
+  opacity: 0.5;
 }
 
 h1 {
@@ -125,6 +130,13 @@ h1 {
     min-height: 4.9rem;
     padding: 0.2rem 0.5rem;
   }
+}
+
+/* On a phone the title takes two lines, which leaves room for three buttons. */
+@media (max-width: 30rem), (max-height: 30rem) {
+  header { gap: 0.25rem }
+  header button { gap: 0.25rem; min-width: 2.25rem; padding-inline: 0.5rem }
+  h1 { line-height: 1.1 }
 }
 
 /* A phone that's held sideways has the nest on one side, and the rest of the turn on the other. */

@@ -20,6 +20,7 @@ pub view Board() {
           "Crack the Number Eggs"
         }
       </h1>
+      <TakeBack/>
       <button
         aria-label={if noises.is_muted { "Turn sound on" } else { "Turn sound off" }}
         on.click={noises.toggle_mute()}
@@ -35,6 +36,24 @@ pub view Board() {
     <Bench/>
     <div class="cards"><div class="hen"><Hen/></div><HandView/><Pile/></div>
   </main>
+}
+
+view TakeBack() {
+  fn press(click_count: Int) {
+    turn.take_back(click_count)
+
+    // Show my cards would take the focus, and the next key would uncover a hand.
+    Window.focus("take-back")
+  }
+
+  <button
+    id="take-back"
+    aria-disabled={not turn.can_take_back}
+    on.click={press(event.click_count)}
+    on.keydown.enter={if event.repeat { event.prevent_default() }}
+  >
+    <Icon name={icons.undo_2}/>"Take back"
+  </button>
 }
 
 view Speech() {

@@ -1,0 +1,144 @@
+import test_tabs { BrowserTab, becomes_true, css, wait }
+import ./cast { Rival }
+import ./pages {
+  cards, click_all, eggs, equation, first_record, news, open_after_three_moves, open_game,
+  open_saved, pile, prompt, saved_game, saved_in, scores, take_back, take_turn,
+}
+import ./record { Record }
+
+with test_tabs
+
+const bunnys_turn = "Bunny's turn. No peeking, Bear!"
+
+const stuck_save: Str = embed "saves/stuck.json"
+
+fn expect_as_dealt(tab: BrowserTab) {
+  if tab.is_visible("Show my cards") { tab.click("Show my cards") }
+  expect eggs(tab) == "2 9 3 5 15 6" and cards(tab) == "24 18 12 9"
+  expect saved_game(tab).hand(:second) == [15, 6, 12, 8]
+  expect pile(tab) == "16 cards left" and scores(tab) == "0 to 0" and news(tab) == ""
+  expect equation(tab) == "? × ? = ?" and tab.is_enabled("Hint") and tab.is_disabled("Take back")
+}
+
+test "a crack is taken back along with Fennel's reply" {
+  tab = open_game(:fox)
+  expect tab.is_disabled("Take back")
+  click_all(tab, ["Egg 15", "Crack", css(".way")])
+  expect tab.is_disabled("Take back")
+  wait(10s)
+  expect news(tab) == "Fennel captured 2 × 3 = 6 and hatched 2 chicks!" and scores(tab) == "0 to 2"
+  click_all(tab, ["Card 18", "Take back"])
+  expect_as_dealt(tab)
+  tab.reload()
+  expect_as_dealt(tab)
+}
+
+test "Fennel stops thinking, and the same move draws the same card and egg" {
+  tab = open_game(:fox)
+  take_turn(tab, ["Card 9", "Egg 9", "Capture"])
+  expect eggs(tab) == "2 3 5 15 6 4" and cards(tab) == "24 18 12 25"
+
+  // After a second, Fennel has picked the eggs.
+  wait(each(0s, 2s))
+  expect prompt(tab) == "Fennel is thinking…"
+  tab.click("Take back")
+  expect_as_dealt(tab)
+  wait(1m)
+  expect_as_dealt(tab)
+  take_turn(tab, ["Card 9", "Egg 9", "Capture"])
+  expect eggs(tab) == "2 3 5 15 6 4" and cards(tab) == "24 18 12 25"
+  wait(10s)
+  expect news(tab) == "Fennel captured 3 × 5 = 15 and hatched 2 chicks!"
+}
+
+test "nothing is taken back while either player's move is playing out" {
+  tab = open_game(each(Rival.duck, Rival.fox))
+  take_turn(tab, ["Card 9", "Egg 9", "Capture"])
+  expect becomes_true(5s, () => prompt(tab) == "It's a match!")
+  expect tab.is_disabled("Take back")
+  take_turn(tab, ["Take back"])
+  click_all(tab, ["Egg 4", "Crack"])
+  expect tab.is_enabled("Take back")
+  tab.click(css(".way"))
+  expect tab.is_disabled("Take back")
+  take_turn(tab, ["Take back"])
+  expect saved_in(tab).moves.size == 3
+}
+
+test "two players take back one move at a time, with the cards covered" {
+  tab = open_after_three_moves()
+  expect eggs(tab) == "3 5 6 4 6 15" and scores(tab) == "3 to 0" and pile(tab) == "14 cards left"
+  tab.click("Take back")
+  expect eggs(tab) == "2 3 3 3 5 6" and scores(tab) == "0 to 0" and pile(tab) == "15 cards left"
+  expect news(tab) == "Bear captured the 15, but only primes hatch."
+  expect prompt(tab) == bunnys_turn and cards(tab) == ""
+  tab.click("Show my cards")
+  expect cards(tab) == "24 18 12 9"
+  tab.click("Take back")
+  expect eggs(tab) == "2 3 3 3 5 15 6" and cards(tab) == ""
+  expect prompt(tab) == "Bear's turn. No peeking, Bunny!"
+  tab.click("Show my cards")
+  expect cards(tab) == "15 6 12 8"
+  tab.click("Take back")
+  expect prompt(tab) == bunnys_turn
+  expect_as_dealt(tab)
+}
+
+test "a double press counts as one, and uncovers nothing" {
+  tab = open_after_three_moves()
+  if each(true, false) { tab.click("Show my cards") }
+  wait(1s)
+  match each("one key", "mouse", "finger", "enter", "space", "held") {
+    "one key" => tab.press_in("Take back", "enter")
+    "mouse" => tab.double_click("Take back")
+    "finger" => for _ in 0..2 {
+      tab.tap("Take back")
+      wait(200ms)
+    }
+    "held" => {
+      tab.focus("Take back")
+      tab.key_down("enter")
+      wait(700ms)
+      tab.key_repeat("enter")
+      tab.key_up("enter")
+    }
+    key => {
+      tab.press_in("Take back", key)
+      wait(200ms)
+      tab.press(key)
+    }
+  }
+
+  wait(1s)
+  expect eggs(tab) == "2 3 3 3 5 6" and prompt(tab) == bunnys_turn and cards(tab) == ""
+
+  // The button still has the focus, so the next key goes further back.
+  tab.press("enter")
+  expect eggs(tab) == "2 3 3 3 5 15 6"
+}
+
+test "a lay that an earlier version saved is taken back" {
+  tab = open_game(:person)
+  until_the_lay = stuck_save.cut_text(`{"lay":0}`).0.replace("fox", "person")
+  tab.store(:local, "game", until_the_lay + `{"lay":0}]}`)
+  tab.reload()
+  expect eggs(tab) == "3 5 5 2 3 3 3 3 7 3 60" and pile(tab) == "8 cards left"
+  click_all(tab, ["Take back", "Show my cards"])
+  expect eggs(tab) == "3 5 5 2 3 3 3 3 7 3" and pile(tab) == "9 cards left"
+  expect cards(tab) == "60 28 132 108" and tab.is_visible("Lay an egg")
+}
+
+test "a long game goes back as far as the deal, and is then replaced without asking" {
+  set_time_limit(120s)
+  saved = first_record(:duck, :one_table(12), game => game.cards_left() == 1)
+  tab = open_saved(saved)
+  for _ in 0..saved.moves.size.ceil_div(2) {
+    expect tab.is_enabled("Take back")
+    take_back(tab)
+  }
+
+  expect tab.is_disabled("Take back")
+  expect saved_game(tab) == Record { ..saved, moves: [] }.replay()
+  click_all(tab, ["Menu", "New game"])
+  expect saved_in(tab).seed != saved.seed
+}
