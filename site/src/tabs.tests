@@ -2,6 +2,7 @@ import json
 import random
 import test_tabs { BrowserTab, css, open_tab, wait }
 import ./cast { Rival }
+import ./game { Game }
 import ./pages {
   cards, click_all, eggs, equation, miss_a_move, news, saved_game, prompt, follow_hint, open_game,
   saved_in, scores, take_turn,
@@ -141,4 +142,40 @@ test "whatever two tabs do, no saved move is undone, and they show the saved gam
     if after != before { may_be_behind = step == :miss }
     expect may_be_behind or tabs.all(shows_saved_game)
   }
+}
+
+test "whatever two tabs play and take back, each game is one that a person has moved in" {
+  set_time_limit(120s)
+  (rival, seed) = each((Rival.duck, 0), (Rival.fox, 1), (Rival.person, 2), (Rival.person, 3))
+  tabs = [open_game(rival), open_tab("/")]
+  var rng = random.new(seed), moved_in = List<Game>(), taken_back = 0
+  for _ in 0..40 {
+    (tab, before) = (tabs[rng.below(2)], saved_game(tabs[0]))
+    roll = rng.below(8)
+    is_taking_back = roll < 2 and tab.is_enabled("Take back")
+    match roll {
+      0 | 1 => tab.click("Take back")
+      2 => tab.reload()
+      3 | 4 => wait(500ms)
+      else => {
+        if tab.is_visible("Show my cards") { tab.click("Show my cards") }
+        follow_hint(tab)
+      }
+    }
+
+    // No two moves by a person can land in one step.
+    wait(700ms)
+    after = saved_game(tab)
+    if is_taking_back {
+      expect after == moved_in.pop()
+      taken_back += 1
+    } else if after != before {
+      expect after.turns.starts_with(before.turns)
+      if rival == :person or before.to_move == :first { moved_in.push(before) }
+    }
+
+    expect tabs.all(shows_saved_game)
+  }
+
+  expect taken_back > 0
 }
