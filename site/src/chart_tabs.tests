@@ -1,9 +1,11 @@
 import random
 import test_tabs { BrowserTab, css, open_tab, wait }
 import ./cast { Rival }
-import ./game { Seat }
+import ./game { Game, Seat }
 import ./moves { legal_moves }
-import ./pages { click_all, equation, miss_a_move, open_game, saved_game, tries }
+import ./pages {
+  click_all, equation, miss_a_move, open_game, saved_game, saved_in, take_back, tries,
+}
 
 with test_tabs
 
@@ -22,10 +24,19 @@ test "a tab that slept through its turn counts no fact twice, in that turn or th
 }
 
 // A plain model of both charts, which remembers every try and hint of one game.
-data Try { turn: Int, seat: Seat, numbers: List<Int>, is_right: Bool, is_cleared: Bool = false }
-data Model { tries: List<Try> = [], hinted_turns: List<Int> = [] }
+data Turn { number: Int, eggs: List<Int>, cards: List<Int> }
+data Try { turn: Turn, seat: Seat, numbers: List<Int>, is_right: Bool, is_cleared: Bool = false }
+data Model { tries: List<Try> = [], hinted_turns: List<Turn> = [] }
 
-fn Model.add(edit self, turn: Int, seat: Seat, eggs: [Int], is_right: Bool) {
+fn turn_in(game: Game) -> Turn {
+  Turn {
+    number: game.turns.size,
+    eggs: game.nest.eggs.map(egg => Int(egg.number)).sorted(),
+    cards: game.hand(game.to_move).map(card => Int(card)).sorted(),
+  }
+}
+
+fn Model.add(edit self, turn: Turn, seat: Seat, eggs: [Int], is_right: Bool) {
   numbers = eggs.sorted()
   if numbers.size != 2 or numbers[1] > 12 or @hinted_turns.has(turn) { return }
   if @tries.any(earlier => earlier.turn == turn and earlier.numbers == numbers) { return }
@@ -52,11 +63,11 @@ fn pick(tab: BrowserTab, buttons: Str, count: Int, places: [Int]) {
 }
 
 // A whole turn is a capture that's left to land, and to be answered.
-type Step = whole_turn | right_card | other_card | hint | pause | reload | clear
+type Step = whole_turn | right_card | other_card | hint | pause | reload | clear | take_back
 
 const steps: List<Step> = [
   :whole_turn, :whole_turn, :whole_turn, :whole_turn, :whole_turn, :right_card, :right_card,
-  :other_card, :other_card, :other_card, :pause, :hint, :reload, :clear,
+  :other_card, :other_card, :other_card, :pause, :hint, :reload, :clear, :take_back, :take_back,
 ]
 
 test "whatever two tabs do, the charts agree with a plain model" {
@@ -69,7 +80,7 @@ test "whatever two tabs do, the charts agree with a plain model" {
     (tab, step) = (tabs[rng.below(2)], steps[rng.below(steps.size)])
     if tab.is_visible("Show my cards") { tab.click("Show my cards") }
     (game, can_pick) = (saved_game(tab), not tab.is_disabled("Hint"))
-    (turn, eggs) = (game.turns.size, game.nest.eggs)
+    (turn, eggs) = (turn_in(game), game.nest.eggs)
     match step {
       :whole_turn | :right_card | :other_card => {
         choices = legal_moves(game.hand(game.to_move), eggs)
@@ -95,6 +106,15 @@ test "whatever two tabs do, the charts agree with a plain model" {
       }
       :pause => wait(3s)
       :reload => tab.reload()
+      :take_back => {
+        tab.click("Take back")
+
+        // Only go further if that worked, or else a move could land and be taken back unseen.
+        if rng.below(2) == 0 and saved_game(tab) != game {
+          wait(600ms)
+          take_back(tab)
+        }
+      }
       :clear => {
         seat = Seat.all[rng.below(2)]
         name = Rival.person.name_at(seat)
@@ -103,9 +123,14 @@ test "whatever two tabs do, the charts agree with a plain model" {
       }
     }
 
-    for later, landed in saved_game(tab).turns[turn..] {
+    var replayed = copy game
+    saved = saved_in(tab)
+    for move in saved.moves[min(turn.number, saved.moves.size)..] {
+      played_in = turn_in(replayed)
+      replayed.play(move)
+      landed = replayed.turns.last() else panic("a move was just played")
       if landed.deed is :captured(_, taken) and (landed.seat == :first or rival == :person) {
-        model.add(turn + later, landed.seat, taken.map(egg => Int(egg.number)), true)
+        model.add(played_in, landed.seat, taken.map(egg => Int(egg.number)), true)
       }
     }
 
@@ -113,4 +138,5 @@ test "whatever two tabs do, the charts agree with a plain model" {
   }
 
   expect model.tries.any(one => one.is_right) and model.tries.any(one => not one.is_right)
+  expect saved_in(tabs[0]).take_backs > 0
 }

@@ -3,7 +3,7 @@ import test_tabs { BrowserTab, css, open_tab, wait }
 import ./game { Game }
 import ./pages {
   click_all, equation, first_record, miss_a_move, news, open_game, open_saved, saved_in, scores,
-  take_turn, tries,
+  take_back, take_turn, tries,
 }
 import ./record { Record }
 
@@ -150,5 +150,53 @@ test "an old save loads with empty charts, and damage to a game or a chart doesn
     expect tries(tab, "bunny") == ["4×6 +1 -0"]
   } else {
     expect tries(tab, "bunny") == ["4×10 +0 -1"]
+  }
+}
+
+test "a capture that's taken back stays counted, and doesn't count again" {
+  first = open_game(:fox)
+  take_turn(first, right_9_2)
+  take_back(first)
+  expect scores(first) == "0 to 0" and tries(first, "bunny") == ["2×9 +1 -0"]
+  tab = come_back(first)
+  take_turn(tab, ["Card 12", "Prime egg 2", "Egg 9", "Capture", "Card 18", "Capture"])
+  expect scores(tab) == "1 to 0" and tries(tab, "bunny") == ["2×9 +1 -0"]
+}
+
+test "taking a move back doesn't forget a hint or a wrong try in its turn" {
+  tab = open_game(:fox)
+  is_hinted = each(true, false)
+  click_all(tab, if is_hinted { ["Hint"] } else { wrong_9_2 + ["Egg 9", "Prime egg 2"] })
+  take_turn(tab, ["Card 9", "Egg 9", "Capture"])
+  wait(10s)
+  tab.click("Hint")
+  take_back(tab)
+  take_turn(tab, right_9_2)
+  expect scores(tab) == "1 to 0"
+  expect tries(tab, "bunny").join("") == if is_hinted { "" } else { "2×9 +0 -1" }
+}
+
+test "another fact counts in a turn that's taken again, and so does the turn that it leads to" {
+  tab = open_game(:fox)
+  take_turn(tab, right_9_2)
+  wait(10s)
+  tab.click("Hint")
+  take_back(tab)
+  take_turn(tab, ["Card 18", "Prime egg 3", "Egg 6", "Capture"])
+  wait(10s)
+  click_all(tab, ["Card 24", "Egg 9", "Egg 4", "Capture"])
+  expect tries(tab, "bunny") == ["2×9 +1 -0", "3×6 +1 -0", "4×9 +0 -1"]
+}
+
+test "going back two turns and playing them again, in any order of picks, counts nothing twice" {
+  tab = open_game(:fox)
+  for first_turn in [right_9_2, ["Prime egg 2", "Egg 9", "Card 18", "Capture"]] {
+    take_turn(tab, first_turn)
+    wait(10s)
+    take_turn(tab, ["Card 24", "Egg 4", css(".egg:nth-child(2)"), "Capture"])
+    expect news(tab).starts_with("You captured 4 × 6 = 24")
+    take_back(tab)
+    take_back(tab)
+    expect tries(tab, "bunny") == ["2×9 +1 -0", "4×6 +1 -0"]
   }
 }
