@@ -1,7 +1,7 @@
 import json
 import test_tabs { BoundingBox, BrowserTab, css, wait }
 import ./game { Seat }
-import ./pages { first_record, open_saved, open_stuck, saved_game }
+import ./pages { first_record, open_saved, open_stuck, saved_game, scores }
 import ./record { Record }
 
 with test_tabs
@@ -14,6 +14,9 @@ const fullest_eights_save: [u8] = embed "saves/fullest_eights.json"
 
 // In this game of the 12s, Fennel has just laid the 144, and every crack has the widest label.
 const largest_egg_save: [u8] = embed "saves/largest_egg.json"
+
+// This game of the 12s against Dot ends 17 to 29, with 13 and 16 multiplications.
+const long_twelves_save: [u8] = embed "saves/long_twelves.json"
 
 table Phone | width: Int | height: Int {
   sideways  | 740        | 360
@@ -138,4 +141,27 @@ test "the large broods of the 12s don't push the hand off a laptop's screen" {
   tab.resize(1366, 650)
   expect tab.bounding_boxes(css(".coop.second .chick")).size == 37
   expect tab.bounding_box(css(".farm")).height == 650.0
+}
+
+test "the results' buttons stay in view, and the rest can be scrolled clear of them" {
+  set_time_limit(120s)
+  (width, height) = each((1280, 800), (740, 360), (360, 640))
+  tab = open_saved(json.decode<Record>(long_twelves_save))
+  tab.resize(width, height)
+  wait(1s)
+  expect scores(tab) == "17 to 29" and tab.texts(css("button")) == ["Play again", "Chart", "Menu"]
+  window = BoundingBox { x: 0.0, y: 0.0, width: F64(width), height: F64(height) }
+  var has_been_seen = [false; 17 + 29 + 13 + 16]
+  for _ in 0..8 {
+    for button in tab.bounding_boxes(css("button")) { expect is_inside(button, window) }
+    above_buttons = BoundingBox { ..window, height: tab.bounding_box(css(".again")).y }
+    for index, item in tab.bounding_boxes(css(".chick, .facts li")) {
+      if is_inside(item, above_buttons) { has_been_seen[index] = true }
+    }
+
+    tab.scroll_by(css(".again"), 0.0, 150.0)
+    wait(300ms)
+  }
+
+  expect not has_been_seen.has(false)
 }

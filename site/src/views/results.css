@@ -65,11 +65,17 @@ li {
   font-weight: 700;
 }
 
+/* After a long game, the rest of the results scroll behind these buttons. */
 .again {
+  position: sticky;
+  bottom: 0;
   display: flex;
   flex-wrap: wrap;
   justify-content: center;
   gap: 0.8rem;
+  margin-block: -0.6rem -0.9rem;
+  padding-block: 0.6rem 0.9rem;
+  background: linear-gradient(transparent, var(--grass) 0.5rem);
 }
 
 .confetti {
