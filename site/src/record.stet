@@ -70,6 +70,13 @@ pub proof fn turns_are_told_apart(one: Record, game: Game, other: Record, other_
       and one.moves.size == other.moves.size
       and is_permutation(numbers_on(game.nest.eggs), numbers_on(other_game.nest.eggs))
       and is_permutation(game.hand(game.to_move), other_game.hand(other_game.to_move)))
+
+  sorts_alike(numbers_on(game.nest.eggs), numbers_on(other_game.nest.eggs))
+  sorts_alike(game.hand(game.to_move), other_game.hand(other_game.to_move))
+}
+
+proof fn sorts_alike(one: [Number], other: [Number]) {
+  claim (one.sorted() == other.sorted()) == is_permutation(one, other)
 }
 
 // This is false if the save is missing or damaged.
@@ -114,6 +121,28 @@ pub fn Record.take_back(edit self, seen: Record) {
   has_reply = seen.rival != :person and seen.moves.size % 2 == 0
   kept = seen.moves.size - if has_reply { 2 } else { 1 }
   self = Record { ..seen, moves: seen.moves[..kept], take_backs: seen.take_backs + 1 }
+}
+
+// Taking back a person's move, with or without the page's reply, gives exactly the game that it was
+// made in. That includes the order of the pile and of the hen's eggs.
+pub proof fn take_back_restores(before: Record, after: Record) {
+  spec made = after.moves.size - before.moves.size
+
+  require is_same_deal(before, after) and after.moves.starts_with(before.moves)
+  require is_persons_move(before, before.moves.size)
+  require made == 1 or (made == 2 and before.rival.style is not none)
+
+  claim if taken_back(after) returns some(restored) {
+    if before.replay() returns game {
+      if restored.replay() returns again { again == game }
+    }
+  }
+}
+
+fn taken_back(record: Record) -> Record? {
+  var restored = copy record
+  restored.take_back(record) catch _ { return none }
+  restored
 }
 
 spec fn is_persons_move(record: Record, index: Int) -> Bool {
