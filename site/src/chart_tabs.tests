@@ -23,6 +23,18 @@ test "a tab that slept through its turn counts no fact twice, in that turn or th
   expect tries(awake, "bunny") == ["3×9 +0 -1", "4×9 +0 -1", "9×10 +0 -1"]
 }
 
+test "a new fact in an earlier turn counts once the game is back there, and not for a sleeping tab" {
+  (asleep, awake) = (open_game(:fox), open_tab("/"))
+  miss_a_move(asleep)
+  miss_a_move(asleep)
+  awake.reload()
+  awake.click("Hint")
+  click_all(asleep, ["Card 12", "Egg 9", "Prime egg 3", "Capture"])
+  expect equation(asleep) == "9 × 3 ≠ 12" and tries(awake, "bunny").is_empty()
+  click_all(awake, ["Take back", "Card 12", "Egg 9", "Prime egg 5", "Capture"])
+  expect tries(awake, "bunny") == ["5×9 +0 -1"]
+}
+
 // A plain model of both charts, which remembers every try and hint of one game.
 data Turn { number: Int, eggs: List<Int>, cards: List<Int> }
 data Try { turn: Turn, seat: Seat, numbers: List<Int>, is_right: Bool, is_cleared: Bool = false }
