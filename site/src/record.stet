@@ -72,7 +72,6 @@ pub proof fn turns_are_told_apart(one: Record, game: Game, other: Record, other_
       and is_permutation(game.hand(game.to_move), other_game.hand(other_game.to_move)))
 
   sorts_alike(numbers_on(game.nest.eggs), numbers_on(other_game.nest.eggs))
-  sorts_alike(game.hand(game.to_move), other_game.hand(other_game.to_move))
 }
 
 proof fn sorts_alike(one: [Number], other: [Number]) {
