@@ -1,5 +1,56 @@
 # Reviews
 
+## 2027-01-08, at 33b086e
+
+**One bug found.** This review looked where the one below didn't.
+
+### The bug: an unsteady double tap on New game throws the game away
+
+- **Input.** On a 1024 × 768 touch screen, start a game, make a move and press Menu. Tap New game at
+  (577, 430), and a quarter of a second later at (607, 430). Both points are well inside the button, and
+  30 pixels is about 6 mm on a tablet.
+- **The right answer.** "Start a new game? This one will be lost." is still showing, and the game is
+  kept. The ticket in 7713458 says "A double press on New game must not answer the question", and
+  README.md says that "a double press answers nothing". Two such taps on Take back do count as one.
+- **What it did.** The second tap pressed Start over, which had appeared under the finger, and a new game
+  was dealt. That happened five times in five. A game with 20 moves was lost in the same way, and neither
+  a reload nor Take back brings it back.
+- **How far it goes.** The game was lost with taps 30 or 50 pixels apart, at each gap that I tried from
+  0.12 to 0.5 seconds, and was kept with taps up to 28 apart. It was also lost at 768 × 1024, 820 × 1180,
+  1180 × 820 and 1280 × 800, and at 740 × 360 with New game scrolled to just below the middle. It was
+  kept at 360 × 640, and Clear and Practise lost nothing at 1024 × 768 or either phone size.
+- **With a mouse,** it was lost after two clicks 6 pixels and 0.1 seconds apart, sent as two single
+  clicks. I had no real mouse, so I don't know how far one has to slip before its system reports that.
+
+### What else I tried
+
+The built page, in Chromium only, with emulated touch. None of this showed another bug.
+
+- Every screen at 21 window sizes from 280 to 2,560 pixels wide, and at four with larger text. Dark mode,
+  high contrast and reduced motion.
+- A whole game of the 12s by keyboard alone. Real audio, with the sound turned off and on 21 times.
+- Leaving the page while eggs hatch, moving in another tab, and returning by the browser's Back.
+- Playing on with storage full, and with it blocked. A chart that has seen 10,000 games stays quick.
+- README.md's figures for the beginner against Dot, which all came out the same.
+- The 81,000 positions of 2,800 random games, over every deck. Dot always kept to one chick and two eggs
+  where she could. In the 5,000 with one card left, Fennel's choice never missed a win, and never ended
+  the game to lose it while there was an egg to crack.
+
+### For the owner to decide
+
+I saw each of these, but don't count it as a bug. The five points of the review below are still open.
+
+1. **A player who has to lay can be shown a false fact.** In case 6 of the Take back ticket, before the
+   lay, pick the eggs 5 and 7 and the card 60. The strip says "5 × 7 = 60", and still does as Lay an egg
+   is accepted with "Plop!". There's no Capture to press, so it never turns to ≠.
+2. **In high contrast, the menu doesn't show what's chosen.** With forced colours, and Fennel and the 7s
+   chosen, the three rivals' tiles look alike, as do the four levels' and the eleven tables'.
+3. **Large text pushes buttons off a phone's screen,** and the page doesn't scroll sideways. At 360 × 640,
+   with the browser's text at 24 pixels in place of 16, only 32 of Menu's 110 pixels show. On the menu,
+   Two players and One table are cut off too.
+4. **If saving fails, the notice covers the hand** at 360 × 640. It can be dismissed, but comes back after
+   the next move.
+
 ## 2027-01-08, at 20f8778
 
 **No bug found.**
