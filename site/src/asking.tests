@@ -1,6 +1,8 @@
 import json
 import test_tabs { BrowserTab, css, open_tab, wait }
-import ./pages { click_all, first_record, open_game, open_saved, saved_in, scores, take_turn }
+import ./pages {
+  click_all, first_record, open_game, open_saved, saved_in, scores, take_turn, tap_at,
+}
 import ./record { Record }
 
 with test_tabs
@@ -57,6 +59,38 @@ test "nor does a double press of a key" {
   wait(1s)
   expect tab.is_visible(question)
   tab.press(key)
+  expect is_back_at_game(tab)
+}
+
+// Start over appears under both points. Stet drops a tap as near as 579 by itself.
+test "nor do two or three unsteady taps" {
+  set_time_limit(120s)
+  (gap, x) = each((120ms, 607.0), (250ms, 607.0), (450ms, 607.0), (450ms, 579.0))
+  tab = open_saved(under_way)
+  tab.resize(1024, 768)
+  tab.click("Menu")
+  wait(1s)
+  tap_at(tab, "main", 577.0, 430.0)
+  wait(gap)
+  tap_at(tab, "dialog", x, 430.0)
+  expect tab.is_visible(question) and saved_in(tab) == under_way
+  wait(300ms)
+  tab.tap("Start over")
+  expect tab.is_visible(question) and saved_in(tab) == under_way
+  wait(1s)
+  tab.tap("Start over")
+  expect scores(tab) == "0 to 0"
+}
+
+test "nor do Enter, Tab and Enter, though Escape works at once" {
+  tab = open_saved(under_way)
+  tab.click("Menu")
+  tab.press_in("New game", "enter")
+  tab.press("tab")
+  expect tab.is_focused("Start over")
+  tab.press("enter")
+  expect tab.is_visible(question)
+  tab.press("escape")
   expect is_back_at_game(tab)
 }
 

@@ -49,6 +49,18 @@ test "nor does a double press of a key on Clear" {
   expect tab.is_visible(question)
 }
 
+test "nor does a tap on Clear it, a quarter of a second after Clear" {
+  tab = open_game(:person)
+  take_turn(tab, ["Show my cards", "Card 18", "Egg 9", "Prime egg 2", "Capture", "Menu", "Chart"])
+  tab.tap("Clear")
+  wait(250ms)
+  tab.tap("Clear it")
+  expect tab.is_visible(question) and tries(tab, "bunny") == ["2×9 +1 -0"]
+  wait(1s)
+  tab.tap("Clear it")
+  expect not tab.is_visible(question) and tries(tab, "bunny").is_empty()
+}
+
 test "Clear it empties that chart alone, in every tab, and the game goes on" {
   (one, other) = (open_game(:person), open_tab("/"))
   take_turn(one, ["Show my cards", "Card 18", "Egg 9", "Prime egg 2", "Capture"])

@@ -112,6 +112,13 @@ pub fn click_all(tab: BrowserTab, targets: [Str]) {
   for target in targets { tab.click(target) }
 }
 
+// Taps whatever is at this point of the window, which has to be within the given part of the page.
+pub fn tap_at(tab: BrowserTab, part: Str, x: F64, y: F64) {
+  box = tab.bounding_box(css(part))
+  tab.finger_down(css(part), x - box.x, y - box.y)
+  tab.finger_up()
+}
+
 // Makes a move, and waits until it has played out.
 pub fn take_turn(tab: BrowserTab, targets: [Str]) {
   click_all(tab, targets)
