@@ -1,0 +1,72 @@
+// Drawn runs of quick presses, on the buttons that appear when another is pressed.
+import json
+import random
+import test_tabs { BrowserTab, css, open_tab, wait }
+import ./facts { Fact }
+import ./helpers { chart_with }
+import ./pages { click_all, first_record, open_saved }
+import ./record { Record }
+
+with test_tabs
+
+type Way = mouse | enter | space | finger
+
+const under_way = Record { rival: :person, level: :small, seed: 0, moves: [:capture(1, [1, 0])] }
+const short_gaps: List<Duration> = [0ms, 120ms, 250ms, 450ms]
+
+fn press(tab: BrowserTab, target: Str, way: Way) {
+  match way {
+    :mouse => tab.click(target)
+    :finger => tab.tap(target)
+    :enter | :space => tab.press_in(target, way.name)
+  }
+}
+
+// A game is under way and 6 × 7 is tricky, so the button that's wanted will ask.
+fn open_before_question(asker: Str) -> BrowserTab {
+  tab = match asker {
+    "Let's play!" => open_tab("/")
+    "Play again" => open_saved(first_record(:fox, :small, game => game.is_over()))
+    else => open_saved(under_way)
+  }
+
+  tab.store(:local, "game", json.encode(under_way), is_heard: false)
+  tab.store(:local, "chart/bunny", json.encode(chart_with([(Fact(6, 7), false)])))
+  if asker == "New game" { tab.click("Menu") }
+  if asker is "Practise the 7s" | "Clear" { click_all(tab, ["Menu", "Chart"]) }
+  wait(1s)
+  tab
+}
+
+fn saves(tab: BrowserTab) -> List<Text?> {
+  ["game", "chart/bunny"].map(key => tab.stored(:local, key))
+}
+
+fn expect_answer_after_pause(asker: Str, ways: [Way], seed: Int) {
+  tab = open_before_question(asker)
+  (before, answers) = (saves(tab), [css(".answers .go"), css(".answers .bold")])
+  var rng = random.new(seed)
+  press(tab, asker, ways[rng.below(ways.size)])
+  for _ in 0..=rng.below(6) {
+    wait(short_gaps[rng.below(short_gaps.size)])
+    press(tab, answers[rng.below(2)], ways[rng.below(ways.size)])
+    expect tab.count(css("dialog")) == 1 and saves(tab) == before
+  }
+
+  wait(510ms)
+  answer = rng.below(2)
+  press(tab, answers[answer], ways[rng.below(ways.size)])
+  expect tab.count(css("dialog")) == 0 and (saves(tab) == before) == (answer == 0)
+}
+
+test "whatever asks, an answer counts exactly when it follows half a second without a press" {
+  set_time_limit(120s)
+  asker = each("New game", "Let's play!", "Play again", "Practise the 7s", "Clear")
+  expect_answer_after_pause(asker, [:mouse, :enter, :space], each(0..8))
+}
+
+test "that holds with fingers too" {
+  set_time_limit(120s)
+  (asker, seed) = each(("New game", 0), ("Practise the 7s", 1), ("Clear", 2))
+  expect_answer_after_pause(asker, [:finger, :finger, :mouse, :enter], seed)
+}
