@@ -1,7 +1,8 @@
 import json
 import test_tabs { BrowserTab, css, open_tab, wait }
 import ./pages {
-  click_all, first_record, open_game, open_saved, saved_in, scores, take_turn, tap_at,
+  click_all, first_record, open_game, open_saved, read_and_click, saved_in, scores, take_turn,
+  tap_at,
 }
 import ./record { Record }
 
@@ -27,13 +28,15 @@ test "New game asks first, and Keep playing, Enter or Escape goes back to the ga
   click_all(tab, ["Menu", "New game"])
   expect tab.is_visible(question) and tab.is_focused("Keep playing")
   answer = each("click", "enter", "escape")
+  if answer != "escape" { wait(510ms) }
   if answer == "click" { tab.click("Keep playing") } else { tab.press(answer) }
   expect is_back_at_game(tab)
 }
 
 test "Start over deals the rival and level that were chosen" {
   tab = open_saved(under_way)
-  click_all(tab, ["Menu", "Fennel", "Jumbo", "New game", "Start over"])
+  click_all(tab, ["Menu", "Fennel", "Jumbo", "New game"])
+  read_and_click(tab, "Start over")
   expect scores(tab) == "0 to 0" and tab.texts(css(".coop h2")) == ["You", "Fennel"]
   expect saved_in(tab).level == :jumbo and not tab.is_visible(question)
 }
@@ -106,7 +109,7 @@ test "a tab that hasn't heard of the game under way still asks" {
   tab.store(:local, "game", json.encode(under_way), is_heard: false)
   tab.click(control)
   expect tab.is_visible(question)
-  tab.click("Keep playing")
+  read_and_click(tab, "Keep playing")
   expect is_back_at_game(tab)
 }
 
@@ -116,7 +119,8 @@ test "a game that only this tab has is asked about too" {
   tab.set_storage_full(is_full)
   take_turn(tab, ["Show my cards", "Card 18", "Egg 9", "Prime egg 2", "Capture"])
   if not is_full { tab.store(:local, "game", none) }
-  click_all(tab, ["Menu", "New game", "Keep playing"])
+  click_all(tab, ["Menu", "New game"])
+  read_and_click(tab, "Keep playing")
   expect scores(tab) == "1 to 0"
 }
 

@@ -4,7 +4,8 @@ import ./cast { Rival }
 import ./game { Game, Seat }
 import ./moves { legal_moves }
 import ./pages {
-  click_all, equation, miss_a_move, open_game, saved_game, saved_in, take_back, tries,
+  click_all, equation, miss_a_move, open_game, read_and_click, saved_game, saved_in, take_back,
+  tries,
 }
 
 with test_tabs
@@ -130,7 +131,9 @@ test "whatever two tabs do, the charts agree with a plain model" {
       :clear => {
         seat = Seat.all[rng.below(2)]
         name = Rival.person.name_at(seat)
-        click_all(tab, ["Menu", "Chart", name, "Clear", "Clear it", "Back", "Carry on"])
+        click_all(tab, ["Menu", "Chart", name, "Clear"])
+        read_and_click(tab, "Clear it")
+        click_all(tab, ["Back", "Carry on"])
         for edit one in model.tries { one.is_cleared = one.is_cleared or one.seat == seat }
       }
     }

@@ -3,7 +3,7 @@ import test_tabs { BrowserTab, css, open_tab, wait }
 import ./chart { Chart }
 import ./facts { Fact }
 import ./helpers { chart_with }
-import ./pages { click_all, open_game, scores, squares, take_turn, tally_at, tries }
+import ./pages { click_all, open_game, read_and_click, scores, squares, take_turn, tally_at, tries }
 
 with test_tabs
 
@@ -22,6 +22,7 @@ test "Clear asks first, and Keep it, Enter or Escape leaves the chart open and a
   tab.click("Clear")
   expect tab.is_visible(question) and tab.is_focused("Keep it")
   answer = each("click", "enter", "escape")
+  if answer != "escape" { wait(510ms) }
   if answer == "click" { tab.click("Keep it") } else { tab.press(answer) }
   expect not tab.is_visible(question) and tab.is_focused("Clear")
   expect tab.texts(css("h1")) == ["1 of 66 learned"]
@@ -72,7 +73,7 @@ test "Clear it empties that chart alone, in every tab, and the game goes on" {
 
   one.click("Clear")
   expect one.is_visible("Clear Bear's chart?")
-  one.click("Clear it")
+  read_and_click(one, "Clear it")
   for tab in [one, other] {
     expect squares(tab).is_empty()
     tab.click("Bunny")
@@ -103,7 +104,8 @@ test "clearing doesn't make it a new turn" {
     click_all(tab, ["Card 12", "Egg 9", "Prime egg 2", "Capture"])
   }
 
-  click_all(tab, ["Menu", "Chart", "Clear", "Clear it"])
+  click_all(tab, ["Menu", "Chart", "Clear"])
+  read_and_click(tab, "Clear it")
   tab.reload()
   take_turn(tab, ["Card 18", "Egg 9", "Prime egg 2", "Capture"])
   expect scores(tab) == "1 to 0" and tries(tab, "bunny").is_empty()

@@ -125,6 +125,12 @@ pub fn take_turn(tab: BrowserTab, targets: [Str]) {
   wait(1450ms)
 }
 
+// Presses a button that has just appeared, late enough that it isn't half of a double press.
+pub fn read_and_click(tab: BrowserTab, target: Str) {
+  wait(510ms)
+  tab.click(target)
+}
+
 // Waits long enough that another press isn't half of a double one.
 pub fn take_back(tab: BrowserTab) {
   tab.click("Take back")

@@ -3,7 +3,8 @@ import test_tabs { BrowserTab, css, open_tab, wait }
 import ./facts { Fact }
 import ./helpers { chart_with }
 import ./pages {
-  click_all, first_record, open_game, open_saved, saved_in, scores, take_turn, tries,
+  click_all, first_record, open_game, open_saved, read_and_click, saved_in, scores, take_turn,
+  tries,
 }
 
 with test_tabs
@@ -22,7 +23,7 @@ test "Practise asks first, and Start over deals the table and leaves the chart a
   tab = open_chart_in_game()
   tab.click("Practise the 9s")
   expect tab.is_visible(question) and saved_in(tab).level == :small
-  tab.click("Start over")
+  read_and_click(tab, "Start over")
   expect tab.texts(css("h1, .coop h2")) == ["The 9s", "You", "Fennel"]
   expect tries(tab, "bunny") == ["2×9 +1 -0", "3×9 +0 -1"]
 }

@@ -2,7 +2,7 @@ import json
 import test_tabs { css, open_blank_tab, open_tab, wait }
 import ./cast { Rival }
 import ./levels { mixed_levels }
-import ./pages { cards, click_all, eggs, equation, news, open_game, take_turn }
+import ./pages { cards, click_all, eggs, equation, news, open_game, read_and_click, take_turn }
 import ./record { Record }
 
 with test_tabs
@@ -42,7 +42,7 @@ test "no move from an old game lands in a new one" {
   delay = each(100ms, 2s, 3s, 4500ms)
   wait(delay)
   click_all(tab, ["Menu", "New game"])
-  if delay > 1400ms { tab.click("Start over") }
+  if delay > 1400ms { read_and_click(tab, "Start over") }
   wait(10s)
   expect tab.texts(css(".pile")) == ["16 cards left"] and equation(tab) == "? × ? = ?"
   expect tab.texts(css(".has-turn h2")) == ["You"]

@@ -63,26 +63,10 @@ pub view ChartView() {
       </Panel>
       <footer>
         if @shown.table_to_practise() is some(factor) {
-          <button
-            class="chunky go"
-            on.click={
-              question.note_press(event.click_count)
-              practise(factor)
-            }
-          >
-            "Practise the {factor}s"
-          </button>
+          <button class="chunky go" on.click={practise(factor)}>"Practise the {factor}s"</button>
         }
         <button class="chunky" on.click={go_back()}>"Back"</button>
-        <button
-          class="chunky"
-          on.click={
-            question.note_press(event.click_count)
-            @is_asking = true
-          }
-        >
-          "Clear"
-        </button>
+        <button class="chunky" on.click={@is_asking = true}>"Clear"</button>
       </footer>
     </div>
   </main>

@@ -6,19 +6,6 @@ import ../session
 import ../turn
 import ../words
 
-// A button that may raise a question calls this first. Stet drops the second half of a double
-// click, but a key's would land on the answer that has the focus.
-pub fn note_press(click_count: Int) {
-  is_by_key = click_count == 0
-  if is_by_key { sit_out_double_press() }
-}
-
-action sit_out_double_press() {
-  restart if running
-
-  await sleep(500ms)
-}
-
 pub view Question() {
   <Ask
     keep="Keep playing"
@@ -44,19 +31,39 @@ pub view ClearQuestion(player: Seat, on.answer) {
   </Ask>
 }
 
+// The answers appear under the finger that asked, and take the focus. So neither counts until half
+// a second has gone by without a press on one.
 view Ask(keep: Str, lose: Str, children: view(), on.keep, on.lose) {
+  var is_ready = false
+  var early_presses = 0
+
+  task wait_for_pause {
+    restart on @early_presses
+
+    await sleep(500ms)
+    @is_ready = true
+  }
+
+  fn note_press() {
+    if not @is_ready { @early_presses += 1 }
+  }
+
   <AlertDialog class="question" aria-labelledby="question" on.close={on.keep()}>
     <p id="question">children()</p>
-    <div class="answers">
-      <button
-        type="button"
-        class="chunky go"
-        autofocus
-        on.click={if event.click_count > 0 or not sit_out_double_press.running { on.keep() }}
-      >
+    // A press may begin early and end late, and one that Stet drops as a double has no click.
+    <div
+      class="answers"
+      on.pointerdown={note_press()}
+      on.pointerup={note_press()}
+      on.keydown.space={note_press()}
+      on.click={note_press()}
+    >
+      <button type="button" class="chunky go" autofocus on.click={if @is_ready { on.keep() }}>
         {keep}
       </button>
-      <button type="button" class="chunky bold" on.click={on.lose()}>{lose}</button>
+      <button type="button" class="chunky bold" on.click={if @is_ready { on.lose() }}>
+        {lose}
+      </button>
     </div>
   </AlertDialog>
 }

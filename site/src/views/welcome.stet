@@ -9,7 +9,6 @@ import ../session
 import ../turn
 import ./chart_view { ChartButton }
 import ./lessons { Lessons }
-import ./question
 
 pub view Welcome() {
   var rival = session.rival
@@ -35,14 +34,7 @@ pub view Welcome() {
       <div class="start">
         if session.can_carry_on {
           <button class="chunky go" autofocus>"Carry on"</button>
-          <button
-            type="button"
-            class="chunky"
-            on.click={
-              question.note_press(event.click_count)
-              turn.start_game(@rival, @level)
-            }
-          >
+          <button type="button" class="chunky" on.click={turn.start_game(@rival, @level)}>
             "New game"
           </button>
         } else {
