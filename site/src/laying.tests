@@ -1,5 +1,6 @@
-import test_tabs { css, wait }
-import ./pages { cards, click_all, eggs, news, open_stuck, prompt, take_turn }
+import test_tabs { becomes_true, css, wait }
+import ./cast { Rival }
+import ./pages { cards, click_all, eggs, equation, news, open_stuck, pile, prompt, take_turn }
 
 with test_tabs
 
@@ -25,4 +26,33 @@ test "a second press while a card is being laid lays nothing more" {
   wait(450ms)
   take_turn(tab, ["Lay an egg"])
   expect eggs(tab) == "3 5 5 2 3 3 3 3 7 3 28" and tab.texts(css(".pile")) == ["8 cards left"]
+}
+
+test "a player who has to lay can pick no egg, and the strip shows just the card" {
+  tab = open_stuck(:person, :first)
+  tab.click("Show my cards")
+  expect cards(tab) == "60 28 132 108" and eggs(tab) == "3 5 5 2 3 3 3 3 7 3"
+  click_all(tab, [css(".egg:nth-child(2)"), "Prime egg 7"])
+  expect tab.count(css(`[aria-pressed="true"]`)) == 0 and equation(tab) == "?"
+  expect tab.is_disabled("Prime egg 7") and pile(tab) == "9 cards left"
+  tab.click("Card 60")
+  expect equation(tab) == "60"
+  tab.click("Lay an egg")
+  expect prompt(tab) == "Plop!" and equation(tab) == "60"
+  wait(1s)
+  expect eggs(tab) == "3 5 5 2 3 3 3 3 7 3 60" and pile(tab) == "8 cards left"
+  tab.click("Show my cards")
+  expect equation(tab) == "? × ? = ?"
+  tab.click("Prime egg 7")
+  expect equation(tab) == "7 = ?"
+}
+
+test "a lay by Dot or Fennel shows just its card" {
+  tab = open_stuck(each(Rival.duck, Rival.fox), :second)
+  expect equation(tab) == "?"
+  wait(2s)
+  card = equation(tab)
+  expect becomes_true(1s, () => prompt(tab) == "Plop!") and equation(tab) == card
+  wait(1s)
+  expect news(tab).ends_with(" laid the {card} card as a new egg.")
 }
