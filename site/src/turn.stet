@@ -35,11 +35,13 @@ pub live can_pick = (@stage is :picking | :splitting(_))
   and not session.is_pages_turn
   and not session.game.is_over()
 
+pub live can_pick_eggs = @can_pick and not @is_laying
 pub live can_take_back = session.is_under_way and @stage is not :showing(_)
 
 live hand = session.game.hand(session.game.to_move)
 pub live sight = session.game.sight(session.game.to_move)
-pub live must_lay = not session.is_pages_turn and is_stuck(@hand, session.game.nest.eggs)
+pub live is_laying = is_stuck(@hand, session.game.nest.eggs)
+pub live must_lay = @is_laying and not session.is_pages_turn
 pub live picked_card = @picked_slot.map(slot => @hand[slot])
 pub live picked_eggs = @picked_ids.flat_map(id => session.game.nest.group([id]))
 pub live prompt = @notice else usual_prompt()
@@ -138,7 +140,7 @@ pub fn pick_card(slot: Slot) {
 }
 
 pub fn pick_egg(id: Int) {
-  if not @can_pick { return }
+  if not @can_pick_eggs { return }
   if @picked_ids.has(id) { @picked_ids.retain(other => other != id) } else { @picked_ids.push(id) }
   @is_refused = false
   go_to_picking()

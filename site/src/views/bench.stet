@@ -11,6 +11,8 @@ pub view Bench() {
     } else {
       if turn.stage is :showing(:cracked(left, right)) {
         <CrackEquation left={left.number} right={right.number}/>
+      } else if turn.is_laying {
+        <p class="equation"><PickedCard/></p>
       } else {
         <Equation/>
       }
@@ -48,12 +50,16 @@ view Equation() {
       <span class="factor blank">"?"</span> " × " <span class="factor blank">"?"</span>
     }
     if turn.is_refused { " ≠ " } else { " = " }
-    if turn.picked_card is some(card) {
-      <span class="target">"{card}"</span>
-    } else {
-      <span class="target blank">"?"</span>
-    }
+    <PickedCard/>
   </p>
+}
+
+view PickedCard() {
+  if turn.picked_card is some(card) {
+    <span class="target">"{card}"</span>
+  } else {
+    <span class="target blank">"?"</span>
+  }
 }
 
 view CrackEquation(left: Int, right: Int) {

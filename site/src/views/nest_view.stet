@@ -25,7 +25,7 @@ view EggButton(egg: Egg, place: Place) {
     class="plain egg"
     aria-label={if is_prime(egg.number) { "Prime egg {egg.number}" } else { "Egg {egg.number}" }}
     aria-pressed={turn.picked_ids.has(egg.id)}
-    aria-disabled={not turn.can_pick}
+    aria-disabled={not turn.can_pick_eggs}
     on.click={turn.pick_egg(egg.id)}
     style.left="{place.left}%"
     style.top="{place.top}%"
