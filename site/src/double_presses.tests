@@ -4,7 +4,7 @@ import random
 import test_tabs { BrowserTab, css, open_tab, wait }
 import ./facts { Fact }
 import ./helpers { chart_with }
-import ./pages { click_all, first_record, open_saved }
+import ./pages { cards, click_all, first_record, open_game, open_saved, prompt }
 import ./record { Record }
 
 with test_tabs
@@ -69,4 +69,68 @@ test "that holds with fingers too" {
   set_time_limit(120s)
   (asker, seed) = each(("New game", 0), ("Practise the 7s", 1), ("Clear", 2))
   expect_answer_after_pause(asker, [:finger, :finger, :mouse, :enter], seed)
+}
+
+// Two people are playing, and the button that's wanted is showing.
+fn open_before(button: Str) -> BrowserTab {
+  finished = first_record(:person, :small, game => game.is_over())
+  tab = match button {
+    "Let's play!" | "Play again" | "Back" => open_saved(finished)
+    "Keep playing" | "Start over" => open_saved(under_way)
+    else => open_game(:person)
+  }
+
+  tab.store(:local, "chart/bunny", json.encode(chart_with([(Fact(6, 7), false)])))
+  match button {
+    "Crack" => click_all(tab, ["Show my cards", "Egg 15"])
+    "Keep playing" | "Start over" => click_all(tab, ["Menu", "New game"])
+    "Practise the 7s" => click_all(tab, ["Menu", "Chart"])
+    "Back" => {
+      tab.click("Chart")
+      tab.store(:local, "game", json.encode(under_way))
+    }
+    "Play again" => {}
+    else => tab.click("Menu")
+  }
+
+  wait(1s)
+  tab
+}
+
+// The button brings up Show my cards or a way to crack, which is the bench's first.
+fn expect_pause_after(tab: BrowserTab, button: Str, way: Way) {
+  press(tab, button, way)
+  before = tab.screen()
+  for gap in [0ms, 150ms, 300ms] {
+    wait(gap)
+    press(tab, css(".bench button:first-child"), way)
+    expect tab.screen() == before
+  }
+
+  wait(60ms)
+  press(tab, css(".bench button:first-child"), way)
+  expect prompt(tab) == "Crack!" or (before.contains("Show my cards") and cards(tab) != "")
+}
+
+test "whatever brings up a covered hand or a crack, the next half second chooses nothing" {
+  set_time_limit(120s)
+  button = each(
+    "Crack",
+    "Carry on",
+    "Keep playing",
+    "Start over",
+    "New game",
+    "Let's play!",
+    "Play again",
+    "Practise the 7s",
+    "Back",
+  )
+  expect_pause_after(open_before(button), button, each(Way.mouse, Way.enter, Way.space))
+}
+
+test "that holds when a crack was left half chosen, and for Enter on one of the menu's choices" {
+  tab = open_game(:fox)
+  click_all(tab, ["Egg 15", "Crack", "Menu"])
+  wait(1s)
+  expect_pause_after(tab, each("Carry on", "Small"), :enter)
 }
