@@ -34,6 +34,7 @@ test "an egg can be cracked from the keyboard" {
   tab = open_game(:fox)
   tab.press_in("Egg 6", "space")
   tab.press_in("Crack", "enter")
+  wait(510ms)
   tab.press("enter")
   wait(1s)
   expect news(tab) == "You cracked 6 into 2 × 3."

@@ -1,6 +1,8 @@
 import random
 import test_tabs { css }
-import ./pages { cards, click_all, eggs, equation, news, open_game, prompt, take_turn }
+import ./pages {
+  cards, click_all, eggs, equation, news, open_game, prompt, read_and_click, take_turn,
+}
 
 with test_tabs
 
@@ -74,7 +76,7 @@ test "the strip has ≠ exactly from a refusal until the picks change" {
     picks = equation(tab).replace("≠", "=")
     tab.click(pressed)
     for way_back in ["Back", "Carry on"] {
-      if tab.is_visible(way_back) { tab.click(way_back) }
+      if tab.is_visible(way_back) { read_and_click(tab, way_back) }
     }
 
     if equation(tab).replace("≠", "=") != picks { is_refused = false }

@@ -7,6 +7,7 @@ import ./pages {
   click_all, equation, miss_a_move, open_game, read_and_click, saved_game, saved_in, take_back,
   tries,
 }
+import ./record { Record }
 
 with test_tabs
 
@@ -56,6 +57,18 @@ fn Model.add(edit self, turn: Turn, seat: Seat, eggs: [Int], is_right: Bool) {
   @tries.push(Try { turn, seat, numbers, is_right })
 }
 
+// Plays the saved moves that the game hasn't had yet, and counts each person's capture.
+fn Model.add_landed_moves(edit self, edit game: Game, saved: Record) {
+  for move in saved.moves[min(game.turns.size, saved.moves.size)..] {
+    played_in = turn_in(game)
+    game.play(move)
+    landed = game.turns.last() else panic("a move was just played")
+    if landed.deed is :captured(_, taken) and (landed.seat == :first or saved.rival == :person) {
+      @add(played_in, landed.seat, taken.map(egg => Int(egg.number)), true)
+    }
+  }
+}
+
 fn Model.chart(self, seat: Seat) -> List<Text> {
   own = @tries.filter(one => one.seat == seat and not one.is_cleared)
   var lines = List<Text>()
@@ -94,6 +107,7 @@ test "whatever two tabs do, the charts agree with a plain model" {
     if tab.is_visible("Show my cards") { tab.click("Show my cards") }
     (game, can_pick) = (saved_game(tab), not tab.is_disabled("Hint"))
     (turn, eggs) = (turn_in(game), game.nest.eggs)
+    var replayed = copy game
     match step {
       :whole_turn | :right_card | :other_card => {
         choices = legal_moves(game.hand(game.to_move), eggs)
@@ -133,22 +147,14 @@ test "whatever two tabs do, the charts agree with a plain model" {
         name = Rival.person.name_at(seat)
         click_all(tab, ["Menu", "Chart", name, "Clear"])
         read_and_click(tab, "Clear it")
-        click_all(tab, ["Back", "Carry on"])
+        model.add_landed_moves(edit replayed, saved_in(tab))
         for edit one in model.tries { one.is_cleared = one.is_cleared or one.seat == seat }
+        click_all(tab, ["Back", "Carry on"])
+        wait(510ms)
       }
     }
 
-    var replayed = copy game
-    saved = saved_in(tab)
-    for move in saved.moves[min(turn.number, saved.moves.size)..] {
-      played_in = turn_in(replayed)
-      replayed.play(move)
-      landed = replayed.turns.last() else panic("a move was just played")
-      if landed.deed is :captured(_, taken) and (landed.seat == :first or rival == :person) {
-        model.add(played_in, landed.seat, taken.map(egg => Int(egg.number)), true)
-      }
-    }
-
+    model.add_landed_moves(edit replayed, saved_in(tab))
     expect tries(tab, "bunny") == model.chart(:first) and tries(tab, "bear") == model.chart(:second)
   }
 

@@ -2,8 +2,8 @@ import json
 import test_tabs { BrowserTab, css, open_tab, wait }
 import ./game { Game }
 import ./pages {
-  click_all, equation, first_record, miss_a_move, news, open_game, open_saved, saved_in, scores,
-  take_back, take_turn, tries,
+  click_all, equation, first_record, miss_a_move, news, open_game, open_saved, read_and_click,
+  saved_in, scores, take_back, take_turn, tries,
 }
 import ./record { Record }
 
@@ -58,7 +58,7 @@ test "nothing counts but a card and two eggs up to 12" {
   ]
   tab = open_game(:fox)
   click_all(tab, presses[each(0..5)])
-  if tab.is_visible(css(".way")) { tab.click(css(".way")) }
+  if tab.is_visible(css(".way")) { read_and_click(tab, css(".way")) }
   wait(10s)
   expect tries(tab, "bunny").is_empty() and tries(tab, "bear").is_empty()
 }

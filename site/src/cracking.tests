@@ -1,8 +1,8 @@
 import test_tabs { css, wait }
 import ./moves { Move }
 import ./pages {
-  cards, click_all, eggs, equation, news, open_game, open_saved, open_stuck, prompt, take_turn,
-  tap_at,
+  cards, click_all, crack, eggs, equation, news, open_game, open_saved, open_stuck, prompt,
+  read_and_click, start_cracking, take_turn, tap_at,
 }
 import ./record { Record }
 
@@ -10,7 +10,7 @@ with test_tabs
 
 test "a crack puts two factors in the egg's place, and uses no card" {
   tab = open_game(:fox)
-  take_turn(tab, ["Egg 15", "Crack", css(".way")])
+  crack(tab, "Egg 15")
   expect eggs(tab) == "2 9 3 5 3 5 6" and news(tab) == "You cracked 15 into 3 × 5."
   expect tab.texts(css(".pile")) == ["16 cards left"]
 }
@@ -25,13 +25,14 @@ test "each way to crack an egg has its dots and its risk" {
   expect tab.count(css(".high-risk")) == 2
   expect tab.count(css(".way:nth-child(2) circle")) == 18
   expect tab.count(css(`.way:nth-child(2) circle[cy="2"]`)) == 6
+  wait(510ms)
   take_turn(tab, [css(".way:nth-child(2)")])
   expect eggs(tab) == "10 3 6 6 4 2 20"
 }
 
 test "only the chosen egg is seen to crack" {
   tab = open_game(:fox)
-  click_all(tab, ["Egg 15", "Crack", css(".way")])
+  start_cracking(tab, "Egg 15")
   expect tab.count(css(".shaking")) == 1 and tab.count(css(`[aria-label="Egg 15"] .shaking`)) == 1
 }
 
@@ -74,7 +75,9 @@ test "a prime won't crack, and nor will no egg or two" {
 
 test "a player can think better of a crack" {
   tab = open_game(:fox)
-  click_all(tab, ["Egg 6", "Crack", "Back", "Crack"])
+  click_all(tab, ["Egg 6", "Crack"])
+  read_and_click(tab, "Back")
+  tab.click("Crack")
   tab.press("escape")
   click_all(tab, ["Crack", "Prime egg 2"])
   expect equation(tab) == "6 × 2 = ?" and eggs(tab) == "2 9 3 5 15 6"

@@ -1,6 +1,8 @@
 import test_tabs { becomes_true, css, wait }
 import ./cast { Rival }
-import ./pages { cards, click_all, eggs, equation, news, open_game, open_saved, prompt, take_turn }
+import ./pages {
+  cards, click_all, crack, eggs, equation, news, open_game, open_saved, prompt, take_turn,
+}
 import ./record { Record }
 
 with test_tabs
@@ -63,7 +65,7 @@ test "Fennel pounces on a gift of three eggs, and Dot overlooks even two chicks"
     (Rival.duck, "", "Dot captured the 15, but only primes hatch."),
   )
   tab = open_game(rival)
-  take_turn(tab, ["Egg 6", "Crack", css(".way")])
+  crack(tab, "Egg 6")
   wait(10s)
   expect tab.texts(css(".coop.second .chick")).sorted().join(" ") == brood
   expect news(tab) == report

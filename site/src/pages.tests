@@ -131,6 +131,17 @@ pub fn read_and_click(tab: BrowserTab, target: Str) {
   tab.click(target)
 }
 
+// Chooses the first way to crack an egg, which then starts to play out.
+pub fn start_cracking(tab: BrowserTab, egg: Str) {
+  click_all(tab, [egg, "Crack"])
+  read_and_click(tab, css(".way:first-child"))
+}
+
+pub fn crack(tab: BrowserTab, egg: Str) {
+  start_cracking(tab, egg)
+  wait(1450ms)
+}
+
 // Waits long enough that another press isn't half of a double one.
 pub fn take_back(tab: BrowserTab) {
   tab.click("Take back")
@@ -140,7 +151,8 @@ pub fn take_back(tab: BrowserTab) {
 // Bunny cracks 9 into 3 × 3, Bear captures the egg 15, and Bunny captures 2 × 3 × 3.
 pub fn open_after_three_moves() -> BrowserTab {
   tab = open_game(:person)
-  take_turn(tab, ["Show my cards", "Egg 9", "Crack", css(".way")])
+  tab.click("Show my cards")
+  crack(tab, "Egg 9")
   take_turn(tab, ["Show my cards", "Card 15", "Egg 15", "Capture"])
   click_all(tab, ["Show my cards", "Card 18"])
   for place in 1..=3 { tab.click(css(".egg:nth-child({place})")) }
@@ -151,7 +163,11 @@ pub fn open_after_three_moves() -> BrowserTab {
 pub fn follow_hint(tab: BrowserTab) {
   click_all(tab, ["Hint", "Hint"])
   if prompt(tab).cut_text(" into ") is (_, some(factors)) {
-    click_all(tab, ["Crack", css(".way b", text: factors.replace(".", ""))])
+    tab.click("Crack")
+    wait(510ms)
+
+    // Another tab's move may have landed meanwhile.
+    if tab.is_visible(css(".way")) { tab.click(css(".way b", text: factors.replace(".", ""))) }
   } else {
     tab.click(css(".actions .go"))
   }

@@ -1,7 +1,8 @@
 import random
 import test_tabs { css, open_tab, wait }
 import ./pages {
-  cards, click_all, equation, follow_hint, news, open_game, prompt, saved_game, saved_in, take_turn,
+  cards, click_all, equation, follow_hint, news, open_game, prompt, read_and_click, saved_game,
+  saved_in, take_turn,
 }
 
 with test_tabs
@@ -37,7 +38,7 @@ test "the menu covers the cards, and whatever was said about them" {
 
   click_all(tab, ["Menu", "Carry on"])
   expect tab.screen() == covered and cards(tab) == ""
-  tab.click("Show my cards")
+  read_and_click(tab, "Show my cards")
   expect cards(tab) == "24 18 12 9"
 }
 
@@ -93,6 +94,7 @@ test "a tab shows a hand exactly when it was asked to, in this turn and since it
       :menu => {
         click_all(tabs[at], ["Menu", "Carry on"])
         was_asked[at] = false
+        wait(510ms)
       }
     }
 

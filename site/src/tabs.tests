@@ -4,8 +4,8 @@ import test_tabs { BrowserTab, css, open_tab, wait }
 import ./cast { Rival }
 import ./game { Game }
 import ./pages {
-  cards, click_all, eggs, equation, miss_a_move, news, saved_game, prompt, follow_hint, open_game,
-  saved_in, scores, take_turn,
+  cards, click_all, crack, eggs, equation, follow_hint, miss_a_move, news, open_game, prompt,
+  read_and_click, saved_game, saved_in, scores, take_turn,
 }
 import ./strategy { choose_move }
 
@@ -16,7 +16,8 @@ test "a move in a forgotten tab doesn't wipe out the game" {
   take_turn(one, ["Show my cards", "Card 18", "Egg 9", "Prime egg 2", "Capture"])
   take_turn(one, ["Show my cards", "Card 15", "Prime egg 3", "Prime egg 5", "Capture"])
   expect eggs(other) == "15 6 4 6 15 10" and scores(other) == "1 to 2" and cards(other) == ""
-  take_turn(other, ["Show my cards", "Egg 10", "Crack", css(".way")])
+  other.click("Show my cards")
+  crack(other, "Egg 10")
   for tab in [one, other] {
     expect eggs(tab) == "15 6 4 6 15 2 5" and scores(tab) == "1 to 2"
     tab.reload()
@@ -26,10 +27,10 @@ test "a move in a forgotten tab doesn't wipe out the game" {
 
 test "a move that's still playing out is dropped when another lands" {
   (one, other) = (open_game(:person), open_tab("/"))
-  other.click("Show my cards")
+  click_all(other, ["Show my cards", "Egg 15", "Crack"])
   click_all(one, ["Show my cards", "Card 18", "Egg 9", "Prime egg 2", "Capture"])
   wait(1s)
-  take_turn(other, ["Egg 15", "Crack", css(".way")])
+  take_turn(other, [css(".way")])
   for tab in [one, other] {
     expect eggs(tab) == "3 5 15 6 4 6" and scores(tab) == "1 to 0"
     expect prompt(tab) == "Bear's turn. No peeking, Bunny!"
@@ -38,8 +39,10 @@ test "a move that's still playing out is dropped when another lands" {
 
 test "of two moves that land at once, one stands in both tabs" {
   (one, other) = (open_game(:fox), open_tab("/"))
-  click_all(one, ["Egg 6", "Crack", css(".way")])
-  take_turn(other, ["Egg 15", "Crack", css(".way")])
+  click_all(one, ["Egg 6", "Crack"])
+  click_all(other, ["Egg 15", "Crack"])
+  read_and_click(one, css(".way"))
+  take_turn(other, [css(".way")])
   expect eggs(one) is "2 9 3 5 15 2 3" | "2 9 3 5 3 5 6"
   expect shows_saved_game(one) and shows_saved_game(other)
 }
@@ -66,7 +69,8 @@ test "a new game appears in another tab, which drops its picks and covers the ca
 
 test "a tab that shows the menu stays there, and offers the shared game" {
   (one, other) = (open_tab("/"), open_tab("/"))
-  click_all(one, ["Two players", "Let's play!", "Turn sound off", "Show my cards"])
+  click_all(one, ["Two players", "Let's play!", "Turn sound off"])
+  read_and_click(one, "Show my cards")
   follow_hint(one)
   wait(2s)
   expect other.texts(css(".start button")) == ["Carry on", "New game", "Chart"]
@@ -80,7 +84,8 @@ test "a tab that missed a move drops its own, and catches up" {
   tab = open_game(:person)
   miss_a_move(tab)
   saved = saved_in(tab)
-  take_turn(tab, ["Show my cards", "Egg 15", "Crack", css(".way")])
+  tab.click("Show my cards")
+  crack(tab, "Egg 15")
   expect saved_in(tab) == saved and shows_saved_game(tab)
 }
 

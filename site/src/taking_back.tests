@@ -2,7 +2,8 @@ import test_tabs { BrowserTab, becomes_true, css, wait }
 import ./cast { Rival }
 import ./pages {
   cards, click_all, eggs, equation, first_record, news, open_after_three_moves, open_game,
-  open_saved, pile, prompt, saved_game, saved_in, scores, take_back, take_turn,
+  open_saved, pile, prompt, read_and_click, saved_game, saved_in, scores, start_cracking, take_back,
+  take_turn,
 }
 import ./record { Record }
 
@@ -23,7 +24,7 @@ fn expect_as_dealt(tab: BrowserTab) {
 test "a crack is taken back along with Fennel's reply" {
   tab = open_game(:fox)
   expect tab.is_disabled("Take back")
-  click_all(tab, ["Egg 15", "Crack", css(".way")])
+  start_cracking(tab, "Egg 15")
   expect tab.is_disabled("Take back")
   wait(10s)
   expect news(tab) == "Fennel captured 2 × 3 = 6 and hatched 2 chicks!" and scores(tab) == "0 to 2"
@@ -59,7 +60,7 @@ test "nothing is taken back while either player's move is playing out" {
   take_turn(tab, ["Take back"])
   click_all(tab, ["Egg 4", "Crack"])
   expect tab.is_enabled("Take back")
-  tab.click(css(".way"))
+  read_and_click(tab, css(".way"))
   expect tab.is_disabled("Take back")
   take_turn(tab, ["Take back"])
   expect saved_in(tab).moves.size == 3

@@ -2,7 +2,7 @@ import json
 import test_tabs { css, open_tab, wait }
 import ./game { Game }
 import ./pages {
-  cards, click_all, eggs, equation, first_record, miss_a_move, news, open_after_three_moves,
+  cards, click_all, crack, eggs, equation, first_record, miss_a_move, news, open_after_three_moves,
   open_game, open_saved, prompt, saved_in, scores, take_back, take_turn,
 }
 import ./strategy
@@ -18,7 +18,8 @@ test "another tab follows, with its cards covered and nothing picked, and can pl
     expect cards(tab) == "" and tab.count(css(`[aria-pressed="true"]`)) == 0
   }
 
-  take_turn(other, ["Show my cards", "Egg 6", "Crack", css(".way")])
+  other.click("Show my cards")
+  crack(other, "Egg 6")
   for tab in [one, other] {
     expect eggs(tab) == "2 3 3 3 5 2 3"
     tab.reload()

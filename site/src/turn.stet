@@ -13,6 +13,8 @@ import ./session
 import ./strategy { choose_move }
 import ./words
 
+pub const double_press_time = 500ms
+
 pub type Stage = picking | splitting(Egg) | showing(Deed)
 
 pub var stage = Stage.picking
@@ -59,12 +61,28 @@ fn usual_prompt() -> Text {
   }
 }
 
+// Show my cards and the ways to crack appear under the finger, and take the focus. So a press that
+// may bring them up calls this, and its second half then chooses nothing.
+pub action hold_choices() {
+  restart if running
+
+  await sleep(double_press_time)
+}
+
+pub fn carry_on() {
+  hold_choices()
+  session.open_board()
+}
+
 pub fn start_game(rival: Rival, level: Level) {
-  if session.deal(rival, level) { abandon() } else { follow_other_tabs() }
+  if not session.deal(rival, level) { return follow_other_tabs() }
+  hold_choices()
+  abandon()
 }
 
 pub fn start_over() {
   session.start_over()
+  hold_choices()
   abandon()
 }
 
@@ -81,7 +99,7 @@ pub fn take_back(click_count: Int) {
 action sit_out_double_press() {
   restart if running
 
-  await sleep(500ms)
+  await sleep(double_press_time)
 }
 
 live other_tabs = storage.watch("game", on.outside_change: follow_other_tabs())
@@ -113,6 +131,7 @@ fn begin() {
 }
 
 pub fn show_cards() {
+  if hold_choices.running { return }
   @has_asked_for_cards = true
 
   // Two presses of Take back aren't a double one if this came between them.
@@ -164,6 +183,7 @@ pub fn capture() {
 }
 
 pub fn start_crack() {
+  hold_choices()
   if not @can_pick { return }
   [egg] = @picked_eggs else return say("Pick just one egg to crack.")
   if is_prime(egg.number) { return say(words.uncrackable(egg.number)) }
@@ -173,7 +193,11 @@ pub fn start_crack() {
 
 pub fn crack_into(factor: Number) {
   :splitting(egg) = @stage else return
-  perform(:crack(egg.id, factor))
+  if not hold_choices.running { perform(:crack(egg.id, factor)) }
+}
+
+pub fn back_out_of_crack() {
+  if not hold_choices.running { go_to_picking() }
 }
 
 pub fn lay() {

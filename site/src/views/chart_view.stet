@@ -20,7 +20,11 @@ pub view ChartButton(rival: Rival) {
 
 fn go_back() {
   session.close_chart()
-  if session.is_in_menu or session.game.is_over() { Window.focus("open-chart") }
+  if session.is_in_menu or session.game.is_over() {
+    Window.focus("open-chart")
+  } else {
+    turn.hold_choices()
+  }
 }
 
 fn practise(factor: Factor) {

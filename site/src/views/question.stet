@@ -10,7 +10,8 @@ pub view Question() {
   <Ask
     keep="Keep playing"
     lose="Start over"
-    on.keep={session.open_board()}
+    on.escape={session.open_board()}
+    on.keep={turn.carry_on()}
     on.lose={turn.start_over()}
   >
     "Start a new game? This one will be lost."
@@ -21,6 +22,7 @@ pub view ClearQuestion(player: Seat, on.answer) {
   <Ask
     keep="Keep it"
     lose="Clear it"
+    on.escape={on.answer()}
     on.keep={on.answer()}
     on.lose={
       charts.clear(player)
@@ -33,14 +35,14 @@ pub view ClearQuestion(player: Seat, on.answer) {
 
 // The answers appear under the finger that asked, and take the focus. So neither counts until half
 // a second has gone by without a press on one.
-view Ask(keep: Str, lose: Str, children: view(), on.keep, on.lose) {
+view Ask(keep: Str, lose: Str, children: view(), on.escape, on.keep, on.lose) {
   var is_ready = false
   var early_presses = 0
 
   task wait_for_pause {
     restart on @early_presses
 
-    await sleep(500ms)
+    await sleep(turn.double_press_time)
     @is_ready = true
   }
 
@@ -48,7 +50,7 @@ view Ask(keep: Str, lose: Str, children: view(), on.keep, on.lose) {
     if not @is_ready { @early_presses += 1 }
   }
 
-  <AlertDialog class="question" aria-labelledby="question" on.close={on.keep()}>
+  <AlertDialog class="question" aria-labelledby="question" on.close={on.escape()}>
     <p id="question">children()</p>
     // A press may begin early and end late, and one that Stet drops as a double has no click.
     <div

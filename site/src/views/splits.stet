@@ -19,7 +19,7 @@ pub view Splits(egg: Egg) {
         </small>
       </button>
     }
-    <button class="chunky" on.click={turn.go_to_picking()}>"Back"</button>
+    <button class="chunky" on.click={turn.back_out_of_crack()}>"Back"</button>
   </div>
 }
 
