@@ -1,12 +1,14 @@
 // A test can't enlarge the browser's text. The page is measured in rems, so these shrink the window
 // in proportion, and 240 × 427 stands for 360 × 640 with 24-pixel text.
 import json
-import test_tabs { BrowserTab, css }
-import ./pages { click_all, open_game, open_saved, take_turn }
+import test_tabs { BrowserTab, css, open_tab }
+import ./pages { click_all, open_game, open_saved, open_stuck, take_turn }
 import ./record { Record }
 
 with test_tabs
 
+const fullest_save: [u8] = embed "saves/fullest.json"
+const largest_egg_save: [u8] = embed "saves/largest_egg.json"
 const long_twelves_save: [u8] = embed "saves/long_twelves.json"
 
 fn expect_within(tab: BrowserTab, parts: Str, width: Int) {
@@ -41,4 +43,59 @@ test "with 24-pixel text, a phone cuts off no button, choice or count of chicks"
   ended = open_saved(json.decode<Record>(long_twelves_save))
   ended.resize(240, 427)
   expect_within(ended, "button, .score", 240)
+}
+
+type Screen =
+  | first_menu
+  | deal
+  | covered
+  | lay
+  | fullest_nest
+  | seven_ways
+  | menu
+  | question
+  | chart
+  | clear_question
+  | results
+
+// Each screen has the widest things that it can hold.
+fn open_screen(screen: Screen) -> BrowserTab {
+  tab = match screen {
+    :first_menu => open_tab("/")
+    :deal | :chart | :clear_question => open_game(:fox)
+    :covered | :menu | :question => open_stuck(:person, :first)
+    :lay => open_stuck(:fox, :first)
+    :fullest_nest => open_saved(json.decode<Record>(fullest_save))
+    :seven_ways => open_saved(json.decode<Record>(largest_egg_save))
+    :results => open_saved(json.decode<Record>(long_twelves_save))
+  }
+
+  match screen {
+    :lay => tab.click("Card 132")
+    :fullest_nest => for egg in 1..=24 { tab.click(css(".egg:nth-child({egg})")) }
+    :seven_ways => click_all(tab, ["Egg 144", "Crack"])
+    :menu => click_all(tab, ["Menu", "One table", "12"])
+    :question => click_all(tab, ["Menu", "New game"])
+    :chart | :clear_question => {
+      click_all(tab, ["Card 12", "Egg 9", "Prime egg 3", "Capture", "Menu", "Chart"])
+      tab.click(if screen == :chart { css("#square-12-12") } else { "Clear" })
+    }
+    :first_menu | :deal | :covered | :results => {}
+  }
+
+  tab
+}
+
+const boxes_of_text = "h1, h2, h3, p, li, legend, small, footer, th, .coop header, .chunky, .square"
+
+test "with text of any size up to 24 pixels, everything lies within either phone's width" {
+  set_time_limit(120s)
+  tab = open_screen(Screen.all[each(0..Screen.all.size)])
+  for (width, height) in [(360, 640), (740, 360)] {
+    for text_size in 16..=24 {
+      tab.resize(width * 16 / text_size, height * 16 / text_size)
+      expect_within(tab, "button, label, .playing-card, {boxes_of_text}", width * 16 / text_size)
+      expect not tab.overflows_horizontally(css(boxes_of_text))
+    }
+  }
 }
