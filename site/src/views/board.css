@@ -1,5 +1,5 @@
 .board {
-  --card-width: clamp(2.6rem, min(14.5vw, 11dvh), 6.5rem);
+  --card-width: clamp(min(2.6rem, 16vw), min(14.5vw, 11dvh), 6.5rem);
   display: grid;
   grid-template:
     "header header header" auto
@@ -17,8 +17,14 @@
 
 header {
   grid-area: header;
+}
+
+header,
+.tools {
   display: flex;
+  flex-wrap: wrap;
   align-items: center;
+  justify-content: end;
   gap: 0.5rem;
 }
 
@@ -36,7 +42,8 @@ header button[aria-disabled="true"] {
 }
 
 h1 {
-  margin: 0 auto 0 0;
+  flex: 1 1 min-content;
+  margin: 0;
   font-size: clamp(1rem, 3vw, 1.5rem);
   font-weight: 800;
 }
@@ -134,9 +141,14 @@ h1 {
 
 /* On a phone the title takes two lines, which leaves room for three buttons. */
 @media (max-width: 30rem), (max-height: 30rem) {
-  header { gap: 0.25rem }
+  header, .tools { gap: 0.25rem }
   header button { gap: 0.25rem; min-width: 2.25rem; padding-inline: 0.5rem }
   h1 { line-height: 1.1 }
+}
+
+/* With large text, the buttons have a row of their own, and those with words lose their icons. */
+@media (max-width: 17rem) {
+  header button:not([aria-label]) :global(svg) { display: none }
 }
 
 /* A phone that's held sideways has the nest on one side, and the rest of the turn on the other. */

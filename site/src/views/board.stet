@@ -20,14 +20,16 @@ pub view Board() {
           "Crack the Number Eggs"
         }
       </h1>
-      <TakeBack/>
-      <button
-        aria-label={if noises.is_muted { "Turn sound on" } else { "Turn sound off" }}
-        on.click={noises.toggle_mute()}
-      >
-        <Icon name={if noises.is_muted { icons.volume_x } else { icons.volume_2 }}/>
-      </button>
-      <button on.click={turn.open_menu()}><Icon name={icons.house}/>"Menu"</button>
+      <div class="tools">
+        <TakeBack/>
+        <button
+          aria-label={if noises.is_muted { "Turn sound on" } else { "Turn sound off" }}
+          on.click={noises.toggle_mute()}
+        >
+          <Icon name={if noises.is_muted { icons.volume_x } else { icons.volume_2 }}/>
+        </button>
+        <button on.click={turn.open_menu()}><Icon name={icons.house}/>"Menu"</button>
+      </div>
     </header>
     <Coop seat={:first}/>
     <Coop seat={:second}/>

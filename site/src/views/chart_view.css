@@ -38,6 +38,8 @@ h1 {
 }
 
 .players {
+  flex-wrap: wrap;
+  justify-content: center;
   gap: 0.5rem;
   margin: 0 auto;
   overflow: visible;

@@ -114,21 +114,24 @@ small {
   .huddled .chick span { width: 1.9rem }
 }
 
-/* On a short screen the score has one line, and chicks that don't fit the row wrap out of sight. */
+/* On a short screen the score goes beside the name if there's room, and chicks that don't fit
+   the row wrap out of sight. */
 @media (max-width: 52rem) and (max-height: 42rem), (max-height: 30rem) {
   .coop:has(.huddled) {
     border-radius: 0.8rem;
 
     & header {
-      grid-template-columns: 1.5rem 1fr auto;
+      display: flex;
+      flex-wrap: wrap;
       align-items: center;
-      gap: 0.25rem;
+      justify-content: center;
+      gap: 0 0.25rem;
       padding: 0.1rem 0.3rem;
       border-bottom-width: 2px;
     }
 
-    & .portrait { grid-row: auto }
-    & h2 { align-self: center; font-size: 0.8rem }
+    & .portrait { width: 1.5rem }
+    & h2 { flex: auto; align-self: center; font-size: 0.8rem }
     & .score { font-size: 0.9rem }
   }
 
@@ -152,5 +155,6 @@ small {
   }
 
   .huddled .chick span { width: 100% }
-  .huddled small { font-size: 0.75rem; line-height: 1.9rem }
+  .huddled:has(small) { align-content: center }
+  .huddled small { font-size: 0.75rem; line-height: 1.15 }
 }

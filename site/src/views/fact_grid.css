@@ -58,7 +58,7 @@ th {
   padding: 2px 0;
   border-radius: 0.4rem;
   color: var(--ink);
-  font-size: clamp(0.72rem, 2.4vw, 0.85rem);
+  font-size: clamp(min(0.72rem, 3.8vw), 2.4vw, 0.85rem);
   font-weight: 700;
   line-height: 1;
   scroll-margin-bottom: 3.5rem;

@@ -1,6 +1,6 @@
 section {
   display: grid;
-  grid-template-columns: repeat(auto-fit, minmax(max(13rem, 28%), 1fr));
+  grid-template-columns: repeat(auto-fit, minmax(clamp(28%, 13rem, 100%), 1fr));
   gap: 0.8rem 1.5rem;
   padding: 1rem 1.5rem;
   border-radius: 1.5rem;

@@ -24,7 +24,7 @@ h1 {
 
 .players {
   display: grid;
-  grid-template-columns: repeat(2, minmax(0, 1fr));
+  grid-template-columns: repeat(auto-fit, minmax(10rem, 1fr));
   gap: clamp(0.5rem, 3vw, 2rem);
 }
 

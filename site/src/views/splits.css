@@ -66,10 +66,12 @@ small {
   b { font-size: 1.15rem }
   small { padding-inline: 0.25rem }
 
-  /* Seven ways and Back have to make just two rows, however wide their risks are. */
+  /* Seven ways and Back have to make just two rows, however wide their risks are, unless the
+     text is large. */
   .splits:has(.way:nth-child(7)) {
     display: grid;
-    grid-template-columns: repeat(4, minmax(0, 5rem));
+    grid-template-columns: repeat(auto-fit, minmax(4.75rem, 1fr));
+    width: min(20.9rem, 100%);
 
     & .way { padding-inline: 0 }
   }

@@ -1,5 +1,6 @@
 .welcome {
   display: grid;
+  grid-template-columns: minmax(0, 1fr);
   align-content: center;
   gap: 1.1rem;
   max-width: 64rem;
@@ -152,4 +153,16 @@ small {
 .start .go {
   flex: 0 1 16rem;
   font-size: 1.35rem;
+}
+
+/* With large text on a phone, the tiles go two to a row. */
+@media (width < 20rem) {
+  fieldset,
+  .levels {
+    grid-template-columns: repeat(2, minmax(0, 1fr));
+  }
+
+  label:nth-of-type(3):last-child {
+    grid-column: 1 / -1;
+  }
 }
