@@ -1,7 +1,9 @@
 import json
-import test_tabs { BoundingBox, BrowserTab, css, wait }
+import test_tabs { BoundingBox, BrowserTab, css, role, wait }
 import ./game { Seat }
-import ./pages { first_record, open_saved, open_stuck, saved_game, scores }
+import ./pages {
+  cards, eggs, first_record, open_game, open_saved, open_stuck, saved_game, scores, take_turn,
+}
 import ./record { Record }
 
 with test_tabs
@@ -164,4 +166,33 @@ test "the results' buttons stay in view, and the rest can be scrolled clear of t
   }
 
   expect not has_been_seen.has(false)
+}
+
+// The page says once that it couldn't save, in view and clear of all that a player reads or
+// presses.
+fn expect_notice(tab: BrowserTab, width: Int, height: Int) {
+  tab.resize(width, height)
+  wait(600ms)
+  expect tab.count(role(:alert)) == 1 and tab.has_text(role(:alert), "save")
+  window = BoundingBox { x: 0.0, y: 0.0, width: F64(width), height: F64(height) }
+  notice = tab.bounding_box(role(:alert))
+  expect is_inside(notice, window) and not tab.overflows_horizontally(role(:alert))
+  parts = "main :is(button, label, h2, li, .coop, .speech, .equation, .playing-card, .tally)"
+  for part in tab.bounding_boxes(css(parts)) { expect not part.overlaps(notice) }
+}
+
+test "the notice about saving covers nothing, and the game goes on without dismissing it" {
+  set_time_limit(120s)
+  (width, height) = each((360, 640), (740, 360), (1280, 800))
+  tab = open_game(:fox)
+  tab.resize(width, height)
+  tab.set_storage_full(true)
+  expect tab.count(role(:alert)) == 0
+  take_turn(tab, ["Card 18", "Egg 9", "Prime egg 2", "Capture"])
+  wait(6s)
+  expect cards(tab) == "24 25 12 9" and eggs(tab) == "15 6 4 6 15 10"
+  expect_notice(tab, width, height)
+  expect tab.bounding_box(css(".farm")).height == F64(height)
+  take_turn(tab, ["Card 24", css(".egg:nth-child(2)"), "Egg 4", "Capture"])
+  expect tab.has_text(css(".news"), "You captured 4 × 6 = 24")
 }
