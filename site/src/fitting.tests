@@ -2,7 +2,8 @@ import json
 import test_tabs { BoundingBox, BrowserTab, css, role, wait }
 import ./game { Seat }
 import ./pages {
-  cards, eggs, first_record, open_game, open_saved, open_stuck, saved_game, scores, take_turn,
+  cards, click_all, eggs, first_record, follow_hint, open_game, open_saved, open_stuck, saved_game,
+  scores, take_turn,
 }
 import ./record { Record }
 
@@ -195,4 +196,68 @@ test "the notice about saving covers nothing, and the game goes on without dismi
   expect tab.bounding_box(css(".farm")).height == F64(height)
   take_turn(tab, ["Card 24", css(".egg:nth-child(2)"), "Egg 4", "Capture"])
   expect tab.has_text(css(".news"), "You captured 4 × 6 = 24")
+}
+
+type Save = game | bunnys_chart | bears_chart | sound
+
+fn try_to_save(tab: BrowserTab, save: Save) {
+  if tab.is_visible("Show my cards") { tab.click("Show my cards") }
+  match save {
+    :game => take_turn(tab, ["Card 15", "Egg 15", "Capture"])
+    :bunnys_chart | :bears_chart => tab.click("Hint")
+    :sound => tab.click(css("header button[aria-label]"))
+  }
+}
+
+test "whichever save fails, the board, the menu and the chart say so, and nothing is covered" {
+  set_time_limit(120s)
+  save = Save.all[each(0..Save.all.size)]
+  tab = open_game(:person)
+  if save != :bunnys_chart {
+    take_turn(tab, ["Show my cards", "Card 9", "Egg 9", "Capture"])
+  }
+
+  tab.set_storage_full(true)
+  try_to_save(tab, save)
+  for way_on in ["Menu", "Chart", "Back"] {
+    for (width, height) in [(240, 427), (740, 360), (360, 640)] {
+      expect_notice(tab, width, height)
+    }
+
+    tab.click(way_on)
+  }
+}
+
+test "so do the results" {
+  set_time_limit(120s)
+  tab = open_saved(first_record(:person, :small, game => game.cards_left() == 1))
+  tab.set_storage_full(true)
+  for _ in 0..10 {
+    if tab.is_visible("Play again") { break }
+    tab.click("Show my cards")
+    follow_hint(tab)
+    wait(1500ms)
+  }
+
+  expect tab.is_visible("Play again")
+  for phone in Phone.all { expect_notice(tab, phone.width, phone.height) }
+}
+
+test "the fullest nest and the seven ways to crack still fit a phone beside the notice" {
+  set_time_limit(120s)
+  saved = each(fullest_save, fullest_eights_save, largest_egg_save)
+  tab = open_saved(json.decode<Record>(saved))
+  tab.set_storage_full(true)
+  try_to_save(tab, :sound)
+  if saved == largest_egg_save {
+    click_all(tab, ["Egg 144", "Crack"])
+  } else {
+    for egg in 1..=tab.count(css(".egg")) { tab.click(css(".egg:nth-child({egg})")) }
+    click_all(tab, [css(".hand button:first-child"), "Capture"])
+  }
+
+  for phone in Phone.all {
+    expect_notice(tab, phone.width, phone.height)
+    expect_fit(tab, phone)
+  }
 }
