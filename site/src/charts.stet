@@ -8,8 +8,9 @@ import ./game { Seat }
 import ./nest { Egg }
 import ./record { TurnId }
 
-live bunny = storage.slot("chart/bunny", Chart(), from_text: read_chart)
-live bear = storage.slot("chart/bear", Chart(), from_text: read_chart)
+live bunny = storage.slot("chart/bunny", Chart(), from_text: read_chart, shows_notice: false)
+live bear = storage.slot("chart/bear", Chart(), from_text: read_chart, shows_notice: false)
+pub live has_failed_to_save = @bunny.has_failed or @bear.has_failed
 
 // A damaged chart is empty in every tab. Left to itself, an open slot would keep its own copy.
 fn read_chart(text: Str) -> Chart? { some(json.try_decode<Chart>(text) else Chart()) }

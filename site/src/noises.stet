@@ -4,8 +4,9 @@ import ./game { Deed }
 import ./nest { chicks_in }
 import ./speaker { Speaker, Tone }
 
-live mute_setting = storage.slot("muted", false)
+live mute_setting = storage.slot("muted", false, shows_notice: false)
 pub live is_muted = @mute_setting.value
+pub live has_failed_to_save = @mute_setting.has_failed
 
 pub fn toggle_mute() {
   @mute_setting.set(not @is_muted)

@@ -6,7 +6,8 @@ import ./levels { Level }
 import ./moves { Move }
 import ./record { Record, no_game }
 
-live saved = storage.slot("game", no_game)
+live saved = storage.slot("game", no_game, shows_notice: false)
+pub live has_failed_to_save = @saved.has_failed
 
 var record = if @saved.value.has_game() { @saved.value } else { no_game }
 pub var game = @record.replay() else panic("the record was just replayed")

@@ -1,5 +1,5 @@
 import json
-import test_tabs { css, open_blank_tab, open_tab, wait }
+import test_tabs { css, open_blank_tab, open_tab, role, wait }
 import ./cast { Rival }
 import ./levels { mixed_levels }
 import ./pages { cards, click_all, eggs, equation, news, open_game, read_and_click, take_turn }
@@ -57,12 +57,18 @@ test "a damaged save leads to the menu" {
   expect tab.texts(css(".pile")) == ["16 cards left"]
 }
 
-test "a game goes on when it can't be saved" {
+test "a game goes on when it can't be saved, and the page says so until it can" {
   tab = open_game(:fox)
   tab.set_storage_full(true)
   take_turn(tab, ["Card 18", "Egg 9", "Prime egg 2", "Capture"])
   wait(10s)
   expect tab.texts(css(".score")) == ["1 chick", "2 chicks"]
+  expect tab.texts(role(:alert)) == ["Couldn't save"]
+  tab.set_storage_full(false)
+  take_turn(tab, ["Card 24", css(".egg:nth-child(2)"), "Egg 4", "Capture"])
+  expect tab.count(role(:alert)) == 0
+  tab.reload()
+  expect tab.texts(css(".score")) == ["1 chick", "2 chicks"] and news(tab).contains("4 × 6 = 24")
 }
 
 test "Enter on a choice in the menu doesn't throw the game away" {

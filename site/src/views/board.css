@@ -41,8 +41,17 @@ header button[aria-disabled="true"] {
   opacity: 0.5;
 }
 
-h1 {
+.title {
+  display: flex;
   flex: 1 1 min-content;
+  flex-wrap: wrap;
+  align-items: center;
+  column-gap: 0.5rem;
+
+  & :global(p) { margin: 0 }
+}
+
+h1 {
   margin: 0;
   font-size: clamp(1rem, 3vw, 1.5rem);
   font-weight: 800;
@@ -144,6 +153,16 @@ h1 {
   header, .tools { gap: 0.25rem }
   header button { gap: 0.25rem; min-width: 2.25rem; padding-inline: 0.5rem }
   h1 { line-height: 1.1 }
+
+  /* The notice about saving takes the place of a long title, which a screen reader still has. */
+  .long:not(:only-child) {
+    position: absolute;
+    top: 0;
+    width: 1px;
+    height: 1px;
+    overflow: hidden;
+    opacity: 0;
+  }
 }
 
 /* With large text, the buttons have a row of their own, and those with words lose their icons. */

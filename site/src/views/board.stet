@@ -9,17 +9,19 @@ import ./bench { Bench }
 import ./coop { Coop }
 import ./hand_view { HandView, Pile }
 import ./nest_view { NestView }
+import ./save_notice { SaveNotice }
 
 pub view Board() {
   <main class="board">
     <header>
-      <h1>
+      <div class="title">
         if session.game.level is :one_table(factor) {
-          "The {factor}s"
+          <h1>"The {factor}s"</h1>
         } else {
-          "Crack the Number Eggs"
+          <h1 class="long">"Crack the Number Eggs"</h1>
         }
-      </h1>
+        <SaveNotice/>
+      </div>
       <div class="tools">
         <TakeBack/>
         <button

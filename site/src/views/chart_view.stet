@@ -11,6 +11,7 @@ import ../turn
 import ../words
 import ./fact_grid { FactGrid }
 import ./question { ClearQuestion }
+import ./save_notice { SaveNotice }
 
 pub view ChartButton(rival: Rival) {
   <button id="open-chart" type="button" class="chunky" on.click={session.open_chart(rival)}>
@@ -46,6 +47,7 @@ pub view ChartView() {
   // This fills the window and takes the focus, so it hears Escape wherever the last click was.
   <main class="chart" tabindex="-1" on.keydown.escape={go_back()}>
     <div class="sheet">
+      <SaveNotice/>
       <header>
         <h1 tabindex="-1" autofocus>"{@shown.count_learned()} of 66 learned"</h1>
         <Tabs

@@ -5,12 +5,14 @@ import ../turn
 import ../words
 import ./chart_view { ChartButton }
 import ./coop { Coop }
+import ./save_notice { SaveNotice }
 
 pub view Results() {
   winner = session.game.winner()
 
   <main class="results">
     <Confetti/>
+    <SaveNotice/>
     <h1 tabindex="-1" autofocus>
       if winner is some(seat) { "{session.name_at(seat)} won!" } else { "It's a tie!" }
     </h1>

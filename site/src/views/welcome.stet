@@ -9,6 +9,7 @@ import ../session
 import ../turn
 import ./chart_view { ChartButton }
 import ./lessons { Lessons }
+import ./save_notice { SaveNotice }
 
 pub view Welcome() {
   var rival = session.rival
@@ -18,6 +19,7 @@ pub view Welcome() {
   if session.is_chart_open { return }
 
   <main class="welcome">
+    <SaveNotice/>
     <header>
       <div class="hen"><Hen/></div>
       <h1>"Crack the " <em>"Number Eggs"</em></h1>
