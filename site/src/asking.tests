@@ -97,6 +97,25 @@ test "nor do Enter, Tab and Enter, though Escape works at once" {
   expect is_back_at_game(tab)
 }
 
+test "nor does a press that begins within the half second, and ends after it" {
+  tab = open_saved(under_way)
+  click_all(tab, ["Menu", "New game"])
+  wait(450ms)
+  if each(true, false) {
+    tab.focus("Start over")
+    tab.key_down("space")
+    wait(200ms)
+    tab.key_up("space")
+  } else {
+    tab.hover("Start over")
+    tab.pointer_down()
+    wait(200ms)
+    tab.pointer_up()
+  }
+
+  expect tab.is_visible(question) and saved_in(tab) == under_way
+}
+
 test "a tab that hasn't heard of the game under way still asks" {
   control = each("Let's play!", "New game", "Play again")
   tab = match control {

@@ -57,7 +57,7 @@ view Ask(keep: Str, lose: Str, children: view(), on.escape, on.keep, on.lose) {
       class="answers"
       on.pointerdown={note_press()}
       on.pointerup={note_press()}
-      on.keydown.space={note_press()}
+      on.keydown={if event.key == " " { note_press() }}
       on.click={note_press()}
     >
       <button type="button" class="chunky go" autofocus on.click={if @is_ready { on.keep() }}>
