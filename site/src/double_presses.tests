@@ -134,3 +134,25 @@ test "that holds when a crack was left half chosen, and for Enter on one of the 
   wait(1s)
   expect_pause_after(tab, each("Carry on", "Small"), :enter)
 }
+
+test "a press that begins within the half second chooses nothing, however late it ends" {
+  button = each("Crack", "Carry on")
+  tab = open_before(button)
+  tab.press_in(button, "enter")
+  (before, choice) = (tab.screen(), css(".bench button:first-child"))
+  wait(450ms)
+  if each(true, false) {
+    tab.key_down("space")
+    wait(200ms)
+    tab.key_up("space")
+  } else {
+    tab.hover(choice)
+    tab.pointer_down()
+    wait(200ms)
+    tab.pointer_up()
+  }
+
+  expect tab.screen() == before
+  tab.click(choice)
+  expect tab.screen() != before
+}

@@ -69,6 +69,17 @@ pub action hold_choices() {
   await sleep(double_press_time)
 }
 
+// A press clicks only as it ends, so it's judged by when it began too.
+var has_press_begun_early = false
+
+pub fn begin_press() { @has_press_begun_early = hold_choices.running }
+
+fn is_press_early() -> Bool {
+  has_begun_early = @has_press_begun_early
+  @has_press_begun_early = false
+  has_begun_early or hold_choices.running
+}
+
 pub fn carry_on() {
   hold_choices()
   session.open_board()
@@ -131,7 +142,7 @@ fn begin() {
 }
 
 pub fn show_cards() {
-  if hold_choices.running { return }
+  if is_press_early() { return }
   @has_asked_for_cards = true
 
   // Two presses of Take back aren't a double one if this came between them.
@@ -193,11 +204,11 @@ pub fn start_crack() {
 
 pub fn crack_into(factor: Number) {
   :splitting(egg) = @stage else return
-  if not hold_choices.running { perform(:crack(egg.id, factor)) }
+  if not is_press_early() { perform(:crack(egg.id, factor)) }
 }
 
 pub fn back_out_of_crack() {
-  if not hold_choices.running { go_to_picking() }
+  if not is_press_early() { go_to_picking() }
 }
 
 pub fn lay() {
