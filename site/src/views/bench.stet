@@ -3,7 +3,13 @@ import ../turn
 import ./splits { Splits }
 
 pub view Bench() {
-  <section class="bench" aria-label="Your move" tabindex="-1" on.pointerdown={turn.begin_press()} on.keydown={if not event.repeat { turn.begin_press() }}>
+  <section
+    class="bench"
+    aria-label="Your move"
+    tabindex="-1"
+    on.pointerdown={turn.begin_press()}
+    on.keydown={if not event.repeat { turn.begin_press() }}
+  >
     if turn.is_covered and turn.stage == :picking {
       <button class="chunky go" autofocus on.click={turn.show_cards()}>"Show my cards"</button>
     } else if turn.stage is :splitting(egg) {
