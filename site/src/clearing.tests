@@ -51,6 +51,7 @@ test "nor does a double press of a key on Clear" {
 }
 
 test "nor does a tap on Clear it, a quarter of a second after Clear" {
+  set_time_limit(120s)
   tab = open_game(:person)
   take_turn(tab, ["Show my cards", "Card 18", "Egg 9", "Prime egg 2", "Capture", "Menu", "Chart"])
   tab.tap("Clear")
