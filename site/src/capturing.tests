@@ -1,7 +1,7 @@
 import random
 import test_tabs { css }
 import ./pages {
-  cards, click_all, eggs, equation, news, open_game, prompt, read_and_click, take_turn,
+  cards, click_all, eggs, equation, news, open_game, prompt, read_and_click, take_turn, tries,
 }
 
 with test_tabs
@@ -36,6 +36,18 @@ test "once a capture is refused, the strip says that the two sides differ" {
   expect prompt(tab) == "9 × 3 makes 27, not 12. Multiply, don't add!"
   tab.click("Prime egg 3")
   expect equation(tab) == "9 = 12"
+}
+
+test "a wrong capture of one egg or of all six is explained, and isn't a try at any fact" {
+  tab = open_game(:fox)
+  click_all(tab, ["Card 12", "Egg 9", "Capture"])
+  expect equation(tab) == "9 ≠ 12"
+  expect prompt(tab) == "That egg is 9, and your card is 12. Try again!"
+  click_all(tab, ["Egg 9", "Card 24"])
+  for place in 1..=6 { tab.click(css(".egg:nth-child({place})")) }
+  tab.click("Capture")
+  expect prompt(tab) == "2 × 9 × 3 × 5 × 15 × 6 makes 24,300, not 24. Try again!"
+  expect tries(tab, "bunny").is_empty()
 }
 
 test "a capture that's half made says what's missing" {

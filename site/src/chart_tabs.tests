@@ -1,3 +1,4 @@
+import json
 import random
 import test_tabs { BrowserTab, css, open_tab, wait }
 import ./cast { Rival }
@@ -5,7 +6,7 @@ import ./game { Game, Seat }
 import ./moves { legal_moves }
 import ./pages {
   click_all, equation, miss_a_move, open_game, read_and_click, saved_game, saved_in, take_back,
-  tries,
+  tries, news, scores, take_turn,
 }
 import ./record { Record }
 
@@ -35,6 +36,17 @@ test "a new fact in an earlier turn counts once the game is back there, and not 
   expect equation(asleep) == "9 × 3 ≠ 12" and tries(awake, "bunny").is_empty()
   click_all(awake, ["Take back", "Card 12", "Egg 9", "Prime egg 5", "Capture"])
   expect tries(awake, "bunny") == ["5×9 +0 -1"]
+}
+
+test "a tab that slept through a new deal counts its wrong try once, and not its dropped capture" {
+  tab = open_game(:fox)
+  dealt = Record { rival: :duck, level: :jumbo, seed: 1 }
+  tab.store(:local, "game", json.encode(dealt), is_heard: false)
+  click_all(tab, ["Card 12", "Egg 9", "Prime egg 3", "Capture", "Capture"])
+  take_turn(tab, ["Card 18", "Prime egg 3", "Prime egg 2", "Capture"])
+  expect saved_in(tab) == dealt and tab.texts(css(".coop h2")) == ["You", "Dot"]
+  expect tab.texts(css(".egg")) == saved_game(tab).nest.eggs.map(egg => "{egg.number}")
+  expect scores(tab) == "0 to 0" and news(tab) == "" and tries(tab, "bunny") == ["3×9 +0 -1"]
 }
 
 // A plain model of both charts, which remembers every try and hint of one game.

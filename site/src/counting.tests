@@ -9,6 +9,9 @@ import ./record { Record }
 
 with test_tabs
 
+// Bunny has captured 9 × 2, pressed Hint in the next turn and then gone back to the deal.
+const chart_with_diary: Str = embed "saves/chart_with_diary.json"
+
 const right_9_2 = ["Card 18", "Egg 9", "Prime egg 2", "Capture"]
 const wrong_9_2 = ["Card 12", "Egg 9", "Prime egg 2", "Capture"]
 
@@ -199,4 +202,17 @@ test "going back two turns and playing them again, in any order of picks, counts
     take_back(tab)
     expect tries(tab, "bunny") == ["2×9 +1 -0", "4×6 +1 -0"]
   }
+}
+
+test "a chart that an earlier version saved remembers the try and the hint in each turn" {
+  tab = open_game(:fox)
+  tab.store(:local, "game", `{"rival":"fox","level":"small","seed":0,"moves":[],"take_backs":1}`)
+  tab.store(:local, "chart/bunny", chart_with_diary)
+  tab.reload()
+  click_all(tab, ["Card 12", "Egg 9", "Prime egg 3", "Capture"])
+  take_turn(tab, ["Card 18", "Prime egg 3", "Prime egg 2", "Capture"])
+  wait(10s)
+  take_turn(tab, ["Card 24", css(".egg:nth-child(2)"), "Egg 4", "Capture"])
+  expect news(tab).starts_with("You captured 4 × 6 = 24")
+  expect tries(tab, "bunny") == ["2×9 +1 -0", "3×9 +0 -1"]
 }

@@ -4,7 +4,10 @@ import random
 import test_tabs { BrowserTab, css, open_tab, wait }
 import ./facts { Fact }
 import ./helpers { chart_with }
-import ./pages { cards, click_all, first_record, open_game, open_saved, prompt }
+import ./pages {
+  cards, click_all, eggs, equation, first_record, open_after_three_moves, open_game, open_saved,
+  prompt,
+}
 import ./record { Record }
 
 with test_tabs
@@ -155,4 +158,53 @@ test "a press that begins within the half second chooses nothing, however late i
   expect tab.screen() == before
   tab.click(choice)
   expect tab.screen() != before
+}
+
+fn hold_enter_on(tab: BrowserTab, button: Str) {
+  tab.focus(button)
+  tab.key_down("enter")
+  for _ in 0..12 {
+    wait(100ms)
+    tab.key_repeat("enter")
+  }
+
+  tab.key_up("enter")
+}
+
+test "Enter that's held down on Crack cracks nothing, and the next Enter does" {
+  tab = open_game(:fox)
+  tab.click("Egg 15")
+  hold_enter_on(tab, "Crack")
+  wait(1s)
+  expect eggs(tab) == "2 9 3 5 15 6" and tab.texts(css(".way")) == ["3 × 5 37% risk"]
+  tab.press("enter")
+  expect prompt(tab) == "Crack!" and equation(tab) == "15 = 3 × 5"
+}
+
+test "Enter that's held down on Carry on leaves the cards covered" {
+  tab = open_game(:person)
+  tab.click("Menu")
+  hold_enter_on(tab, "Carry on")
+  expect tab.is_visible("Show my cards") and cards(tab) == ""
+}
+
+test "a run of quick presses on Take back counts as one, however long it lasts" {
+  tab = open_after_three_moves()
+  tab.focus("Take back")
+  for _ in 0..4 {
+    tab.press("enter")
+    wait(300ms)
+  }
+
+  expect eggs(tab) == "2 3 3 3 5 6"
+  wait(700ms)
+  tab.press("enter")
+  expect eggs(tab) == "2 3 3 3 5 15 6"
+}
+
+test "Escape from a question holds nothing back, so the cards can be shown at once" {
+  tab = open_before("Keep playing")
+  tab.press("escape")
+  tab.click("Show my cards")
+  expect cards(tab) == "15 6 12 8"
 }

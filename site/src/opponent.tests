@@ -1,7 +1,7 @@
 import test_tabs { becomes_true, css, wait }
 import ./cast { Rival }
 import ./pages {
-  cards, click_all, crack, eggs, equation, news, open_game, open_saved, prompt, take_turn,
+  cards, click_all, crack, eggs, equation, news, open_game, open_saved, prompt, scores, take_turn,
 }
 import ./record { Record }
 
@@ -19,6 +19,19 @@ test "the page shows its capture, keeps its hand hidden and can't be interrupted
   expect news(tab) == "Fennel captured 3 × 5 = 15 and hatched 2 chicks!"
   expect tab.texts(css(".score")) == ["1 chick", "2 chicks"]
   expect tab.texts(css(".coop.second .chick")) == ["3", "5"]
+}
+
+test "the page thinks, points out its capture and makes it, at a pace that a child can follow" {
+  tab = open_game(:fox)
+  click_all(tab, ["Card 18", "Egg 9", "Prime egg 2", "Capture"])
+  wait(1400ms)
+  expect scores(tab) == "1 to 0" and prompt(tab) == "Fennel is thinking…"
+  wait(1s)
+  expect equation(tab) == "3 × 5 = 15"
+  wait(1500ms)
+  expect prompt(tab) == "It's a match!"
+  wait(1400ms)
+  expect scores(tab) == "1 to 2" and tab.texts(css(".has-turn h2")) == ["You"]
 }
 
 test "the page's chicks hatch toward its own coop" {

@@ -2,7 +2,9 @@ import json
 import test_tabs { css, open_blank_tab, open_tab, role, wait }
 import ./cast { Rival }
 import ./levels { mixed_levels }
-import ./pages { cards, click_all, eggs, equation, news, open_game, read_and_click, take_turn }
+import ./pages {
+  cards, click_all, eggs, equation, news, open_game, read_and_click, saved_in, take_turn,
+}
 import ./record { Record }
 
 with test_tabs
@@ -69,6 +71,29 @@ test "a game goes on when it can't be saved, and the page says so until it can" 
   expect tab.count(role(:alert)) == 0
   tab.reload()
   expect tab.texts(css(".score")) == ["1 chick", "2 chicks"] and news(tab).contains("4 × 6 = 24")
+}
+
+test "the page says that it couldn't save until the very thing that failed is saved" {
+  tab = open_game(:fox)
+  tab.set_storage_full(true)
+  tab.click("Turn sound on")
+  expect tab.texts(role(:alert)) == ["Couldn't save"]
+  tab.set_storage_full(false)
+  take_turn(tab, ["Card 18", "Egg 9", "Prime egg 2", "Capture"])
+  expect saved_in(tab).moves.size == 1 and tab.texts(role(:alert)) == ["Couldn't save"]
+  tab.click("Turn sound off")
+  expect tab.count(role(:alert)) == 0
+}
+
+test "Carry on keeps the game and the picks, and the menu forgets its choices" {
+  tab = open_game(:fox)
+  click_all(tab, ["Card 18", "Menu", "Dot", "One table", "8", "Carry on"])
+  expect tab.texts(css(".coop h2")) == ["You", "Fennel"] and eggs(tab) == "2 9 3 5 15 6"
+  expect equation(tab) == "? × ? = 18"
+  tab.click("Menu")
+  expect tab.is_checked("Fennel") and tab.is_checked("Small")
+  tab.click("One table")
+  expect tab.is_checked("2")
 }
 
 test "Enter on a choice in the menu doesn't throw the game away" {
