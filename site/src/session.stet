@@ -1,6 +1,7 @@
 // This tab's copy of the game that all tabs share, which is saved after every move.
 import storage
 import ./cast { Rival }
+import ./double_press
 import ./game { Game, Seat }
 import ./levels { Level }
 import ./moves { Move }
@@ -42,11 +43,23 @@ pub fn name_at(seat: Seat) -> Text { @rival.name_at(seat) }
 
 pub fn open_menu() { @screen = :menu(not @game.is_over()) }
 pub fn open_chart(against: Rival) { @chart_rival = against }
-pub fn close_chart() { @chart_rival = none }
 
+pub fn close_chart() {
+  if @is_in_menu or @game.is_over() { @chart_rival = none } else { open_board() }
+}
+
+// The bench may appear under the button that led here.
 pub fn open_board() {
+  double_press.start_bench_wait()
+  show_board()
+}
+
+// Escape isn't a press on a button, so nothing has to wait after it.
+pub fn escape_question() { show_board() }
+
+fn show_board() {
   @screen = :board
-  close_chart()
+  @chart_rival = none
 }
 
 // If the shared game is under way, this asks first, and returns false.

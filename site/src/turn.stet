@@ -3,6 +3,7 @@ import storage
 import tab
 import ./cast { Rival }
 import ./charts
+import ./double_press
 import ./game { Deed }
 import ./levels { Level }
 import ./moves { Move, Slot, is_stuck }
@@ -12,8 +13,6 @@ import ./numbers { Number, is_prime }
 import ./session
 import ./strategy { choose_move }
 import ./words
-
-pub const double_press_time = 500ms
 
 pub type Stage = picking | splitting(Egg) | showing(Deed)
 
@@ -61,56 +60,21 @@ fn usual_prompt() -> Text {
   }
 }
 
-// Show my cards and the ways to crack appear under the finger, and take the focus. So a press that
-// may bring them up calls this, and its second half then chooses nothing.
-pub action hold_choices() {
-  restart if running
-
-  await sleep(double_press_time)
-}
-
-// A press clicks only as it ends, so it's judged by when it began too.
-var has_press_begun_early = false
-
-pub fn begin_press() { @has_press_begun_early = hold_choices.running }
-
-fn is_press_early() -> Bool {
-  has_begun_early = @has_press_begun_early
-  @has_press_begun_early = false
-  has_begun_early or hold_choices.running
-}
-
-pub fn carry_on() {
-  hold_choices()
-  session.open_board()
-}
-
 pub fn start_game(rival: Rival, level: Level) {
   if not session.deal(rival, level) { return follow_other_tabs() }
-  hold_choices()
   abandon()
 }
 
 pub fn start_over() {
   session.start_over()
-  hold_choices()
   abandon()
 }
 
 pub fn take_back(click_count: Int) {
   if not @can_take_back { return }
-  is_second_half = click_count > 1 or sit_out_double_press.running
-  sit_out_double_press()
-  if is_second_half { return }
+  if double_press.press_take_back(click_count) == :ignored { return }
   session.take_back()
   begin()
-}
-
-// A key or a finger has no click count to go by.
-action sit_out_double_press() {
-  restart if running
-
-  await sleep(double_press_time)
 }
 
 live other_tabs = storage.watch("game", on.outside_change: follow_other_tabs())
@@ -142,11 +106,11 @@ fn begin() {
 }
 
 pub fn show_cards() {
-  if is_press_early() { return }
+  if double_press.end_bench_press() == :ignored { return }
   @has_asked_for_cards = true
 
   // Two presses of Take back aren't a double one if this came between them.
-  sit_out_double_press.stop()
+  double_press.stop_take_back_wait()
 }
 
 pub fn open_menu() {
@@ -194,7 +158,7 @@ pub fn capture() {
 }
 
 pub fn start_crack() {
-  hold_choices()
+  double_press.start_bench_wait()
   if not @can_pick { return }
   [egg] = @picked_eggs else return say("Pick just one egg to crack.")
   if is_prime(egg.number) { return say(words.uncrackable(egg.number)) }
@@ -204,11 +168,11 @@ pub fn start_crack() {
 
 pub fn crack_into(factor: Number) {
   :splitting(egg) = @stage else return
-  if not is_press_early() { perform(:crack(egg.id, factor)) }
+  if double_press.end_bench_press() == :accepted { perform(:crack(egg.id, factor)) }
 }
 
 pub fn back_out_of_crack() {
-  if not is_press_early() { go_to_picking() }
+  if double_press.end_bench_press() == :accepted { go_to_picking() }
 }
 
 pub fn lay() {

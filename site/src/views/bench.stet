@@ -1,4 +1,5 @@
 // The strip under the nest, where a move is put together.
+import ../double_press
 import ../turn
 import ./splits { Splits }
 
@@ -7,8 +8,8 @@ pub view Bench() {
     class="bench"
     aria-label="Your move"
     tabindex="-1"
-    on.pointerdown={turn.begin_press()}
-    on.keydown={if not event.repeat { turn.begin_press() }}
+    on.pointerdown={double_press.begin_bench_press()}
+    on.keydown={if not event.repeat { double_press.begin_bench_press() }}
   >
     if turn.is_covered and turn.stage == :picking {
       <button class="chunky go" autofocus on.click={turn.show_cards()}>"Show my cards"</button>

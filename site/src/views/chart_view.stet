@@ -21,11 +21,7 @@ pub view ChartButton(rival: Rival) {
 
 fn go_back() {
   session.close_chart()
-  if session.is_in_menu or session.game.is_over() {
-    Window.focus("open-chart")
-  } else {
-    turn.hold_choices()
-  }
+  if session.is_in_menu or session.game.is_over() { Window.focus("open-chart") }
 }
 
 fn practise(factor: Factor) {

@@ -1,6 +1,7 @@
 // Asks before a game that's under way is replaced, or a chart is cleared.
 import widgets/dialog { AlertDialog }
 import ../charts
+import ../double_press { question_wait }
 import ../game { Seat }
 import ../session
 import ../turn
@@ -10,8 +11,8 @@ pub view Question() {
   <Ask
     keep="Keep playing"
     lose="Start over"
-    on.escape={session.open_board()}
-    on.keep={turn.carry_on()}
+    on.escape={session.escape_question()}
+    on.keep={session.open_board()}
     on.lose={turn.start_over()}
   >
     "Start a new game? This one will be lost."
@@ -33,37 +34,23 @@ pub view ClearQuestion(player: Seat, on.answer) {
   </Ask>
 }
 
-// The answers appear under the finger that asked, and take the focus. So neither counts until half
-// a second has gone by without a press on one.
 view Ask(keep: Str, lose: Str, children: view(), on.escape, on.keep, on.lose) {
-  var is_ready = false
-  var early_presses = 0
-
-  task wait_for_pause {
-    restart on @early_presses
-
-    await sleep(turn.double_press_time)
-    @is_ready = true
-  }
-
-  fn note_press() {
-    if not @is_ready { @early_presses += 1 }
-  }
+  live wait = question_wait()
 
   <AlertDialog class="question" aria-labelledby="question" on.close={on.escape()}>
     <p id="question">children()</p>
     // A press may begin early and end late, and one that Stet drops as a double has no click.
     <div
       class="answers"
-      on.pointerdown={note_press()}
-      on.pointerup={note_press()}
-      on.keydown={if event.key == " " { note_press() }}
-      on.click={note_press()}
+      on.pointerdown={@wait.note_press()}
+      on.pointerup={@wait.note_press()}
+      on.keydown={if event.key == " " { @wait.note_press() }}
+      on.click={@wait.note_press()}
     >
-      <button type="button" class="chunky go" autofocus on.click={if @is_ready { on.keep() }}>
+      <button type="button" class="chunky go" autofocus on.click={if @wait.is_over { on.keep() }}>
         {keep}
       </button>
-      <button type="button" class="chunky bold" on.click={if @is_ready { on.lose() }}>
+      <button type="button" class="chunky bold" on.click={if @wait.is_over { on.lose() }}>
         {lose}
       </button>
     </div>

@@ -28,7 +28,7 @@ pub view Welcome() {
     // Enter on any choice submits the form, so that mustn't replace a game that's under way.
     <form
       on.submit={
-        if session.can_carry_on { turn.carry_on() } else { turn.start_game(@rival, @level) }
+        if session.can_carry_on { session.open_board() } else { turn.start_game(@rival, @level) }
       }
     >
       <RivalChoice rival={edit @rival}/>
