@@ -3,6 +3,8 @@ import ./chart { Chart }
 import ./charts
 import ./game { Game }
 import ./noises
+import ./opponent { Opponent }
+import ./screens
 import ./session
 import ./speaker { Speaker, WebAudio }
 import ./views/board { Board }
@@ -14,32 +16,33 @@ import ./views/welcome { Welcome }
 with Speaker = WebAudio {}
 
 // No handler or task plays a move that it hasn't seen accepted in a preview.
-claim before session.play(move) { Game.preview(move: move) returned some(_) }
+claim before session.save_move(move) { Game.preview(move: move) returned some(_) }
 
 // Nothing else saves a game or a chart. Each goes by Record's rules or Chart's, or by a question.
 claim never uses Storage.set except [
-  session.play,
-  session.take_back,
-  session.deal,
-  session.start_over,
+  session.save_move,
+  session.save_take_back,
+  session.save_deal,
+  session.overwrite_game,
   noises.toggle_mute,
   charts.count_try,
   charts.note_hint,
   charts.clear,
 ]
 
-claim never uses session.start_over except [Question]
-claim never uses session.take_back except [Board]
+claim never uses session.overwrite_game except [Question]
+claim never uses session.save_take_back except [Board]
 claim never uses Chart.clear except [ClearQuestion]
 
 view Page() {
   <div class="farm light">
     <Scenery/>
-    if session.is_in_menu { <Welcome/> }
-    if session.is_on_board {
+    <Opponent/>
+    if screens.is_in_menu { <Welcome/> }
+    if screens.is_on_board {
       if session.game.is_over() { <Results/> } else { <Board/> }
     }
-    if session.is_chart_open { <ChartView/> }
-    if session.is_asking { <Question/> }
+    if screens.is_chart_open { <ChartView/> }
+    if screens.is_asking_to_start_over { <Question/> }
   </div>
 }

@@ -1,11 +1,6 @@
-// The turn that's being taken: what has been picked so far, and what the page says about it.
-import storage
-import tab
-import ./cast { Rival }
 import ./charts
 import ./double_press
 import ./game { Deed }
-import ./levels { Level }
 import ./moves { Move, Slot, is_stuck }
 import ./nest { Egg, numbers_on }
 import ./noises { make_noise, wake_audio }
@@ -29,7 +24,7 @@ var has_asked_for_cards = false
 pub live is_covered = session.rival == :person and not @has_asked_for_cards
 
 // This is shown in place of the usual prompt, until the player does something else.
-var notice: Text? = none
+var remark: Text? = none
 
 pub live can_pick = (@stage is :picking | :splitting(_))
   and not @is_covered
@@ -37,7 +32,6 @@ pub live can_pick = (@stage is :picking | :splitting(_))
   and not session.game.is_over()
 
 pub live can_pick_eggs = @can_pick and not @is_laying
-pub live can_take_back = session.is_under_way and @stage is not :showing(_)
 
 live hand = session.game.hand(session.game.to_move)
 pub live sight = session.game.sight(session.game.to_move)
@@ -45,7 +39,7 @@ pub live is_laying = is_stuck(@hand, session.game.nest.eggs)
 pub live must_lay = @is_laying and not session.is_pages_turn
 pub live picked_card = @picked_slot.map(slot => @hand[slot])
 pub live picked_eggs = @picked_ids.flat_map(id => session.game.nest.group([id]))
-pub live prompt = @notice else usual_prompt()
+pub live prompt = @remark else usual_prompt()
 
 fn usual_prompt() -> Text {
   other = session.name_at(session.game.to_move.other())
@@ -60,46 +54,17 @@ fn usual_prompt() -> Text {
   }
 }
 
-pub fn start_game(rival: Rival, level: Level) {
-  if not session.deal(rival, level) { return follow_other_tabs() }
-  abandon()
-}
-
-pub fn start_over() {
-  session.start_over()
-  abandon()
-}
-
-pub fn take_back(click_count: Int) {
-  if not @can_take_back { return }
-  if double_press.press_take_back(click_count) == :ignored { return }
-  session.take_back()
-  begin()
-}
-
-live other_tabs = storage.watch("game", on.outside_change: follow_other_tabs())
-
-// A tab that the browser has frozen hears nothing, so it looks for itself when it's shown again.
-task follow_when_shown {
-  run while tab.visible
-
-  follow_other_tabs()
-}
-
-fn follow_other_tabs() {
-  if session.catch_up() { abandon() }
-}
-
-fn abandon() {
+// The game has changed under this turn, so a move that's playing out mustn't land.
+pub fn drop_move_and_picks() {
   perform.stop()
-  begin()
+  reset_turn()
 }
 
-fn begin() {
+fn reset_turn() {
   @picked_slot = none
   @picked_ids = []
   @is_refused = false
-  @notice = none
+  @remark = none
   @has_had_hint = false
   @has_asked_for_cards = false
   @stage = :picking
@@ -113,17 +78,16 @@ pub fn show_cards() {
   double_press.stop_take_back_wait()
 }
 
-pub fn open_menu() {
-  session.open_menu()
+pub fn cover_cards() {
   @has_asked_for_cards = false
 
   // A hint or a wrong try would give a card away.
-  if @is_covered and not perform.running { begin() }
+  if @is_covered and not perform.running { reset_turn() }
 }
 
 pub fn go_to_picking() {
   @stage = :picking
-  @notice = none
+  @remark = none
 }
 
 pub fn pick_card(slot: Slot) {
@@ -163,7 +127,7 @@ pub fn start_crack() {
   [egg] = @picked_eggs else return say("Pick just one egg to crack.")
   if is_prime(egg.number) { return say(words.uncrackable(egg.number)) }
   @stage = :splitting(egg)
-  @notice = none
+  @remark = none
 }
 
 pub fn crack_into(factor: Number) {
@@ -181,7 +145,7 @@ pub fn lay() {
   perform(:lay(slot))
 }
 
-fn say(sentence: Str) { @notice = sentence }
+pub fn say(sentence: Str) { @remark = sentence }
 
 table time_to_show(deed: Deed) -> Duration {
   :captured(_, _) => 1400ms
@@ -190,26 +154,26 @@ table time_to_show(deed: Deed) -> Duration {
 }
 
 // The game changes only after the eggs have been seen to break.
-action perform(move: Move) {
+pub action perform(move: Move) {
   skip if running
 
   deed = session.game.preview(move) else panic("only a legal move can be performed")
   @stage = :showing(deed)
-  @notice = none
+  @remark = none
   if not session.is_pages_turn { wake_audio() }
   make_noise(deed)
   await sleep(time_to_show(deed))
   turn_id = session.turn_id
-  has_landed = session.play(move)
+  has_landed = session.save_move(move)
   if has_landed and deed is :captured(_, eggs) {
     charts.count_try(turn_id, eggs, is_right: true, is_behind: false)
   }
 
-  begin()
+  reset_turn()
 }
 
 // Picks a move's card and eggs, as a player would.
-fn point_out(move: Move) {
+pub fn point_out(move: Move) {
   go_to_picking()
   @is_refused = false
   @picked_slot = match move {
@@ -238,23 +202,4 @@ pub fn hint() {
   }
 
   @has_had_hint = true
-}
-
-// The page takes its turn slowly enough for a child to follow.
-task take_pages_turn {
-  run while session.is_on_board and session.is_pages_turn and @stage is not :showing(_)
-  restart on session.game
-
-  style = session.rival.style else return
-  await sleep(1s)
-  move = choose_move(@sight, style)
-  point_out(move)
-  if move is :crack(id, factor) {
-    helped = @sight.cards_helped_by(id, factor)
-    say(words.musing(session.rival.title, helped.size, @sight.unseen.size))
-    await sleep(1500ms)
-  }
-
-  await sleep(1500ms)
-  perform(move)
 }

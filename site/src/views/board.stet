@@ -2,7 +2,9 @@
 import icons { Icon }
 import ../art/birds { Hen }
 import ../noises
+import ../screens
 import ../session
+import ../taking_back
 import ../turn
 import ../words
 import ./bench { Bench }
@@ -30,7 +32,7 @@ pub view Board() {
         >
           <Icon name={if noises.is_muted { icons.volume_x } else { icons.volume_2 }}/>
         </button>
-        <button on.click={turn.open_menu()}><Icon name={icons.house}/>"Menu"</button>
+        <button on.click={screens.open_menu()}><Icon name={icons.house}/>"Menu"</button>
       </div>
     </header>
     <Coop seat={:first}/>
@@ -44,7 +46,7 @@ pub view Board() {
 
 view TakeBack() {
   fn press(click_count: Int) {
-    turn.take_back(click_count)
+    taking_back.press(click_count)
 
     // Show my cards would take the focus, and the next key would uncover a hand.
     Window.focus("take-back")
@@ -52,7 +54,7 @@ view TakeBack() {
 
   <button
     id="take-back"
-    aria-disabled={not turn.can_take_back}
+    aria-disabled={not taking_back.can_take_back}
     on.click={press(event.click_count)}
     on.keydown.enter={if event.repeat { event.prevent_default() }}
   >

@@ -4,33 +4,34 @@ import widgets/tabs { Panel, Tabs }
 import ../art/faces { Face }
 import ../cast { Rival }
 import ../charts
+import ../dealing
 import ../game { Seat }
 import ../numbers { Factor }
+import ../screens
 import ../session
-import ../turn
 import ../words
 import ./fact_grid { FactGrid }
 import ./question { ClearQuestion }
 import ./save_notice { SaveNotice }
 
 pub view ChartButton(rival: Rival) {
-  <button id="open-chart" type="button" class="chunky" on.click={session.open_chart(rival)}>
+  <button id="open-chart" type="button" class="chunky" on.click={screens.open_chart(rival)}>
     "Chart"
   </button>
 }
 
 fn go_back() {
-  session.close_chart()
-  if session.is_in_menu or session.game.is_over() { Window.focus("open-chart") }
+  screens.close_chart()
+  if screens.is_in_menu or session.game.is_over() { Window.focus("open-chart") }
 }
 
 fn practise(factor: Factor) {
-  turn.start_game(session.chart_rival else panic("the chart isn't open"), :one_table(factor))
+  dealing.start_game(screens.chart_rival else panic("the chart isn't open"), :one_table(factor))
 }
 
 pub view ChartView() {
   var player = Seat.first
-  var is_asking = false
+  var is_asking_to_clear = false
   live shown = charts.chart_of(@player)
 
   // A tab that the browser has frozen hears nothing, so it looks for itself.
@@ -68,11 +69,11 @@ pub view ChartView() {
           <button class="chunky go" on.click={practise(factor)}>"Practise the {factor}s"</button>
         }
         <button class="chunky" on.click={go_back()}>"Back"</button>
-        <button class="chunky" on.click={@is_asking = true}>"Clear"</button>
+        <button class="chunky" on.click={@is_asking_to_clear = true}>"Clear"</button>
       </footer>
     </div>
   </main>
-  if @is_asking {
-    <ClearQuestion player={@player} on.answer={@is_asking = false}/>
+  if @is_asking_to_clear {
+    <ClearQuestion player={@player} on.answer={@is_asking_to_clear = false}/>
   }
 }

@@ -1,19 +1,19 @@
 // Asks before a game that's under way is replaced, or a chart is cleared.
 import widgets/dialog { AlertDialog }
 import ../charts
+import ../dealing
 import ../double_press { question_wait }
 import ../game { Seat }
-import ../session
-import ../turn
+import ../screens
 import ../words
 
 pub view Question() {
   <Ask
     keep="Keep playing"
     lose="Start over"
-    on.escape={session.escape_question()}
-    on.keep={session.open_board()}
-    on.lose={turn.start_over()}
+    on.escape={screens.escape_question()}
+    on.keep={screens.open_board()}
+    on.lose={dealing.start_over()}
   >
     "Start a new game? This one will be lost."
   </Ask>

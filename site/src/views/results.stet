@@ -1,7 +1,8 @@
 // The last screen: who won, and the multiplications that each player found.
+import ../dealing
 import ../game { Seat }
+import ../screens
 import ../session
-import ../turn
 import ../words
 import ./chart_view { ChartButton }
 import ./coop { Coop }
@@ -24,11 +25,11 @@ pub view Results() {
       }
     </div>
     <div class="again">
-      <button class="chunky go" on.click={turn.start_game(session.rival, session.game.level)}>
+      <button class="chunky go" on.click={dealing.start_game(session.rival, session.game.level)}>
         "Play again"
       </button>
       <ChartButton rival={session.rival}/>
-      <button class="chunky" on.click={turn.open_menu()}>"Menu"</button>
+      <button class="chunky" on.click={screens.open_menu()}>"Menu"</button>
     </div>
   </main>
 }

@@ -3,10 +3,11 @@ import ../art/birds { Chick, Hen }
 import ../art/faces { Face }
 import ../art/shell { Shell }
 import ../cast { Rival }
+import ../dealing
 import ../levels { Level, mixed_levels }
 import ../numbers { Factor }
+import ../screens
 import ../session
-import ../turn
 import ./chart_view { ChartButton }
 import ./lessons { Lessons }
 import ./save_notice { SaveNotice }
@@ -16,7 +17,7 @@ pub view Welcome() {
   var level = session.game.level
 
   // Behind the chart this draws nothing, but keeps its choices.
-  if session.is_chart_open { return }
+  if screens.is_chart_open { return }
 
   <main class="welcome">
     <SaveNotice/>
@@ -28,15 +29,15 @@ pub view Welcome() {
     // Enter on any choice submits the form, so that mustn't replace a game that's under way.
     <form
       on.submit={
-        if session.can_carry_on { session.open_board() } else { turn.start_game(@rival, @level) }
+        if screens.can_carry_on { screens.open_board() } else { dealing.start_game(@rival, @level) }
       }
     >
       <RivalChoice rival={edit @rival}/>
       <LevelChoice level={edit @level}/>
       <div class="start">
-        if session.can_carry_on {
+        if screens.can_carry_on {
           <button class="chunky go" autofocus>"Carry on"</button>
-          <button type="button" class="chunky" on.click={turn.start_game(@rival, @level)}>
+          <button type="button" class="chunky" on.click={dealing.start_game(@rival, @level)}>
             "New game"
           </button>
         } else {
