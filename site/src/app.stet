@@ -25,7 +25,8 @@ claim never uses Storage.set except [
   session.save_deal,
   session.overwrite_game,
   noises.toggle_mute,
-  charts.count_try,
+  charts.count_wrong_try,
+  charts.count_capture,
   charts.note_hint,
   charts.clear,
 ]

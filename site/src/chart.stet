@@ -1,51 +1,73 @@
 // One player's tries at each fact, and the rules for which of them count.
+//
+// A fact counts at most once in a turn, and not after a hint. So beside its tallies, a chart
+// remembers which facts each turn has spent. It does that in two ways.
+//
+// - A *diary* has a note of every turn in a game, since Take back can return to any of them. A tab
+//   that's up to date goes by this. It's large, so it goes when another game is played.
+// - A *bookmark* is the note of just the latest turn. It's small, so every game keeps one for good,
+//   since a tab that has slept may still show any of them. A tab that's behind goes by this.
 import json { Json }
 import ./facts { Fact, Tally, all_facts }
 import ./numbers { Factor }
 import ./record { Deal, TurnId }
 
-// What has happened so far in one turn. Nothing is known of the turns before it, so they're closed.
+// A tab is behind if the saved game has changed since it last looked.
+pub type Tab = up_to_date | behind
+
+type Event = tried(Fact) | hinted
+
+// What has happened in one turn, which comes after this number of moves.
 data Note is Json { number: Int, counted: List<Fact> = [], is_hinted: Bool = false }
 
 const blank_note = Note { number: 0 }
 
-fn Note.allows(self, turn: TurnId, fact: Fact) -> Bool {
-  turn.number > @number or (turn.number == @number and not @is_hinted and not @counted.has(fact))
+fn Note.allows(self, fact: Fact) -> Bool { not @is_hinted and not @counted.has(fact) }
+
+fn Note.add(edit self, event: Event) {
+  match event {
+    :tried(fact) => @counted.push_unique(fact)
+    :hinted => @is_hinted = true
+  }
 }
 
-// With no fact, this notes a hint.
-fn Note.add(edit self, turn: TurnId, tried: Fact?) {
-  if turn.number < @number { return }
-  if turn.number > @number { self = Note { number: turn.number } }
-  if tried is some(fact) { @counted.push_unique(fact) } else { @is_hinted = true }
+// A bookmark knows nothing of the turns before its own, so it allows nothing in them.
+fn bookmark_allows(bookmark: Note, turn: TurnId, fact: Fact) -> Bool {
+  turn.number > bookmark.number or (turn.number == bookmark.number and bookmark.allows(fact))
 }
 
-// A note of each turn in one game, since Take back can return to any of them. The opening is all
-// that was known of the game when the diary was begun.
+fn add_to_bookmark(edit bookmark: Note, turn: TurnId, event: Event) {
+  if turn.number > bookmark.number { bookmark = Note { number: turn.number } }
+  if turn.number == bookmark.number { bookmark.add(event) }
+}
+
+// A diary may be begun partway through a game, so it opens with the bookmark as it was then.
 data Diary is Json { opening: Note, notes: Map<TurnId, Note> = Map() }
 
 fn Diary.allows(self, turn: TurnId, fact: Fact) -> Bool {
-  @opening.allows(turn, fact) and (@notes.get(turn) else blank_note).allows(turn, fact)
+  bookmark_allows(@opening, turn, fact) and (@notes.get(turn) else blank_note).allows(fact)
 }
 
-// A note is kept of the latest turn in every game, and not only in the newest, since a tab that has
-// slept may still show any of them. A diary is far larger, so it goes when another game is played.
+fn Diary.add(edit self, turn: TurnId, event: Event) {
+  @notes.get_or_insert(turn, Note { number: turn.number }).add(event)
+}
+
 pub type Chart {
   tallies: Map<Fact, Tally>,
-  latest: Map<Deal, Note>,
+  bookmarks: Map<Deal, Note>,
   diaries: Map<Deal, Diary> = Map(),
 }
 
-pub Chart is Json
+pub Chart is Json { bookmarks as "latest" }
 
 pub fn Chart.new() -> Chart {
   claim every fact: Fact {
     result.tally(fact) == Tally {} and every turn: TurnId {
-      result.would_count(turn, fact, false) and result.would_count(turn, fact, true)
+      result.would_count(turn, fact, :up_to_date) and result.would_count(turn, fact, :behind)
     }
   }
 
-  Chart { tallies: Map(), latest: Map() }
+  Chart { tallies: Map(), bookmarks: Map() }
 }
 
 pub fn Chart.tally(self, fact: Fact) -> Tally { @tallies.get(fact) else Tally {} }
@@ -79,44 +101,41 @@ pub fn Chart.table_to_practise(self) -> Factor? {
   trickiest
 }
 
-fn Chart.latest_in(self, deal: Deal) -> Note { @latest.get(deal) else blank_note }
+fn Chart.bookmark_in(self, deal: Deal) -> Note { @bookmarks.get(deal) else blank_note }
 
 fn Chart.diary_of(self, deal: Deal) -> Diary {
-  @diaries.get(deal) else Diary { opening: @latest_in(deal) }
+  @diaries.get(deal) else Diary { opening: @bookmark_in(deal) }
 }
 
 // An earlier turn is open again if the game has gone back to it, but not for a tab that's behind.
-fn Chart.would_count(self, turn: TurnId, fact: Fact, is_behind: Bool) -> Bool {
-  if is_behind {
-    @latest_in(turn.deal).allows(turn, fact)
-  } else {
-    @diary_of(turn.deal).allows(turn, fact)
+fn Chart.would_count(self, turn: TurnId, fact: Fact, tab: Tab) -> Bool {
+  match tab {
+    :up_to_date => @diary_of(turn.deal).allows(turn, fact)
+    :behind => bookmark_allows(@bookmark_in(turn.deal), turn, fact)
   }
 }
 
-// With no fact, this notes a hint.
-fn Chart.note(edit self, turn: TurnId, tried: Fact?, is_behind: Bool) {
+// This writes both the diary and the bookmark, since the next try may come from either kind of tab.
+fn Chart.remember(edit self, turn: TurnId, event: Event, tab: Tab) {
   var diary = @diary_of(turn.deal)
-  diary.notes.get_or_insert(turn, blank_note).add(turn, tried)
-  if not is_behind { @diaries.clear() }
+  diary.add(turn, event)
+
+  // Only a tab that's up to date knows that the other games have been replaced.
+  if tab == :up_to_date { @diaries.clear() }
   @diaries[turn.deal] = diary
-  @latest.get_or_insert(turn.deal, blank_note).add(turn, tried)
+  add_to_bookmark(edit @bookmarks.get_or_insert(turn.deal, blank_note), turn, event)
 }
 
-pub fn Chart.add_try(
-  edit self,
-  turn: TurnId,
-  tried: Fact,
-  is_right: Bool,
-  is_behind: Bool = false,
-) {
+pub fn Chart.add_try(edit self, turn: TurnId, tried: Fact, is_right: Bool, tab: Tab = :up_to_date) {
   claim every fact: Fact {
-    counts = fact == tried and (old self).would_count(turn, tried, is_behind)
+    counts = fact == tried and (old self).would_count(turn, tried, tab)
     before = (old self).tally(fact)
     @tally(fact) == if counts { before.after(is_right) } else { before }
   }
 
-  claim spends_only(old self, self, turn, tried, is_behind)
+  claim spends_just_this_turn(old self, self, turn, :tried(tried))
+  claim spends_by_number_if_behind(old self, self, turn, :tried(tried))
+  claim spares_other_games(old self, self, turn.deal, tab)
 
   // No try is taken off, this one can't count twice, and nor can any before it.
   claim every fact: Fact {
@@ -126,30 +145,32 @@ pub fn Chart.add_try(
 
   claim is_spent(self, turn, tried) and stays_spent(old self, self)
 
-  if @would_count(turn, tried, is_behind) { @tallies[tried] = @tally(tried).after(is_right) }
-  @note(turn, tried, is_behind)
+  if @would_count(turn, tried, tab) { @tallies[tried] = @tally(tried).after(is_right) }
+  @remember(turn, :tried(tried), tab)
 }
 
-pub fn Chart.add_hint(edit self, turn: TurnId, is_behind: Bool = false) {
+pub fn Chart.add_hint(edit self, turn: TurnId, tab: Tab = :up_to_date) {
   claim identical(@tallies, old @tallies)
-  claim spends_only(old self, self, turn, none, is_behind)
+  claim spends_just_this_turn(old self, self, turn, :hinted)
+  claim spends_by_number_if_behind(old self, self, turn, :hinted)
+  claim spares_other_games(old self, self, turn.deal, tab)
   claim every fact: Fact { is_spent(self, turn, fact) }
   claim stays_spent(old self, self)
 
-  @note(turn, none, is_behind)
+  @remember(turn, :hinted, tab)
 }
 
 // The notes stay, so that clearing doesn't make it a new turn.
 pub fn Chart.clear(edit self) {
   claim every fact: Fact { @tally(fact) == Tally {} }
-  claim identical(@latest, old @latest) and identical(@diaries, old @diaries)
+  claim identical(@bookmarks, old @bookmarks) and identical(@diaries, old @diaries)
 
   @tallies.clear()
 }
 
 // The fact can't count in this turn, in any tab.
 spec fn is_spent(chart: Chart, turn: TurnId, fact: Fact) -> Bool {
-  not chart.would_count(turn, fact, false) and not chart.would_count(turn, fact, true)
+  not chart.would_count(turn, fact, :up_to_date) and not chart.would_count(turn, fact, :behind)
 }
 
 spec fn stays_spent(before: Chart, after: Chart) -> Bool {
@@ -160,34 +181,51 @@ spec fn stays_spent(before: Chart, after: Chart) -> Bool {
   }
 }
 
-// What would count after a try at one fact, or after a hint if there's none.
-spec fn spends_only(
+// A try stops just its own fact from counting again, and a hint stops every fact.
+spec fn spends(event: Event, fact: Fact) -> Bool { event == :tried(fact) or event == :hinted }
+
+// In a tab that's up to date, a try or a hint affects no other turn of that game.
+spec fn spends_just_this_turn(before: Chart, after: Chart, turn: TurnId, event: Event) -> Bool {
+  every other: TurnId {
+    every fact: Fact {
+      is_lost = other == turn and spends(event, fact)
+      if other.deal == turn.deal {
+        after.would_count(other, fact, :up_to_date)
+          == (before.would_count(other, fact, :up_to_date) and not is_lost)
+      }
+    }
+  }
+}
+
+// A tab that's behind tells turns apart by their number alone, and loses the earlier turns too.
+spec fn spends_by_number_if_behind(
   before: Chart,
   after: Chart,
   turn: TurnId,
-  tried: Fact?,
-  is_behind: Bool,
+  event: Event,
 ) -> Bool {
   every other: TurnId {
     every fact: Fact {
-      is_told = tried is none or tried == fact
-      is_same_game = other.deal == turn.deal
-
-      // Tabs that are behind go by a turn's number, and lose the earlier turns too.
-      is_closed =
-        is_same_game and (other.number < turn.number or (other.number == turn.number and is_told))
-      if_behind = before.would_count(other, fact, true) and not is_closed
-
-      // The others lose just this turn. A game that's been replaced is left as it is for those
-      // behind.
-      if_current = if is_same_game or is_behind {
-        before.would_count(other, fact, false) and not (other == turn and is_told)
-      } else {
-        if_behind
+      is_lost = other.number < turn.number or (other.number == turn.number and spends(event, fact))
+      if other.deal == turn.deal {
+        after.would_count(other, fact, :behind)
+          == (before.would_count(other, fact, :behind) and not is_lost)
       }
+    }
+  }
+}
 
-      after.would_count(other, fact, true) == if_behind
-        and after.would_count(other, fact, false) == if_current
+// A try or a hint from a tab that's behind changes nothing in another game. One from a tab that's
+// up to date shows that the others have been replaced, so in those every tab counts as behind.
+spec fn spares_other_games(before: Chart, after: Chart, deal: Deal, from: Tab) -> Bool {
+  every other: TurnId {
+    every fact: Fact {
+      every tab: Tab {
+        counts_as = if from == :up_to_date { Tab.behind } else { tab }
+        if other.deal != deal {
+          after.would_count(other, fact, tab) == before.would_count(other, fact, counts_as)
+        }
+      }
     }
   }
 }

@@ -53,8 +53,8 @@ test "a turn that another move leads to is new" {
 test "a tab that's behind counts nothing in an earlier turn, and leaves the newest game open" {
   var chart = Chart()
   chart.add_hint(turn_of(1, 2))
-  chart.add_try(turn_of(1, 0), Fact(7, 8), false, is_behind: true)
-  chart.add_hint(turn_of(0, 6), is_behind: true)
+  chart.add_try(turn_of(1, 0), Fact(7, 8), false, tab: :behind)
+  chart.add_hint(turn_of(0, 6), tab: :behind)
   chart.add_try(turn_of(1, 0), Fact(6, 6), true)
   expect chart.tally(Fact(7, 8)) == Tally {} and chart.tally(Fact(6, 6)).right == 1
 }

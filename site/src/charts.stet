@@ -2,11 +2,12 @@
 // doesn't spread, and a try or a hint isn't news to another tab's board.
 import json
 import storage
-import ./chart { Chart }
+import ./chart { Chart, Tab }
 import ./facts { fact_on }
 import ./game { Seat }
 import ./nest { Egg }
 import ./record { TurnId }
+import ./session
 
 live bunny = storage.slot("chart/bunny", Chart(), from_text: read_chart, shows_notice: false)
 live bear = storage.slot("chart/bear", Chart(), from_text: read_chart, shows_notice: false)
@@ -24,15 +25,29 @@ pub fn catch_up() {
   @bear.read_again()
 }
 
-pub fn count_try(turn: TurnId, eggs: [Egg], is_right: Bool, is_behind: Bool) {
-  player = turn.player() else return
-  fact = fact_on(eggs) else return
-  change(player, it => it.add_try(turn, fact, is_right, is_behind))
+pub fn count_wrong_try(eggs: [Egg]) {
+  count_try(session.turn_id, eggs, is_right: false, tab: this_tab())
 }
 
-pub fn note_hint(turn: TurnId, is_behind: Bool) {
+// The capture has just landed, which it can only do in a tab that's up to date.
+pub fn count_capture(made_in: TurnId, eggs: [Egg]) {
+  count_try(made_in, eggs, is_right: true, tab: :up_to_date)
+}
+
+fn count_try(turn: TurnId, eggs: [Egg], is_right: Bool, tab: Tab) {
   player = turn.player() else return
-  change(player, it => it.add_hint(turn, is_behind))
+  fact = fact_on(eggs) else return
+  change(player, it => it.add_try(turn, fact, is_right, tab))
+}
+
+pub fn note_hint() {
+  (turn, tab) = (session.turn_id, this_tab())
+  player = turn.player() else return
+  change(player, it => it.add_hint(turn, tab))
+}
+
+fn this_tab() -> Tab {
+  if session.is_behind() { :behind } else { :up_to_date }
 }
 
 pub fn clear(player: Seat) { change(player, it => it.clear()) }

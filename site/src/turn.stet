@@ -114,7 +114,7 @@ pub fn capture() {
   move = Move.capture(slot, @picked_ids)
   if session.game.preview(move) is none {
     @is_refused = true
-    charts.count_try(session.turn_id, @picked_eggs, is_right: false, is_behind: session.is_behind())
+    charts.count_wrong_try(@picked_eggs)
     return say(words.wrong_product(numbers_on(@picked_eggs), @hand[slot]))
   }
 
@@ -165,10 +165,7 @@ pub action perform(move: Move) {
   await sleep(time_to_show(deed))
   turn_id = session.turn_id
   has_landed = session.save_move(move)
-  if has_landed and deed is :captured(_, eggs) {
-    charts.count_try(turn_id, eggs, is_right: true, is_behind: false)
-  }
-
+  if has_landed and deed is :captured(_, eggs) { charts.count_capture(turn_id, eggs) }
   reset_turn()
 }
 
@@ -191,7 +188,7 @@ pub fn point_out(move: Move) {
 // The first hint at a capture gives only the card, which leaves the child the multiplying to do.
 pub fn hint() {
   if not @can_pick { return }
-  charts.note_hint(session.turn_id, is_behind: session.is_behind())
+  charts.note_hint()
   move = choose_move(@sight, :sly)
   if move is :capture(slot, ids) and not @has_had_hint {
     point_out(:capture(slot, []))
