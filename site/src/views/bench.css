@@ -6,6 +6,9 @@
   align-items: center;
   gap: 0.5rem 1rem;
   min-height: 5.6rem;
+
+  @variant stacked { min-height: 7.4rem }
+  @variant short { min-height: 6.4rem }
 }
 
 .equation {
@@ -23,10 +26,33 @@
   box-shadow: 0 4px 0 #3c641e33;
   font-size: 1.4rem;
   font-weight: 800;
+
+  @variant short {
+    min-height: 3rem;
+    padding-inline: 0.5rem;
+    font-size: 1.15rem;
+  }
 }
 
 .equation.long {
   font-size: 0.95rem;
+}
+
+/* More than six eggs lose their shells, so that they don't push the hand off the screen. */
+.equation:has(.factor:nth-child(7)) {
+  @variant short {
+    gap: 0 0.2em;
+    font-size: 0.85rem;
+    line-height: 1.2;
+
+    & span {
+      min-width: 0;
+      height: auto;
+      padding: 0;
+      border: 0;
+      background: none;
+    }
+  }
 }
 
 .factor,
@@ -63,40 +89,6 @@
   gap: 0.5rem;
 }
 
-@media (max-width: 52rem) {
-  .bench {
-    min-height: 7.4rem;
-  }
-}
-
-@media (max-width: 52rem) and (max-height: 42rem), (max-height: 30rem) {
-  .bench {
-    min-height: 6.4rem;
-  }
-
-  .equation {
-    min-height: 3rem;
-    padding-inline: 0.5rem;
-    font-size: 1.15rem;
-  }
-
-  /* More than six eggs lose their shells, so that they don't push the hand off the screen. */
-  .equation:has(.factor:nth-child(7)) {
-    gap: 0 0.2em;
-    font-size: 0.85rem;
-    line-height: 1.2;
-
-    & span {
-      min-width: 0;
-      height: auto;
-      padding: 0;
-      border: 0;
-      background: none;
-    }
-  }
-
-  .actions button {
-    min-height: 2.6rem;
-    padding-inline: 0.8rem;
-  }
+.actions button {
+  @variant short { min-height: 2.6rem; padding-inline: 0.8rem }
 }

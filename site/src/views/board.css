@@ -13,6 +13,36 @@
   min-height: min(100dvh, 75rem);
   margin: auto;
   padding: 0.6rem 1.25rem 1rem;
+
+  @variant stacked {
+    grid-template:
+      "header header" auto
+      "first second" auto
+      "news news" auto
+      "middle middle" minmax(13rem, 1fr)
+      "bench bench" auto
+      "cards cards" auto
+      / minmax(0, 1fr) minmax(0, 1fr);
+    gap: 0.5rem;
+    padding-inline: 0.6rem;
+  }
+
+  @variant short {
+    grid-template-rows: auto auto auto minmax(12rem, 1fr) auto auto;
+    gap: 0.4rem 0.5rem;
+    padding: 0.4rem 0.6rem 0.6rem;
+  }
+
+  @variant sideways {
+    --card-width: 3rem;
+    grid-template:
+      "first second header" auto
+      "first second news" 1.5rem
+      "middle middle news" auto
+      "middle middle bench" 1fr
+      "middle middle cards" auto
+      / minmax(0, 1fr) minmax(0, 1fr) minmax(18rem, 1.75fr);
+  }
 }
 
 header {
@@ -26,6 +56,8 @@ header,
   align-items: center;
   justify-content: end;
   gap: 0.5rem;
+
+  @variant phone { gap: 0.25rem }
 }
 
 header button {
@@ -35,10 +67,18 @@ header button {
   color: var(--ink);
   font-weight: 700;
   white-space: nowrap;
+
+  @variant short { min-height: 2.25rem }
+  @variant phone { gap: 0.25rem; min-width: 2.25rem; padding-inline: 0.5rem }
 }
 
 header button[aria-disabled="true"] {
   opacity: 0.5;
+}
+
+/* With large text, the buttons have a row of their own, and those with words lose their icons. */
+header button:not([aria-label]) :global(svg) {
+  @media (max-width: 17rem) { display: none }
 }
 
 .title {
@@ -55,6 +95,21 @@ h1 {
   margin: 0;
   font-size: clamp(1rem, 3vw, 1.5rem);
   font-weight: 800;
+
+  @variant phone { line-height: 1.1 }
+  @variant sideways { font-size: 0.95rem }
+}
+
+/* The notice about saving takes the place of a long title, which a screen reader still has. */
+.long:not(:only-child) {
+  @variant phone {
+    position: absolute;
+    top: 0;
+    width: 1px;
+    height: 1px;
+    overflow: hidden;
+    opacity: 0;
+  }
 }
 
 .speech {
@@ -71,12 +126,17 @@ h1 {
   line-height: 1.3;
   text-align: center;
   text-wrap: balance;
+
+  @variant stacked { min-height: 5.3rem; padding-inline: 0.5rem }
+  @variant short { min-height: 4.9rem; padding: 0.2rem 0.5rem }
 }
 
 .news {
   margin: 0;
   color: var(--soft-ink);
   font-size: clamp(0.8rem, 2.4vw, 1rem);
+
+  @variant sideways { font-size: 0.8rem }
 }
 
 .prompt {
@@ -84,6 +144,8 @@ h1 {
   font-size: clamp(0.95rem, 2.6vw, 1.2rem);
   font-weight: 700;
   transition: scale 0.4s var(--spring), color 1.2s;
+
+  @variant sideways { font-size: 0.9rem }
 
   @starting-style {
     color: var(--barn);
@@ -100,95 +162,15 @@ h1 {
   justify-content: center;
   gap: clamp(0.5rem, 3vw, 3rem);
   padding-top: 0.4rem;
+
+  @variant sideways { gap: 0.5rem }
 }
 
 .hen {
   width: calc(var(--card-width) * 1.25);
   margin-left: calc(var(--card-width) * -0.25);
 
-  @media (max-width: 46rem) {
-    display: none;
-  }
-}
-
-@media (max-width: 52rem) {
-  .board {
-    grid-template:
-      "header header" auto
-      "first second" auto
-      "news news" auto
-      "middle middle" minmax(13rem, 1fr)
-      "bench bench" auto
-      "cards cards" auto
-      / minmax(0, 1fr) minmax(0, 1fr);
-    gap: 0.5rem;
-    padding-inline: 0.6rem;
-  }
-
-  .speech {
-    min-height: 5.3rem;
-    padding-inline: 0.5rem;
-  }
-}
-
-@media (max-width: 52rem) and (max-height: 42rem), (max-height: 30rem) {
-  .board {
-    grid-template-rows: auto auto auto minmax(12rem, 1fr) auto auto;
-    gap: 0.4rem 0.5rem;
-    padding: 0.4rem 0.6rem 0.6rem;
-  }
-
-  header button {
-    min-height: 2.25rem;
-  }
-
-  .speech {
-    min-height: 4.9rem;
-    padding: 0.2rem 0.5rem;
-  }
-}
-
-/* On a phone the title takes two lines, which leaves room for three buttons. */
-@media (max-width: 30rem), (max-height: 30rem) {
-  header, .tools { gap: 0.25rem }
-  header button { gap: 0.25rem; min-width: 2.25rem; padding-inline: 0.5rem }
-  h1 { line-height: 1.1 }
-
-  /* The notice about saving takes the place of a long title, which a screen reader still has. */
-  .long:not(:only-child) {
-    position: absolute;
-    top: 0;
-    width: 1px;
-    height: 1px;
-    overflow: hidden;
-    opacity: 0;
-  }
-}
-
-/* With large text, the buttons have a row of their own, and those with words lose their icons. */
-@media (max-width: 17rem) {
-  header button:not([aria-label]) :global(svg) { display: none }
-}
-
-/* A phone that's held sideways has the nest on one side, and the rest of the turn on the other. */
-@media (min-width: 35rem) and (max-height: 30rem) {
-  .board {
-    --card-width: 3rem;
-    grid-template:
-      "first second header" auto
-      "first second news" 1.5rem
-      "middle middle news" auto
-      "middle middle bench" 1fr
-      "middle middle cards" auto
-      / minmax(0, 1fr) minmax(0, 1fr) minmax(18rem, 1.75fr);
-  }
-
-  h1 {
-    font-size: 0.95rem;
-  }
-
-  .news { font-size: 0.8rem }
-  .prompt { font-size: 0.9rem }
-  .cards { gap: 0.5rem }
-  .hen { display: none }
+  /* She goes when there's no room for her beside the hand. */
+  @media (max-width: 46rem) { display: none }
+  @variant sideways { display: none }
 }

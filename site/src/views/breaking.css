@@ -34,17 +34,18 @@ span {
   clip-path: polygon(0 100%, 0 51%, 28% 45%, 39% 56%, 50% 44%, 61% 56%, 72% 45%, 100% 51%, 100% 100%);
 }
 
-.to-first { --coop: -28vw 0 }
-.to-second { --coop: 28vw 0 }
+.to-first {
+  --coop: -28vw 0;
 
-@media (max-width: 52rem) {
-  .to-first { --coop: -20vw -30vh }
-  .to-second { --coop: 20vw -30vh }
+  @variant stacked { --coop: -20vw -30vh }
+  @variant sideways { --coop: -12vw -45vh }
 }
 
-@media (min-width: 35rem) and (max-height: 30rem) {
-  .to-first { --coop: -12vw -45vh }
-  .to-second { --coop: 12vw -45vh }
+.to-second {
+  --coop: 28vw 0;
+
+  @variant stacked { --coop: 20vw -30vh }
+  @variant sideways { --coop: 12vw -45vh }
 }
 
 @keyframes shake {

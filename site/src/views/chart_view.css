@@ -69,6 +69,7 @@ h1 {
   width: 2rem;
 }
 
+/* On a phone that's held upright, Practise has a row of its own. */
 @media (max-width: 27rem) {
   .go { flex-basis: 90% }
 }

@@ -22,6 +22,12 @@ header {
   padding: 0.5rem 0.7rem;
   border-bottom: 3px solid var(--ink);
   background: var(--paper);
+
+  /* The portrait shrinks as the coop narrows. */
+  @media (max-width: 68rem) {
+    grid-template-columns: 2.5rem auto;
+    padding: 0.2rem 0.5rem;
+  }
 }
 
 .portrait {
@@ -61,11 +67,6 @@ h2 {
   --chicks-in-row: 6;
 }
 
-/* One table can hatch more than fifty. */
-.huddled:has(.chick:nth-child(31)) {
-  --chicks-in-row: 9;
-}
-
 small {
   grid-column: 1 / -1;
   color: #4b6830;
@@ -82,42 +83,29 @@ small {
   }
 }
 
-@keyframes sway {
-  from { rotate: -5deg }
-  to { rotate: 5deg }
-}
+/* While the game is in play, a coop makes room for the turn. The results show it at full size. */
+.in-play {
+  /* One table can hatch more than fifty. */
+  & .brood:has(.chick:nth-child(31)) { --chicks-in-row: 9 }
 
-@keyframes hop {
-  0%, 10%, 100% { translate: 0 0; rotate: 0deg }
-  5% { translate: 0 -18%; rotate: 6deg }
-}
+  /* The chicks huddle in one row. */
+  @variant stacked {
+    & .brood {
+      display: flex;
+      align-items: center;
+      justify-content: center;
+      gap: 0;
+      min-height: 2.4rem;
+      padding: 0.2rem 0.4rem;
+    }
 
-@media (max-width: 68rem) {
-  header {
-    grid-template-columns: 2.5rem auto;
-    padding: 0.2rem 0.5rem;
-  }
-}
-
-/* On a phone the chicks huddle in one row until the game is over. */
-@media (max-width: 52rem) {
-  .huddled {
-    display: flex;
-    align-items: center;
-    justify-content: center;
-    gap: 0;
-    min-height: 2.4rem;
-    padding: 0.2rem 0.4rem;
+    & .chick:not(:last-child) { min-width: 0 }
+    & .chick span { width: 1.9rem }
   }
 
-  .huddled .chick:not(:last-child) { min-width: 0 }
-  .huddled .chick span { width: 1.9rem }
-}
-
-/* On a short screen the score goes beside the name if there's room, and chicks that don't fit
-   the row wrap out of sight. */
-@media (max-width: 52rem) and (max-height: 42rem), (max-height: 30rem) {
-  .coop:has(.huddled) {
+  /* The score goes beside the name if there's room, and chicks that don't fit the row wrap out of
+     sight. */
+  @variant short {
     border-radius: 0.8rem;
 
     & header {
@@ -133,28 +121,38 @@ small {
     & .portrait { width: 1.5rem }
     & h2 { flex: auto; align-self: center; font-size: 0.8rem }
     & .score { font-size: 0.9rem }
-  }
 
-  .huddled {
-    display: flex;
-    flex-wrap: wrap;
-    place-content: start center;
-    gap: 1rem 0;
-    height: 1.9rem;
-    min-height: 0;
-    padding: 0 0.2rem;
-  }
+    & .brood {
+      display: flex;
+      flex-wrap: wrap;
+      place-content: start center;
+      gap: 1rem 0;
+      height: 1.9rem;
+      min-height: 0;
+      padding: 0 0.2rem;
+    }
 
-  .huddled .chick {
-    display: flex;
-    flex: 1 0 1.15rem;
-    align-items: center;
-    min-width: 0;
-    max-width: 1.65rem;
-    height: 100%;
-  }
+    & .chick {
+      display: flex;
+      flex: 1 0 1.15rem;
+      align-items: center;
+      min-width: 0;
+      max-width: 1.65rem;
+      height: 100%;
+    }
 
-  .huddled .chick span { width: 100% }
-  .huddled:has(small) { align-content: center }
-  .huddled small { font-size: 0.75rem; line-height: 1.15 }
+    & .chick span { width: 100% }
+    & .brood:has(small) { align-content: center }
+    & small { font-size: 0.75rem; line-height: 1.15 }
+  }
+}
+
+@keyframes sway {
+  from { rotate: -5deg }
+  to { rotate: 5deg }
+}
+
+@keyframes hop {
+  0%, 10%, 100% { translate: 0 0; rotate: 0deg }
+  5% { translate: 0 -18%; rotate: 6deg }
 }

@@ -7,15 +7,20 @@ import ../words
 
 pub view Coop(seat: Seat) {
   brood = session.game.brood(seat)
-  has_turn = session.game.to_move == seat and not session.game.is_over()
+  is_in_play = not session.game.is_over()
 
-  <section class="coop {seat.name}" class.has-turn={has_turn} aria-label={session.name_at(seat)}>
+  <section
+    class="coop {seat.name}"
+    class.in-play={is_in_play}
+    class.has-turn={is_in_play and session.game.to_move == seat}
+    aria-label={session.name_at(seat)}
+  >
     <header>
       <div class="portrait"><Face rival={session.rival} seat={seat}/></div>
       <h2>{session.name_at(seat)}</h2>
       <p class="score">{words.count_chicks(brood.size)}</p>
     </header>
-    <div class="brood" class.crowded={brood.size > 12} class.huddled={not session.game.is_over()}>
+    <div class="brood" class.crowded={brood.size > 12}>
       for index, prime in brood key index {
         <span class="chick">
           <span style.animation-delay="{index * 730 % 4000}ms"><Chick prime={prime}/></span>

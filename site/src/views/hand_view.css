@@ -39,6 +39,8 @@
   translate: 0 -0.7rem;
   background: #ffefc4;
   box-shadow: 0 0 0 4px white, 0 10px 8px #3c641e66;
+
+  @variant short { translate: 0 -0.3rem }
 }
 
 .face-down {
@@ -58,8 +60,4 @@
 
 .pile b {
   font-size: 2.3em;
-}
-
-@media (max-width: 52rem) and (max-height: 42rem), (max-height: 30rem) {
-  .playing-card[aria-pressed="true"] { translate: 0 -0.3rem }
 }

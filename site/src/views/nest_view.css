@@ -6,6 +6,8 @@
 .hollow {
   position: absolute;
   inset: 12% 14%;
+
+  @variant short { inset: 11% }
 }
 
 .egg {
@@ -23,6 +25,8 @@
   filter: drop-shadow(0 5px 2px #3b220d77);
   transition: scale 0.35s var(--spring), translate 0.2s, filter 0.2s;
 
+  @variant short { inset: 2% }
+
   @starting-style {
     scale: 0;
   }
@@ -38,9 +42,4 @@
   translate: 0 -7%;
   filter: drop-shadow(4px 0 white) drop-shadow(-4px 0 white) drop-shadow(0 4px white)
     drop-shadow(0 -4px white) drop-shadow(0 0 10px #fff3b8);
-}
-
-@media (max-width: 52rem) and (max-height: 42rem), (max-height: 30rem) {
-  .hollow { inset: 11% }
-  .tilt { inset: 2% }
 }
