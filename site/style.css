@@ -11,6 +11,19 @@
   --barn: #c8431f;
   --leaf: #2c7a3a;
   --grass: #9fd06c;
+
+  /* A tile has an edge of oat until it's chosen, and is then filled with butter. */
+  --oat: #ecdcc3;
+  --butter: #ffe9a3;
+
+  /* Shadows on the grass are all one green, from the faintest to the deepest. */
+  --shade: 60 100 30;
+  --shade-1: rgb(var(--shade) / 13.3%);
+  --shade-2: rgb(var(--shade) / 20%);
+  --shade-3: rgb(var(--shade) / 26.7%);
+  --shade-4: rgb(var(--shade) / 33.3%);
+  --shade-5: rgb(var(--shade) / 40%);
+
   --spring: cubic-bezier(0.3, 1.5, 0.5, 1);
   --font-sans: ui-rounded, "Arial Rounded MT Bold", Nunito, "Trebuchet MS", "Liberation Sans", sans-serif;
   --font-heading: var(--font-sans);

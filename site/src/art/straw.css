@@ -11,3 +11,8 @@ polyline {
   stroke-width: 4px;
   vector-effect: non-scaling-stroke;
 }
+
+.shadow {
+  fill: rgb(var(--shade));
+  opacity: 0.25;
+}

@@ -33,7 +33,7 @@ pub view Straw() {
       <stop offset="0.45" stop-color="#a9713a"/>
       <stop offset="1" stop-color="#6b421f"/>
     </radialGradient>
-    <polygon points={ring(98.0)} transform="translate(0 6)" fill="#3c641e" opacity="0.25"/>
+    <polygon points={ring(98.0)} transform="translate(0 6)" class="shadow"/>
     <polygon points={ring(96.0)} fill="#b57f35"/>
     <polygon points={ring(85.0)} fill="url(#hollow)"/>
     for index, strand in strands key index {

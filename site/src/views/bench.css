@@ -23,7 +23,7 @@
   padding: 0.25rem 1rem;
   border-radius: 1.8rem;
   background: var(--paper);
-  box-shadow: 0 4px 0 #3c641e33;
+  box-shadow: 0 4px 0 var(--shade-2);
   font-size: 1.4rem;
   font-weight: 800;
 

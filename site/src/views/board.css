@@ -122,7 +122,7 @@ h1 {
   padding: 0.3rem 1rem;
   border-radius: 1.2rem;
   background: var(--paper);
-  box-shadow: 0 4px 0 #3c641e22;
+  box-shadow: 0 4px 0 var(--shade-1);
   line-height: 1.3;
   text-align: center;
   text-wrap: balance;

@@ -19,7 +19,7 @@
   border: 3px solid var(--ink);
   border-radius: 1.5rem;
   background: var(--paper);
-  box-shadow: 0 6px 0 #3c641e44;
+  box-shadow: 0 6px 0 var(--shade-3);
 }
 
 header,
@@ -51,7 +51,7 @@ h1 {
   height: auto;
   margin: 0;
   padding: 0.2rem 0.8rem;
-  border: 3px solid #ecdcc3;
+  border: 3px solid var(--oat);
   border-radius: 1rem;
   box-shadow: none;
   color: var(--ink);
@@ -61,7 +61,7 @@ h1 {
 
 .players :global([aria-selected="true"]) {
   border-color: var(--ink);
-  background: #ffe9a3;
+  background: var(--butter);
 }
 
 .face {

@@ -7,7 +7,7 @@
   border: 3px solid var(--ink);
   border-radius: 1.3rem;
   background: #e4f3c8;
-  box-shadow: 0 5px 0 #3c641e44;
+  box-shadow: 0 5px 0 var(--shade-3);
   transition: box-shadow 0.3s;
 }
 

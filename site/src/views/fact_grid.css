@@ -77,7 +77,7 @@ th {
   padding: 0.3rem;
   border: 2px solid var(--ink);
   border-radius: 1rem;
-  background: #ffe9a3;
+  background: var(--butter);
   font-size: clamp(0.95rem, 3vw, 1.2rem);
   font-weight: 800;
   text-align: center;

@@ -14,7 +14,7 @@
   border: 3px solid var(--ink);
   border-radius: calc(var(--card-width) * 0.15);
   background: var(--paper);
-  box-shadow: 0 4px 0 #3c641e55;
+  box-shadow: 0 4px 0 var(--shade-4);
   color: var(--barn);
   font-size: calc(var(--card-width) * 0.38);
   font-weight: 800;
@@ -38,7 +38,7 @@
 .playing-card[aria-pressed="true"] {
   translate: 0 -0.7rem;
   background: #ffefc4;
-  box-shadow: 0 0 0 4px white, 0 10px 8px #3c641e66;
+  box-shadow: 0 0 0 4px white, 0 10px 8px var(--shade-5);
 
   @variant short { translate: 0 -0.3rem }
 }

@@ -14,7 +14,7 @@ h1 {
   border: 3px solid var(--ink);
   border-radius: 1.5rem;
   background: var(--paper);
-  box-shadow: 0 6px 0 #3c641e44;
+  box-shadow: 0 6px 0 var(--shade-3);
   color: var(--barn);
   font-size: clamp(2.2rem, 9vw, 4rem);
   font-weight: 800;
@@ -33,7 +33,7 @@ h1 {
   padding: clamp(0.3rem, 1.4vw, 0.9rem);
   border-radius: 1.7rem;
   background: var(--paper);
-  box-shadow: 0 6px 0 #3c641e44;
+  box-shadow: 0 6px 0 var(--shade-3);
 }
 
 .winner {

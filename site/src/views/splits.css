@@ -74,5 +74,5 @@ small {
   @variant short { padding-inline: 0.25rem }
 }
 
-.some-risk { background: #ffe9a3 }
+.some-risk { background: var(--butter) }
 .high-risk { background: #ffc9b8 }

@@ -49,7 +49,7 @@ form {
   border: 3px solid var(--ink);
   border-radius: 1.5rem;
   background: var(--paper);
-  box-shadow: 0 6px 0 #3c641e44;
+  box-shadow: 0 6px 0 var(--shade-3);
 }
 
 fieldset {
@@ -85,7 +85,7 @@ label {
   gap: 0;
   width: auto;
   padding: 0.6rem 0.3rem;
-  border: 3px solid #ecdcc3;
+  border: 3px solid var(--oat);
   border-radius: 1rem;
   color: var(--ink);
   font-size: clamp(0.9rem, 2vw, 1.05rem);
@@ -95,7 +95,7 @@ label {
 
 label:has(:checked) {
   border-color: var(--ink);
-  background: #ffe9a3;
+  background: var(--butter);
 }
 
 /* The radio button covers its tile unseen, so its focus ring goes round the whole tile. */
