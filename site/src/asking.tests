@@ -1,17 +1,13 @@
 import json
 import test_tabs { BrowserTab, css, open_tab, wait }
 import ./pages {
-  click_all, first_record, open_game, open_saved, read_and_click, saved_in, scores, take_turn,
-  tap_at,
+  click_all, open_game, open_saved, read_and_click, saved_in, scores, take_turn, tap_at,
 }
-import ./record { Record }
+import ./saves { finished_game, under_way }
 
 with test_tabs
 
 const question = "Start a new game? This one will be lost."
-
-// Bunny has captured 9 × 2 with the 18.
-const under_way = Record { rival: :person, level: :small, seed: 0, moves: [:capture(1, [1, 0])] }
 
 fn is_back_at_game(tab: BrowserTab) -> Bool {
   not tab.is_visible(question) and scores(tab) == "1 to 0" and saved_in(tab) == under_way
@@ -120,7 +116,7 @@ test "a tab that hasn't heard of the game under way still asks" {
   control = each("Let's play!", "New game", "Play again")
   tab = match control {
     "New game" => open_game(:fox)
-    "Play again" => open_saved(first_record(:fox, :small, game => game.is_over()))
+    "Play again" => open_saved(finished_game(:fox))
     else => open_tab("/")
   }
 

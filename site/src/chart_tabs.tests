@@ -5,8 +5,8 @@ import ./cast { Rival }
 import ./game { Game, Seat }
 import ./moves { legal_moves }
 import ./pages {
-  click_all, equation, miss_a_move, open_game, read_and_click, saved_game, saved_in, take_back,
-  tries, news, scores, take_turn,
+  click_all, equation, miss_a_move, news, open_game, read_and_click, saved_game, saved_in, scores,
+  take_back, take_turn, tries,
 }
 import ./record { Record }
 

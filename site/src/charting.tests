@@ -1,11 +1,11 @@
 import json
-import test_tabs { BrowserTab, css, open_tab, wait }
+import test_tabs { css, open_tab, wait }
 import ./facts { Fact }
 import ./helpers { chart_with }
 import ./pages {
-  click_all, first_record, news, open_game, open_saved, saved_in, scores, squares, take_turn,
-  tally_at,
+  click_all, news, open_game, open_saved, saved_in, scores, squares, take_turn, tally_at,
 }
+import ./saves { finished_game, first_record }
 
 with test_tabs
 
@@ -41,7 +41,7 @@ test "Back or Escape returns to the menu, with its choices as they were" {
 }
 
 test "the chart opens from the results, and stays open when another tab deals" {
-  (one, other) = (open_saved(first_record(:fox, :small, game => game.is_over())), open_tab("/"))
+  (one, other) = (open_saved(finished_game(:fox)), open_tab("/"))
   one.click("Chart")
   one.press("escape")
   expect one.screen() == other.screen()
@@ -69,7 +69,7 @@ test "a chart follows another tab's play" {
 }
 
 test "a tab takes no turn while it shows the chart" {
-  (one, other) = (open_saved(first_record(:fox, :small, game => game.is_over())), open_tab("/"))
+  (one, other) = (open_saved(finished_game(:fox)), open_tab("/"))
   one.click("Chart")
   click_all(other, ["Menu", "Chart"])
   player = open_game(:fox)

@@ -1,11 +1,10 @@
-import json
 import test_tabs { BrowserTab, css, open_tab, wait }
 import ./game { Game }
 import ./pages {
-  click_all, equation, first_record, miss_a_move, news, open_game, open_saved, read_and_click,
-  saved_in, scores, take_back, take_turn, tries,
+  click_all, equation, miss_a_move, news, open_game, open_saved, read_and_click, scores, take_back,
+  take_turn, tries,
 }
-import ./record { Record }
+import ./saves { first_record }
 
 with test_tabs
 

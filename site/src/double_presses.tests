@@ -5,16 +5,14 @@ import test_tabs { BrowserTab, css, open_tab, wait }
 import ./facts { Fact }
 import ./helpers { chart_with }
 import ./pages {
-  cards, click_all, eggs, equation, first_record, open_after_three_moves, open_game, open_saved,
-  prompt,
+  cards, click_all, eggs, equation, open_after_three_moves, open_game, open_saved, prompt,
 }
-import ./record { Record }
+import ./saves { finished_game, under_way }
 
 with test_tabs
 
 type Way = mouse | enter | space | finger
 
-const under_way = Record { rival: :person, level: :small, seed: 0, moves: [:capture(1, [1, 0])] }
 const short_gaps: List<Duration> = [0ms, 120ms, 250ms, 450ms]
 
 fn press(tab: BrowserTab, target: Str, way: Way) {
@@ -29,7 +27,7 @@ fn press(tab: BrowserTab, target: Str, way: Way) {
 fn open_before_question(asker: Str) -> BrowserTab {
   tab = match asker {
     "Let's play!" => open_tab("/")
-    "Play again" => open_saved(first_record(:fox, :small, game => game.is_over()))
+    "Play again" => open_saved(finished_game(:fox))
     else => open_saved(under_way)
   }
 
@@ -76,7 +74,7 @@ test "that holds with fingers too" {
 
 // Two people are playing, and the button that's wanted is showing.
 fn open_before(button: Str) -> BrowserTab {
-  finished = first_record(:person, :small, game => game.is_over())
+  finished = finished_game(:person)
   tab = match button {
     "Let's play!" | "Play again" | "Back" => open_saved(finished)
     "Keep playing" | "Start over" => open_saved(under_way)

@@ -1,7 +1,8 @@
-import test_tabs { BrowserTab, becomes_true, css, wait }
+import test_tabs { becomes_true, css, wait }
 import ./game { Game, Seat }
-import ./pages { click_all, first_record, follow_hint, open_game, open_saved, prompt }
+import ./pages { click_all, follow_hint, open_game, open_saved, prompt }
 import ./record { Record }
+import ./saves { first_record }
 import ./strategy { choose_move }
 import ./words { facts_found }
 

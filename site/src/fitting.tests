@@ -2,24 +2,16 @@ import json
 import test_tabs { BoundingBox, BrowserTab, css, role, wait }
 import ./game { Seat }
 import ./pages {
-  cards, click_all, eggs, first_record, follow_hint, open_game, open_saved, open_stuck, saved_game,
-  scores, take_turn,
+  cards, click_all, eggs, follow_hint, open_game, open_saved, open_stuck, saved_game, scores,
+  take_turn,
 }
 import ./record { Record }
+import ./saves {
+  crowded_save, first_record, fullest_eights_save, fullest_save, largest_egg_save,
+  long_twelves_save,
+}
 
 with test_tabs
-
-// The second has the most eggs that turned up in 6,000 Jumbo games, and the third in 6,000 games at
-// each table.
-const crowded_save: [u8] = embed "saves/crowded.json"
-const fullest_save: [u8] = embed "saves/fullest.json"
-const fullest_eights_save: [u8] = embed "saves/fullest_eights.json"
-
-// In this game of the 12s, Fennel has just laid the 144, and every crack has the widest label.
-const largest_egg_save: [u8] = embed "saves/largest_egg.json"
-
-// This game of the 12s against Dot ends 17 to 29, with 13 and 16 multiplications.
-const long_twelves_save: [u8] = embed "saves/long_twelves.json"
 
 table Phone | width: Int | height: Int {
   sideways  | 740        | 360

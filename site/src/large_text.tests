@@ -4,12 +4,9 @@ import json
 import test_tabs { BrowserTab, css, open_tab }
 import ./pages { click_all, open_game, open_saved, open_stuck, take_turn }
 import ./record { Record }
+import ./saves { fullest_save, largest_egg_save, long_twelves_save }
 
 with test_tabs
-
-const fullest_save: [u8] = embed "saves/fullest.json"
-const largest_egg_save: [u8] = embed "saves/largest_egg.json"
-const long_twelves_save: [u8] = embed "saves/long_twelves.json"
 
 fn expect_within(tab: BrowserTab, parts: Str, width: Int) {
   for box in tab.bounding_boxes(css(parts)) {

@@ -1,8 +1,7 @@
 import test_tabs { css, open_tab }
 import ./cast { Rival }
-import ./pages {
-  click_all, first_record, open_game, open_saved, read_and_click, saved_in, take_turn,
-}
+import ./pages { click_all, open_game, open_saved, read_and_click, saved_in, take_turn }
+import ./saves { first_record }
 
 with test_tabs
 

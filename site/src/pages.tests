@@ -5,8 +5,8 @@ import ./cast { Rival }
 import ./chart { Chart }
 import ./facts { Fact, Tally }
 import ./game { Game, Seat }
-import ./levels { Level }
 import ./record { Record }
+import ./saves { stuck_game, usual_deal }
 import ./strategy { choose_move }
 
 // The sound starts off, since a test that makes any has to run in Chromium, which is slower.
@@ -18,35 +18,8 @@ pub fn open_saved(saved: Record) -> BrowserTab {
   tab
 }
 
-// The nest has 2, 9, 3, 5, 15 and 6, and the hen goes on with 4, 6 and 15. The hands are
-// 24, 18, 12, 9 and 15, 6, 12, 8, and the pile begins with 25, 8 and 30.
-pub fn open_game(rival: Rival) -> BrowserTab {
-  open_saved(Record { rival, level: :small, seed: 0 })
-}
-
-const stuck_save: [u8] = embed "saves/stuck.json"
-
-// In this Jumbo game, the first player is stuck after 14 moves, and the second after the last.
-pub fn open_stuck(rival: Rival, seat: Seat) -> BrowserTab {
-  var saved = Record { ..json.decode<Record>(stuck_save), rival }
-  if seat == :first { saved.moves.truncate(14) }
-  open_saved(saved)
-}
-
-// Lets the page play both sides of one deal after another, until it comes to a wanted position.
-pub fn first_record(rival: Rival, level: Level, is_wanted: fn(Game) -> Bool) -> Record {
-  for seed in 0..200 {
-    var trial = Game(level, seed), found = Record { rival, level, seed }
-    while not trial.is_over() {
-      move = choose_move(trial.sight(trial.to_move), :eager)
-      trial.play(move)
-      found.moves.push(move)
-      if is_wanted(trial) { return found }
-    }
-  }
-
-  panic("no game came to that position")
-}
+pub fn open_game(rival: Rival) -> BrowserTab { open_saved(usual_deal(rival)) }
+pub fn open_stuck(rival: Rival, seat: Seat) -> BrowserTab { open_saved(stuck_game(rival, seat)) }
 
 pub fn saved_in(tab: BrowserTab) -> Record {
   json.decode<Record>(tab.stored(:local, "game") else "")

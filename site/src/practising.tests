@@ -3,9 +3,9 @@ import test_tabs { BrowserTab, css, open_tab, wait }
 import ./facts { Fact }
 import ./helpers { chart_with }
 import ./pages {
-  click_all, first_record, open_game, open_saved, read_and_click, saved_in, scores, take_turn,
-  tries,
+  click_all, open_game, open_saved, read_and_click, saved_in, scores, take_turn, tries,
 }
+import ./saves { finished_game }
 
 with test_tabs
 
@@ -49,7 +49,7 @@ test "Practise goes by the chart that's shown, and the rival that's chosen in th
 }
 
 test "from the results it's the rival just played, whatever another tab has dealt since" {
-  (one, other) = (open_saved(first_record(:fox, :small, game => game.is_over())), open_tab("/"))
+  (one, other) = (open_saved(finished_game(:fox)), open_tab("/"))
   one.store(:local, "chart/bunny", json.encode(chart_with([(Fact(6, 7), false)])))
   one.click("Chart")
   click_all(other, ["Menu", "Dot", "Let's play!"])

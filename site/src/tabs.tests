@@ -1,4 +1,3 @@
-import json
 import random
 import test_tabs { BrowserTab, css, open_tab, wait }
 import ./cast { Rival }
@@ -7,6 +6,7 @@ import ./pages {
   cards, click_all, crack, eggs, equation, follow_hint, miss_a_move, news, open_game, prompt,
   read_and_click, saved_game, saved_in, scores, take_turn,
 }
+import ./saves { illegal_save }
 import ./strategy { choose_move }
 
 with test_tabs
@@ -106,8 +106,7 @@ test "a tab that's shown again catches up, and the page thinks afresh" {
 test "a game outlasts its save being removed or damaged" {
   tab = open_game(:person)
   take_turn(tab, ["Show my cards", "Card 18", "Egg 9", "Prime egg 2", "Capture"])
-  illegal = `{"rival":"fox","level":"small","seed":0,"moves":[{"crack":[0,2]}]}`
-  tab.store(:local, "game", each(some(illegal), some("nonsense"), none))
+  tab.store(:local, "game", each(some(illegal_save), some("nonsense"), none))
   take_turn(tab, ["Show my cards", "Card 15", "Prime egg 3", "Prime egg 5", "Capture"])
   tab.reload()
   expect scores(tab) == "1 to 2"

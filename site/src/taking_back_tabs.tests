@@ -2,10 +2,11 @@ import json
 import test_tabs { css, open_tab, wait }
 import ./game { Game }
 import ./pages {
-  cards, click_all, crack, eggs, equation, first_record, miss_a_move, news, open_after_three_moves,
-  open_game, open_saved, prompt, saved_in, scores, take_back, take_turn,
+  cards, click_all, crack, eggs, equation, miss_a_move, news, open_after_three_moves, open_game,
+  open_saved, prompt, saved_in, scores, take_back, take_turn,
 }
-import ./strategy
+import ./saves { first_record }
+import ./strategy { choose_move }
 
 with test_tabs
 
@@ -60,7 +61,7 @@ test "a tab that has fallen behind takes nothing back, and catches up" {
 }
 
 fn is_about_to_end(game: Game) -> Bool {
-  game.cards_left() == 1 and strategy.choose_move(game.sight(game.to_move), :sly) is :capture(_, _)
+  game.cards_left() == 1 and choose_move(game.sight(game.to_move), :sly) is :capture(_, _)
 }
 
 test "a finished game stays finished, even for a tab that missed its end" {

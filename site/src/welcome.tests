@@ -6,6 +6,7 @@ import ./pages {
   cards, click_all, eggs, equation, news, open_game, read_and_click, saved_in, take_turn,
 }
 import ./record { Record }
+import ./saves { illegal_save }
 
 with test_tabs
 
@@ -52,8 +53,7 @@ test "no move from an old game lands in a new one" {
 
 test "a damaged save leads to the menu" {
   tab = open_blank_tab()
-  illegal = `{"rival":"fox","level":"small","seed":0,"moves":[{"crack":[0,2]}]}`
-  tab.store(:local, "game", each("nonsense", illegal))
+  tab.store(:local, "game", each("nonsense", illegal_save))
   tab.visit("/")
   tab.click("Let's play!")
   expect tab.texts(css(".pile")) == ["16 cards left"]
