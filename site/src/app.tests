@@ -1,5 +1,7 @@
 import test_tabs { css, open_tab, wait }
-import ./pages { cards, eggs, news, open_game, open_saved, take_turn }
+import ./pages {
+  cards, eggs, news, open_game, open_saved, right_9_2, take_turn, wait_out_double_press,
+}
 import ./record { Record }
 
 with test_tabs
@@ -13,7 +15,7 @@ test "the page shows the nest, the hand and the pile" {
 
 test "moves are made with the sound on, and it stays off once it's turned off" {
   tab = open_game(:fox)
-  take_turn(tab, ["Turn sound on", "Card 18", "Egg 9", "Prime egg 2", "Capture"])
+  take_turn(tab, ["Turn sound on"] + right_9_2)
   expect eggs(tab) == "3 5 15 6 4 6"
   tab.click("Turn sound off")
   tab.reload()
@@ -34,7 +36,7 @@ test "an egg can be cracked from the keyboard" {
   tab = open_game(:fox)
   tab.press_in("Egg 6", "space")
   tab.press_in("Crack", "enter")
-  wait(510ms)
+  wait_out_double_press()
   tab.press("enter")
   wait(1s)
   expect news(tab) == "You cracked 6 into 2 × 3."

@@ -1,16 +1,15 @@
 import json
 import test_tabs { BrowserTab, css, open_tab, wait }
 import ./pages {
-  click_all, open_game, open_saved, read_and_click, saved_in, scores, take_turn, tap_at,
+  click_all, open_game, open_saved, read_and_click, right_3_5, right_9_2, saved_in, scores,
+  start_over_question, take_covered_turn, tap_at, wait_out_double_press,
 }
 import ./saves { finished_game, under_way }
 
 with test_tabs
 
-const question = "Start a new game? This one will be lost."
-
 fn is_back_at_game(tab: BrowserTab) -> Bool {
-  not tab.is_visible(question) and scores(tab) == "1 to 0" and saved_in(tab) == under_way
+  not tab.is_visible(start_over_question) and scores(tab) == "1 to 0" and saved_in(tab) == under_way
 }
 
 test "a game with no move is replaced without asking" {
@@ -22,9 +21,9 @@ test "a game with no move is replaced without asking" {
 test "New game asks first, and Keep playing, Enter or Escape goes back to the game" {
   tab = open_saved(under_way)
   click_all(tab, ["Menu", "New game"])
-  expect tab.is_visible(question) and tab.is_focused("Keep playing")
+  expect tab.is_visible(start_over_question) and tab.is_focused("Keep playing")
   answer = each("click", "enter", "escape")
-  if answer != "escape" { wait(510ms) }
+  if answer != "escape" { wait_out_double_press() }
   if answer == "click" { tab.click("Keep playing") } else { tab.press(answer) }
   expect is_back_at_game(tab)
 }
@@ -34,7 +33,7 @@ test "Start over deals the rival and level that were chosen" {
   click_all(tab, ["Menu", "Fennel", "Jumbo", "New game"])
   read_and_click(tab, "Start over")
   expect scores(tab) == "0 to 0" and tab.texts(css(".coop h2")) == ["You", "Fennel"]
-  expect saved_in(tab).level == :jumbo and not tab.is_visible(question)
+  expect saved_in(tab).level == :jumbo and not tab.is_visible(start_over_question)
 }
 
 test "a double click on New game doesn't answer the question" {
@@ -45,7 +44,7 @@ test "a double click on New game doesn't answer the question" {
   wait(1s)
   tab.double_click("New game")
   wait(1s)
-  expect tab.is_visible(question) and tab.is_focused("Keep playing")
+  expect tab.is_visible(start_over_question) and tab.is_focused("Keep playing")
 }
 
 test "nor does a double press of a key" {
@@ -56,7 +55,7 @@ test "nor does a double press of a key" {
   wait(200ms)
   tab.press(key)
   wait(1s)
-  expect tab.is_visible(question)
+  expect tab.is_visible(start_over_question)
   tab.press(key)
   expect is_back_at_game(tab)
 }
@@ -72,10 +71,10 @@ test "nor do two or three unsteady taps" {
   tap_at(tab, "main", 577.0, 430.0)
   wait(gap)
   tap_at(tab, "dialog", x, 430.0)
-  expect tab.is_visible(question) and saved_in(tab) == under_way
+  expect tab.is_visible(start_over_question) and saved_in(tab) == under_way
   wait(300ms)
   tab.tap("Start over")
-  expect tab.is_visible(question) and saved_in(tab) == under_way
+  expect tab.is_visible(start_over_question) and saved_in(tab) == under_way
   wait(1s)
   tab.tap("Start over")
   expect scores(tab) == "0 to 0"
@@ -88,7 +87,7 @@ test "nor do Enter, Tab and Enter, though Escape works at once" {
   tab.press("tab")
   expect tab.is_focused("Start over")
   tab.press("enter")
-  expect tab.is_visible(question)
+  expect tab.is_visible(start_over_question)
   tab.press("escape")
   expect is_back_at_game(tab)
 }
@@ -109,7 +108,7 @@ test "nor does a press that begins within the half second, and ends after it" {
     tab.pointer_up()
   }
 
-  expect tab.is_visible(question) and saved_in(tab) == under_way
+  expect tab.is_visible(start_over_question) and saved_in(tab) == under_way
 }
 
 test "a tab that hasn't heard of the game under way still asks" {
@@ -123,7 +122,7 @@ test "a tab that hasn't heard of the game under way still asks" {
   if control == "New game" { tab.click("Menu") }
   tab.store(:local, "game", json.encode(under_way), is_heard: false)
   tab.click(control)
-  expect tab.is_visible(question)
+  expect tab.is_visible(start_over_question)
   read_and_click(tab, "Keep playing")
   expect is_back_at_game(tab)
 }
@@ -132,7 +131,7 @@ test "a game that only this tab has is asked about too" {
   tab = open_game(:person)
   is_full = each(true, false)
   tab.set_storage_full(is_full)
-  take_turn(tab, ["Show my cards", "Card 18", "Egg 9", "Prime egg 2", "Capture"])
+  take_covered_turn(tab, right_9_2)
   if not is_full { tab.store(:local, "game", none) }
   click_all(tab, ["Menu", "New game"])
   read_and_click(tab, "Keep playing")
@@ -142,7 +141,7 @@ test "a game that only this tab has is asked about too" {
 test "the question stays while another tab moves" {
   (one, other) = (open_saved(under_way), open_tab("/"))
   click_all(other, ["Menu", "New game"])
-  take_turn(one, ["Show my cards", "Card 15", "Prime egg 3", "Prime egg 5", "Capture"])
+  take_covered_turn(one, right_3_5)
   other.click("Keep playing")
   expect scores(other) == "1 to 2"
 }

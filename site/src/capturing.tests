@@ -2,6 +2,7 @@ import random
 import test_tabs { css }
 import ./pages {
   cards, click_all, eggs, equation, news, open_game, prompt, read_and_click, take_turn, tries,
+  wrong_9_3,
 }
 
 with test_tabs
@@ -18,7 +19,7 @@ test "a capture takes the eggs, and the nest and the hand are filled again" {
 
 test "a wrong product is explained, costs nothing and can be put right" {
   tab = open_game(:fox)
-  click_all(tab, ["Card 12", "Egg 9", "Prime egg 3", "Capture"])
+  click_all(tab, wrong_9_3)
   expect prompt(tab) == "9 × 3 makes 27, not 12. Multiply, don't add!"
   click_all(tab, ["Egg 9", "Egg 6", "Capture"])
   expect prompt(tab) == "3 × 6 makes 18, not 12. Try again!"

@@ -6,7 +6,7 @@ import ./game { Game, Seat }
 import ./moves { legal_moves }
 import ./pages {
   click_all, equation, miss_a_move, news, open_game, read_and_click, saved_game, saved_in, scores,
-  take_back, take_turn, tries,
+  take_back, take_turn, tries, wait_out_double_press, wrong_9_3,
 }
 import ./record { Record }
 
@@ -14,7 +14,7 @@ with test_tabs
 
 test "a tab that slept through its turn counts no fact twice, in that turn or the next" {
   (asleep, awake) = (open_game(:fox), open_tab("/"))
-  click_all(asleep, ["Card 12", "Egg 9", "Prime egg 3", "Capture"])
+  click_all(asleep, wrong_9_3)
   miss_a_move(asleep)
   miss_a_move(asleep)
   awake.reload()
@@ -32,7 +32,7 @@ test "a new fact in an earlier turn counts once the game is back there, and not 
   miss_a_move(asleep)
   awake.reload()
   awake.click("Hint")
-  click_all(asleep, ["Card 12", "Egg 9", "Prime egg 3", "Capture"])
+  click_all(asleep, wrong_9_3)
   expect equation(asleep) == "9 × 3 ≠ 12" and tries(awake, "bunny").is_empty()
   click_all(awake, ["Take back", "Card 12", "Egg 9", "Prime egg 5", "Capture"])
   expect tries(awake, "bunny") == ["5×9 +0 -1"]
@@ -42,7 +42,7 @@ test "a tab that slept through a new deal counts its wrong try once, and not its
   tab = open_game(:fox)
   dealt = Record { rival: :duck, level: :jumbo, seed: 1 }
   tab.store(:local, "game", json.encode(dealt), is_heard: false)
-  click_all(tab, ["Card 12", "Egg 9", "Prime egg 3", "Capture", "Capture"])
+  click_all(tab, wrong_9_3 + ["Capture"])
   take_turn(tab, ["Card 18", "Prime egg 3", "Prime egg 2", "Capture"])
   expect saved_in(tab) == dealt and tab.texts(css(".coop h2")) == ["You", "Dot"]
   expect tab.texts(css(".egg")) == saved_game(tab).nest.eggs.map(egg => "{egg.number}")
@@ -162,7 +162,7 @@ test "whatever two tabs do, the charts agree with a plain model" {
         model.add_landed_moves(edit replayed, saved_in(tab))
         for edit one in model.tries { one.is_cleared = one.is_cleared or one.seat == seat }
         click_all(tab, ["Back", "Carry on"])
-        wait(510ms)
+        wait_out_double_press()
       }
     }
 

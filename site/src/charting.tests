@@ -3,7 +3,8 @@ import test_tabs { css, open_tab, wait }
 import ./facts { Fact }
 import ./helpers { chart_with }
 import ./pages {
-  click_all, news, open_game, open_saved, saved_in, scores, squares, take_turn, tally_at,
+  click_all, news, open_game, open_saved, right_9_2, saved_in, scores, squares, take_turn, tally_at,
+  wrong_9_3,
 }
 import ./saves { finished_game, first_record }
 
@@ -11,7 +12,7 @@ with test_tabs
 
 test "the chart shows each fact's standing and tries, either way round" {
   tab = open_game(:fox)
-  click_all(tab, ["Card 12", "Egg 9", "Prime egg 3", "Capture", "Capture"])
+  click_all(tab, wrong_9_3 + ["Capture"])
   tab.reload()
   click_all(tab, ["Card 24", "Prime egg 3", "Egg 9", "Capture"])
   click_all(tab, ["Card 18", "Prime egg 3", "Prime egg 2", "Capture"])
@@ -55,11 +56,11 @@ test "the chart opens from the results, and stays open when another tab deals" {
 test "a chart follows another tab's play" {
   (one, other) = (open_game(:fox), open_tab("/"))
   click_all(other, ["Menu", "Chart"])
-  click_all(one, ["Card 18", "Egg 9", "Prime egg 2", "Capture"])
+  click_all(one, right_9_2)
   one.reload()
   wait(2s)
   expect squares(other).is_empty()
-  take_turn(one, ["Card 18", "Egg 9", "Prime egg 2", "Capture"])
+  take_turn(one, right_9_2)
   expect tally_at(other, 2, 9) == "2 × 9 = 18: 1 right, 0 wrong"
   for tab in [one, other] {
     tab.reload()
@@ -73,7 +74,7 @@ test "a tab takes no turn while it shows the chart" {
   one.click("Chart")
   click_all(other, ["Menu", "Chart"])
   player = open_game(:fox)
-  take_turn(player, ["Card 18", "Egg 9", "Prime egg 2", "Capture"])
+  take_turn(player, right_9_2)
   player.close()
   wait(1m)
   expect saved_in(one).moves.size == 1
@@ -84,7 +85,7 @@ test "a tab takes no turn while it shows the chart" {
 
 test "a chart that slept through a change catches up, and a damaged one is empty" {
   tab = open_game(:fox)
-  click_all(tab, ["Card 12", "Egg 9", "Prime egg 3", "Capture", "Menu", "Chart"])
+  click_all(tab, wrong_9_3 + ["Menu", "Chart"])
   saved = tab.stored(:local, "chart/bunny") else panic("the try wasn't saved")
   tab.hide()
   junk = each("junk", saved.replace(`"wrong":1`, `"wrong":-1`), saved.replace(":9", ":13"))

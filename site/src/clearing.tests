@@ -3,11 +3,12 @@ import test_tabs { BrowserTab, css, open_tab, wait }
 import ./chart { Chart }
 import ./facts { Fact }
 import ./helpers { chart_with }
-import ./pages { click_all, open_game, read_and_click, scores, squares, take_turn, tally_at, tries }
+import ./pages {
+  clear_question, click_all, open_game, read_and_click, right_3_5, right_9_2, scores, squares,
+  take_covered_turn, take_turn, tally_at, tries, wait_out_double_press, wrong_9_2,
+}
 
 with test_tabs
-
-const question = "Clear Bunny's chart?"
 
 fn open_learned_chart() -> BrowserTab {
   tab = open_game(:fox)
@@ -20,11 +21,11 @@ fn open_learned_chart() -> BrowserTab {
 test "Clear asks first, and Keep it, Enter or Escape leaves the chart open and as it was" {
   tab = open_learned_chart()
   tab.click("Clear")
-  expect tab.is_visible(question) and tab.is_focused("Keep it")
+  expect tab.is_visible(clear_question) and tab.is_focused("Keep it")
   answer = each("click", "enter", "escape")
-  if answer != "escape" { wait(510ms) }
+  if answer != "escape" { wait_out_double_press() }
   if answer == "click" { tab.click("Keep it") } else { tab.press(answer) }
-  expect not tab.is_visible(question) and tab.is_focused("Clear")
+  expect not tab.is_visible(clear_question) and tab.is_focused("Clear")
   expect tab.texts(css("h1")) == ["1 of 66 learned"]
   expect tally_at(tab, 7, 8) == "7 × 8 = 56: 6 right, 1 wrong"
 }
@@ -37,7 +38,7 @@ test "a double click on Clear doesn't answer the question" {
   wait(1s)
   tab.double_click("Clear")
   wait(1s)
-  expect tab.is_visible(question) and tab.is_focused("Keep it")
+  expect tab.is_visible(clear_question) and tab.is_focused("Keep it")
 }
 
 test "nor does a double press of a key on Clear" {
@@ -47,26 +48,26 @@ test "nor does a double press of a key on Clear" {
   wait(200ms)
   tab.press(key)
   wait(1s)
-  expect tab.is_visible(question)
+  expect tab.is_visible(clear_question)
 }
 
 test "nor does a tap on Clear it, a quarter of a second after Clear" {
   set_time_limit(120s)
   tab = open_game(:person)
-  take_turn(tab, ["Show my cards", "Card 18", "Egg 9", "Prime egg 2", "Capture", "Menu", "Chart"])
+  take_covered_turn(tab, right_9_2 + ["Menu", "Chart"])
   tab.tap("Clear")
   wait(250ms)
   tab.tap("Clear it")
-  expect tab.is_visible(question) and tries(tab, "bunny") == ["2×9 +1 -0"]
+  expect tab.is_visible(clear_question) and tries(tab, "bunny") == ["2×9 +1 -0"]
   wait(1s)
   tab.tap("Clear it")
-  expect not tab.is_visible(question) and tries(tab, "bunny").is_empty()
+  expect not tab.is_visible(clear_question) and tries(tab, "bunny").is_empty()
 }
 
 test "Clear it empties that chart alone, in every tab, and the game goes on" {
   (one, other) = (open_game(:person), open_tab("/"))
-  take_turn(one, ["Show my cards", "Card 18", "Egg 9", "Prime egg 2", "Capture"])
-  take_turn(one, ["Show my cards", "Card 15", "Prime egg 3", "Prime egg 5", "Capture"])
+  take_covered_turn(one, right_9_2)
+  take_covered_turn(one, right_3_5)
   for tab in [one, other] {
     click_all(tab, ["Menu", "Chart", "Bear"])
     expect squares(tab) == ["3 × 5 = 15, learning", "5 × 3 = 15, learning"]
@@ -86,28 +87,24 @@ test "Clear it empties that chart alone, in every tab, and the game goes on" {
 
 test "a tab that slept through a clearing doesn't bring the tries back" {
   tab = open_game(:person)
-  take_turn(tab, ["Show my cards", "Card 18", "Egg 9", "Prime egg 2", "Capture"])
-  take_turn(tab, ["Show my cards", "Card 15", "Prime egg 3", "Prime egg 5", "Capture"])
+  take_covered_turn(tab, right_9_2)
+  take_covered_turn(tab, right_3_5)
   (key, bunnys, bears) =
     each(("chart/bear", "2×9 +1 -0, 4×6 +1 -0", ""), ("chart/bunny", "4×6 +1 -0", "3×5 +1 -0"))
   var cleared = json.decode<Chart>(tab.stored(:local, key) else "")
   cleared.clear()
   tab.store(:local, key, json.encode(cleared), is_heard: false)
-  take_turn(tab, ["Show my cards", "Card 24", css(".egg:nth-child(2)"), "Egg 4", "Capture"])
+  take_covered_turn(tab, ["Card 24", css(".egg:nth-child(2)"), "Egg 4", "Capture"])
   expect tries(tab, "bunny").join(", ") == bunnys and tries(tab, "bear").join(", ") == bears
 }
 
 test "clearing doesn't make it a new turn" {
   tab = open_game(:fox)
-  if each(true, false) {
-    tab.click("Hint")
-  } else {
-    click_all(tab, ["Card 12", "Egg 9", "Prime egg 2", "Capture"])
-  }
+  if each(true, false) { tab.click("Hint") } else { click_all(tab, wrong_9_2) }
 
   click_all(tab, ["Menu", "Chart", "Clear"])
   read_and_click(tab, "Clear it")
   tab.reload()
-  take_turn(tab, ["Card 18", "Egg 9", "Prime egg 2", "Capture"])
+  take_turn(tab, right_9_2)
   expect scores(tab) == "1 to 0" and tries(tab, "bunny").is_empty()
 }

@@ -1,8 +1,8 @@
 import test_tabs { BrowserTab, css, open_tab, wait }
 import ./game { Game }
 import ./pages {
-  click_all, equation, miss_a_move, news, open_game, open_saved, read_and_click, scores, take_back,
-  take_turn, tries,
+  click_all, equation, miss_a_move, news, open_game, open_saved, read_and_click, right_3_5,
+  right_9_2, scores, take_back, take_covered_turn, take_turn, tries, wrong_9_2, wrong_9_3,
 }
 import ./saves { first_record }
 
@@ -10,9 +10,6 @@ with test_tabs
 
 // Bunny has captured 9 × 2, pressed Hint in the next turn and then gone back to the deal.
 const chart_with_diary: Str = embed "saves/chart_with_diary.json"
-
-const right_9_2 = ["Card 18", "Egg 9", "Prime egg 2", "Capture"]
-const wrong_9_2 = ["Card 12", "Egg 9", "Prime egg 2", "Capture"]
 
 // Leaves the turn and comes back to it, with no picks.
 fn come_back(tab: BrowserTab) -> BrowserTab {
@@ -78,7 +75,7 @@ test "a hint spoils neither an earlier try nor the next turn" {
   tab.click("Show my cards")
   click_all(tab, wrong_9_2)
   take_turn(tab, ["Hint", "Card 9", "Egg 9", "Capture"])
-  take_turn(tab, ["Show my cards", "Card 15", "Prime egg 3", "Prime egg 5", "Capture"])
+  take_covered_turn(tab, right_3_5)
   click_all(tab, ["Show my cards", "Card 24", "Prime egg 2", "Egg 4", "Capture"])
   expect tries(tab, "bunny") == ["2×4 +0 -1", "2×9 +0 -1"] and tries(tab, "bear") == ["3×5 +1 -0"]
 }
@@ -208,7 +205,7 @@ test "a chart that an earlier version saved remembers the try and the hint in ea
   tab.store(:local, "game", `{"rival":"fox","level":"small","seed":0,"moves":[],"take_backs":1}`)
   tab.store(:local, "chart/bunny", chart_with_diary)
   tab.reload()
-  click_all(tab, ["Card 12", "Egg 9", "Prime egg 3", "Capture"])
+  click_all(tab, wrong_9_3)
   take_turn(tab, ["Card 18", "Prime egg 3", "Prime egg 2", "Capture"])
   wait(10s)
   take_turn(tab, ["Card 24", css(".egg:nth-child(2)"), "Egg 4", "Capture"])

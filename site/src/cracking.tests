@@ -2,7 +2,7 @@ import test_tabs { css, wait }
 import ./moves { Move }
 import ./pages {
   cards, click_all, crack, eggs, equation, news, open_game, open_saved, open_stuck, prompt,
-  read_and_click, start_cracking, take_turn, tap_at,
+  read_and_click, start_cracking, take_turn, tap_at, wait_out_double_press,
 }
 import ./record { Record }
 
@@ -25,7 +25,7 @@ test "each way to crack an egg has its dots and its risk" {
   expect tab.count(css(".high-risk")) == 2
   expect tab.count(css(".way:nth-child(2) circle")) == 18
   expect tab.count(css(`.way:nth-child(2) circle[cy="2"]`)) == 6
-  wait(510ms)
+  wait_out_double_press()
   take_turn(tab, [css(".way:nth-child(2)")])
   expect eggs(tab) == "10 3 6 6 4 2 20"
 }

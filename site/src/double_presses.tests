@@ -6,6 +6,7 @@ import ./facts { Fact }
 import ./helpers { chart_with }
 import ./pages {
   cards, click_all, eggs, equation, open_after_three_moves, open_game, open_saved, prompt,
+  wait_out_double_press,
 }
 import ./saves { finished_game, under_way }
 
@@ -54,7 +55,7 @@ fn expect_answer_after_pause(asker: Str, ways: [Way], seed: Int) {
     expect tab.count(css("dialog")) == 1 and saves(tab) == before
   }
 
-  wait(510ms)
+  wait_out_double_press()
   answer = rng.below(2)
   press(tab, answers[answer], ways[rng.below(ways.size)])
   expect tab.count(css("dialog")) == 0 and (saves(tab) == before) == (answer == 0)

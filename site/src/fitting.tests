@@ -2,8 +2,8 @@ import json
 import test_tabs { BoundingBox, BrowserTab, css, role, wait }
 import ./game { Seat }
 import ./pages {
-  cards, click_all, eggs, follow_hint, open_game, open_saved, open_stuck, saved_game, scores,
-  take_turn,
+  cards, click_all, eggs, follow_hint, open_game, open_saved, open_stuck, right_9_2, saved_game,
+  scores, take_covered_turn, take_turn,
 }
 import ./record { Record }
 import ./saves {
@@ -181,7 +181,7 @@ test "the notice about saving covers nothing, and the game goes on without dismi
   tab.resize(width, height)
   tab.set_storage_full(true)
   expect tab.count(role(:alert)) == 0
-  take_turn(tab, ["Card 18", "Egg 9", "Prime egg 2", "Capture"])
+  take_turn(tab, right_9_2)
   wait(6s)
   expect cards(tab) == "24 25 12 9" and eggs(tab) == "15 6 4 6 15 10"
   expect_notice(tab, width, height)
@@ -205,9 +205,7 @@ test "whichever save fails, the board, the menu and the chart say so, and nothin
   set_time_limit(120s)
   save = Save.all[each(0..Save.all.size)]
   tab = open_game(:person)
-  if save != :bunnys_chart {
-    take_turn(tab, ["Show my cards", "Card 9", "Egg 9", "Capture"])
-  }
+  if save != :bunnys_chart { take_covered_turn(tab, ["Card 9", "Egg 9", "Capture"]) }
 
   tab.set_storage_full(true)
   try_to_save(tab, save)

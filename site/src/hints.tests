@@ -1,12 +1,12 @@
 import test_tabs
-import ./pages { click_all, equation, open_game, open_saved, prompt, take_turn }
+import ./pages { click_all, equation, open_game, open_saved, prompt, right_9_2, take_covered_turn }
 import ./record { Record }
 
 with test_tabs
 
 test "in each turn, a hint gives the card and a second one gives the eggs" {
   tab = open_game(:person)
-  take_turn(tab, ["Show my cards", "Hint", "Card 24", "Card 18", "Egg 9", "Prime egg 2", "Capture"])
+  take_covered_turn(tab, ["Hint", "Card 24"] + right_9_2)
   click_all(tab, ["Show my cards", "Egg 4", "Hint"])
   expect prompt(tab) == "Can you make 15 with 2 eggs? Press Hint again to see."
   expect equation(tab) == "? × ? = 15"

@@ -2,7 +2,10 @@
 // in proportion, and 240 × 427 stands for 360 × 640 with 24-pixel text.
 import json
 import test_tabs { BrowserTab, css, open_tab }
-import ./pages { click_all, open_game, open_saved, open_stuck, take_turn }
+import ./pages {
+  clear_question, click_all, open_game, open_saved, open_stuck, right_9_2, take_covered_turn,
+  wrong_9_3,
+}
 import ./record { Record }
 import ./saves { fullest_save, largest_egg_save, long_twelves_save }
 
@@ -17,7 +20,7 @@ fn expect_within(tab: BrowserTab, parts: Str, width: Int) {
 test "with 24-pixel text, a phone cuts off no button, choice or count of chicks" {
   set_time_limit(120s)
   tab = open_game(:person)
-  take_turn(tab, ["Show my cards", "Card 18", "Egg 9", "Prime egg 2", "Capture"])
+  take_covered_turn(tab, right_9_2)
   tab.resize(240, 427)
   steps: List<List<Str>> = [
     ["Show my cards"],
@@ -74,7 +77,7 @@ fn open_screen(screen: Screen) -> BrowserTab {
     :menu => click_all(tab, ["Menu", "One table", "12"])
     :question => click_all(tab, ["Menu", "New game"])
     :chart | :clear_question => {
-      click_all(tab, ["Card 12", "Egg 9", "Prime egg 3", "Capture", "Menu", "Chart"])
+      click_all(tab, wrong_9_3 + ["Menu", "Chart"])
       tab.click(if screen == :chart { css("#square-12-12") } else { "Clear" })
     }
     :first_menu | :deal | :covered | :results => {}

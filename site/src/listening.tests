@@ -1,5 +1,5 @@
 import test_tabs { wait }
-import ./pages { click_all, follow_hint, open_game }
+import ./pages { click_all, follow_hint, open_game, right_9_2 }
 import ./speaker { Speaker, Tone }
 
 with test_tabs, Speaker = Ear {}
@@ -15,13 +15,13 @@ Ear is Speaker {
 
 test "a capture has two chimes, and a cheep for each chick" {
   tab = open_game(:fox)
-  click_all(tab, ["Turn sound on", "Card 18", "Egg 9", "Prime egg 2", "Capture"])
+  click_all(tab, ["Turn sound on"] + right_9_2)
   expect Speaker.tones == 3
 }
 
 test "turning the sound off stops the cheeps that are still to come" {
   tab = open_game(:fox)
-  click_all(tab, ["Turn sound on", "Card 18", "Egg 9", "Prime egg 2", "Capture", "Turn sound off"])
+  click_all(tab, ["Turn sound on"] + right_9_2 + ["Turn sound off"])
   expect Speaker.tones == 0
 }
 

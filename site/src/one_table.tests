@@ -1,6 +1,8 @@
 import test_tabs { css, open_tab }
 import ./cast { Rival }
-import ./pages { click_all, open_game, open_saved, read_and_click, saved_in, take_turn }
+import ./pages {
+  click_all, open_game, open_saved, read_and_click, right_9_2, saved_in, take_covered_turn,
+}
 import ./saves { first_record }
 
 with test_tabs
@@ -38,7 +40,7 @@ test "the tables are offered only for One table, which keeps its choice" {
 
 test "a table is asked about like any deal, and appears in another tab" {
   (one, other) = (open_game(:person), open_tab("/"))
-  take_turn(one, ["Show my cards", "Card 18", "Egg 9", "Prime egg 2", "Capture"])
+  take_covered_turn(one, right_9_2)
   click_all(one, ["Menu", "One table", "8", "New game"])
   read_and_click(one, "Start over")
   expect other.texts(css("h1")) == ["The 8s"] and other.screen() == one.screen()

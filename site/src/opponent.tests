@@ -1,7 +1,8 @@
 import test_tabs { becomes_true, css, wait }
 import ./cast { Rival }
 import ./pages {
-  cards, click_all, crack, eggs, equation, news, open_game, open_saved, prompt, scores, take_turn,
+  cards, click_all, crack, eggs, equation, news, open_game, open_saved, prompt, right_9_2, scores,
+  take_turn,
 }
 import ./record { Record }
 
@@ -9,7 +10,7 @@ with test_tabs
 
 test "the page shows its capture, keeps its hand hidden and can't be interrupted" {
   tab = open_game(:fox)
-  take_turn(tab, ["Card 18", "Egg 9", "Prime egg 2", "Capture"])
+  take_turn(tab, right_9_2)
   expect prompt(tab) == "Fennel is thinking…"
   wait(1500ms)
   click_all(tab, ["Egg 15", "Card 9", "Capture", "Crack"])
@@ -23,7 +24,7 @@ test "the page shows its capture, keeps its hand hidden and can't be interrupted
 
 test "the page thinks, points out its capture and makes it, at a pace that a child can follow" {
   tab = open_game(:fox)
-  click_all(tab, ["Card 18", "Egg 9", "Prime egg 2", "Capture"])
+  click_all(tab, right_9_2)
   wait(1400ms)
   expect scores(tab) == "1 to 0" and prompt(tab) == "Fennel is thinking…"
   wait(1s)
@@ -36,13 +37,13 @@ test "the page thinks, points out its capture and makes it, at a pace that a chi
 
 test "the page's chicks hatch toward its own coop" {
   tab = open_game(:fox)
-  take_turn(tab, ["Card 18", "Egg 9", "Prime egg 2", "Capture"])
+  take_turn(tab, right_9_2)
   expect becomes_true(5s, () => tab.count(css(".hatchling.to-second")) == 2)
 }
 
 test "a hint in the page's turn tells nothing of its hand" {
   tab = open_game(:fox)
-  take_turn(tab, ["Card 18", "Egg 9", "Prime egg 2", "Capture"])
+  take_turn(tab, right_9_2)
   tab.click("Hint")
   expect prompt(tab) == "Fennel is thinking…" and equation(tab) == "? × ? = ?"
 }
@@ -56,7 +57,7 @@ test "a player can't take over the page's crack" {
 
 test "a reload in the page's turn carries on from there" {
   tab = open_game(:fox)
-  take_turn(tab, ["Card 18", "Egg 9", "Prime egg 2", "Capture"])
+  take_turn(tab, right_9_2)
   wait(3s)
   tab.reload()
   wait(20s)

@@ -9,6 +9,16 @@ import ./record { Record }
 import ./saves { stuck_game, usual_deal }
 import ./strategy { choose_move }
 
+// These are the presses for a try at two eggs in the usual deal. The last is the second player's.
+pub const right_9_2 = ["Card 18", "Egg 9", "Prime egg 2", "Capture"]
+pub const wrong_9_2 = ["Card 12", "Egg 9", "Prime egg 2", "Capture"]
+pub const wrong_9_3 = ["Card 12", "Egg 9", "Prime egg 3", "Capture"]
+pub const right_3_5 = ["Card 15", "Prime egg 3", "Prime egg 5", "Capture"]
+
+pub const bunnys_turn = "Bunny's turn. No peeking, Bear!"
+pub const start_over_question = "Start a new game? This one will be lost."
+pub const clear_question = "Clear Bunny's chart?"
+
 // The sound starts off, since a test that makes any has to run in Chromium, which is slower.
 pub fn open_saved(saved: Record) -> BrowserTab {
   tab = open_blank_tab()
@@ -98,9 +108,18 @@ pub fn take_turn(tab: BrowserTab, targets: [Str]) {
   wait(1450ms)
 }
 
-// Presses a button that has just appeared, late enough that it isn't half of a double press.
+// Two players have to ask for their cards first.
+pub fn take_covered_turn(tab: BrowserTab, targets: [Str]) {
+  tab.click("Show my cards")
+  take_turn(tab, targets)
+}
+
+// This is just over the half second in which a press could be the second half of a double one.
+pub fn wait_out_double_press() { wait(510ms) }
+
+// Presses a button that has just appeared, late enough that it counts.
 pub fn read_and_click(tab: BrowserTab, target: Str) {
-  wait(510ms)
+  wait_out_double_press()
   tab.click(target)
 }
 
@@ -126,7 +145,7 @@ pub fn open_after_three_moves() -> BrowserTab {
   tab = open_game(:person)
   tab.click("Show my cards")
   crack(tab, "Egg 9")
-  take_turn(tab, ["Show my cards", "Card 15", "Egg 15", "Capture"])
+  take_covered_turn(tab, ["Card 15", "Egg 15", "Capture"])
   click_all(tab, ["Show my cards", "Card 18"])
   for place in 1..=3 { tab.click(css(".egg:nth-child({place})")) }
   take_turn(tab, ["Capture"])
@@ -137,7 +156,7 @@ pub fn follow_hint(tab: BrowserTab) {
   click_all(tab, ["Hint", "Hint"])
   if prompt(tab).cut_text(" into ") is (_, some(factors)) {
     tab.click("Crack")
-    wait(510ms)
+    wait_out_double_press()
 
     // Another tab's move may have landed meanwhile.
     if tab.is_visible(css(".way")) { tab.click(css(".way b", text: factors.replace(".", ""))) }

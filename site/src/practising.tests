@@ -3,18 +3,17 @@ import test_tabs { BrowserTab, css, open_tab, wait }
 import ./facts { Fact }
 import ./helpers { chart_with }
 import ./pages {
-  click_all, open_game, open_saved, read_and_click, saved_in, scores, take_turn, tries,
+  click_all, open_game, open_saved, read_and_click, saved_in, scores, start_over_question,
+  take_turn, tries, wrong_9_3,
 }
 import ./saves { finished_game }
 
 with test_tabs
 
-const question = "Start a new game? This one will be lost."
-
 // 3 × 9 is tricky, and the game is under way.
 fn open_chart_in_game() -> BrowserTab {
   tab = open_game(:fox)
-  click_all(tab, ["Card 12", "Egg 9", "Prime egg 3", "Capture"])
+  click_all(tab, wrong_9_3)
   take_turn(tab, ["Card 18", "Prime egg 3", "Prime egg 2", "Capture", "Menu", "Chart"])
   tab
 }
@@ -22,7 +21,7 @@ fn open_chart_in_game() -> BrowserTab {
 test "Practise asks first, and Start over deals the table and leaves the chart as it was" {
   tab = open_chart_in_game()
   tab.click("Practise the 9s")
-  expect tab.is_visible(question) and saved_in(tab).level == :small
+  expect tab.is_visible(start_over_question) and saved_in(tab).level == :small
   read_and_click(tab, "Start over")
   expect tab.texts(css("h1, .coop h2")) == ["The 9s", "You", "Fennel"]
   expect tries(tab, "bunny") == ["2×9 +1 -0", "3×9 +0 -1"]
@@ -34,7 +33,7 @@ test "a double press on Practise doesn't answer, and Keep playing or Escape goes
   wait(200ms)
   tab.press("enter")
   wait(1s)
-  expect tab.is_visible(question)
+  expect tab.is_visible(start_over_question)
   tab.press(each("enter", "escape"))
   expect scores(tab) == "1 to 0" and tab.texts(css("h1")) == ["Crack the Number Eggs"]
 }

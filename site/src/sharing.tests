@@ -1,16 +1,16 @@
 import random
 import test_tabs { css, open_tab, wait }
 import ./pages {
-  cards, click_all, equation, follow_hint, news, open_game, prompt, read_and_click, saved_game,
-  saved_in, take_turn,
+  bunnys_turn, cards, click_all, equation, follow_hint, news, open_game, prompt, read_and_click,
+  right_9_2, saved_game, saved_in, take_covered_turn, take_turn, wait_out_double_press,
 }
 
 with test_tabs
 
 test "two people take turns, and each sees only their own cards" {
   tab = open_game(:person)
-  expect prompt(tab) == "Bunny's turn. No peeking, Bear!" and cards(tab) == ""
-  take_turn(tab, ["Show my cards", "Card 18", "Egg 9", "Prime egg 2", "Capture"])
+  expect prompt(tab) == bunnys_turn and cards(tab) == ""
+  take_covered_turn(tab, right_9_2)
   wait(1m)
   tab.click("Egg 15")
   expect prompt(tab) == "Bear's turn. No peeking, Bunny!" and cards(tab) == ""
@@ -44,9 +44,7 @@ test "the menu covers the cards, and whatever was said about them" {
 
 test "the menu covers the cards while eggs hatch, and the move still lands" {
   tab = open_game(:person)
-  click_all(tab, [
-    "Show my cards", "Card 18", "Egg 9", "Prime egg 2", "Capture", "Menu", "Carry on",
-  ])
+  click_all(tab, ["Show my cards"] + right_9_2 + ["Menu", "Carry on"])
   expect cards(tab) == "" and not tab.is_visible("Show my cards")
   wait(2s)
   tab.click("Show my cards")
@@ -61,7 +59,7 @@ test "against the page, the menu leaves the cards and the picks alone" {
 
 test "a double press on Carry on or Keep playing leaves the cards covered" {
   tab = open_game(:person)
-  take_turn(tab, ["Show my cards", "Card 18", "Egg 9", "Prime egg 2", "Capture"])
+  take_covered_turn(tab, right_9_2)
   tab.click("Menu")
   way_back = each("Carry on", "Keep playing")
   if way_back == "Keep playing" { tab.click("New game") }
@@ -94,7 +92,7 @@ test "a tab shows a hand exactly when it was asked to, in this turn and since it
       :menu => {
         click_all(tabs[at], ["Menu", "Carry on"])
         was_asked[at] = false
-        wait(510ms)
+        wait_out_double_press()
       }
     }
 

@@ -4,7 +4,7 @@ import ./cast { Rival }
 import ./game { Game }
 import ./pages {
   cards, click_all, crack, eggs, equation, follow_hint, miss_a_move, news, open_game, prompt,
-  read_and_click, saved_game, saved_in, scores, take_turn,
+  read_and_click, right_3_5, right_9_2, saved_game, saved_in, scores, take_covered_turn, take_turn,
 }
 import ./saves { illegal_save }
 import ./strategy { choose_move }
@@ -13,8 +13,8 @@ with test_tabs
 
 test "a move in a forgotten tab doesn't wipe out the game" {
   (one, other) = (open_game(:person), open_tab("/"))
-  take_turn(one, ["Show my cards", "Card 18", "Egg 9", "Prime egg 2", "Capture"])
-  take_turn(one, ["Show my cards", "Card 15", "Prime egg 3", "Prime egg 5", "Capture"])
+  take_covered_turn(one, right_9_2)
+  take_covered_turn(one, right_3_5)
   expect eggs(other) == "15 6 4 6 15 10" and scores(other) == "1 to 2" and cards(other) == ""
   other.click("Show my cards")
   crack(other, "Egg 10")
@@ -28,7 +28,7 @@ test "a move in a forgotten tab doesn't wipe out the game" {
 test "a move that's still playing out is dropped when another lands" {
   (one, other) = (open_game(:person), open_tab("/"))
   click_all(other, ["Show my cards", "Egg 15", "Crack"])
-  click_all(one, ["Show my cards", "Card 18", "Egg 9", "Prime egg 2", "Capture"])
+  click_all(one, ["Show my cards"] + right_9_2)
   wait(1s)
   take_turn(other, [css(".way")])
   for tab in [one, other] {
@@ -49,7 +49,7 @@ test "of two moves that land at once, one stands in both tabs" {
 
 test "the page takes its turn once, however many tabs are open" {
   tabs = [open_game(:fox)] + List.filled_by(each(1, 3), _ => open_tab("/"))
-  click_all(tabs[0], ["Card 18", "Egg 9", "Prime egg 2", "Capture"])
+  click_all(tabs[0], right_9_2)
   wait(10s)
   for tab in tabs {
     expect news(tab) == "Fennel captured 3 × 5 = 15 and hatched 2 chicks!"
@@ -91,7 +91,7 @@ test "a tab that missed a move drops its own, and catches up" {
 
 test "a tab that's shown again catches up, and the page thinks afresh" {
   tab = open_game(:fox)
-  take_turn(tab, ["Card 18", "Egg 9", "Prime egg 2", "Capture"])
+  take_turn(tab, right_9_2)
   wait(1500ms)
   tab.hide()
   miss_a_move(tab)
@@ -105,9 +105,9 @@ test "a tab that's shown again catches up, and the page thinks afresh" {
 
 test "a game outlasts its save being removed or damaged" {
   tab = open_game(:person)
-  take_turn(tab, ["Show my cards", "Card 18", "Egg 9", "Prime egg 2", "Capture"])
+  take_covered_turn(tab, right_9_2)
   tab.store(:local, "game", each(some(illegal_save), some("nonsense"), none))
-  take_turn(tab, ["Show my cards", "Card 15", "Prime egg 3", "Prime egg 5", "Capture"])
+  take_covered_turn(tab, right_3_5)
   tab.reload()
   expect scores(tab) == "1 to 2"
 }

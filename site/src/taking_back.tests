@@ -1,15 +1,14 @@
 import test_tabs { BrowserTab, becomes_true, css, wait }
 import ./cast { Rival }
 import ./pages {
-  cards, click_all, eggs, equation, news, open_after_three_moves, open_game, open_saved, pile,
-  prompt, read_and_click, saved_game, saved_in, scores, start_cracking, take_back, take_turn,
+  bunnys_turn, cards, click_all, eggs, equation, news, open_after_three_moves, open_game,
+  open_saved, pile, prompt, read_and_click, saved_game, saved_in, scores, start_cracking, take_back,
+  take_turn,
 }
 import ./record { Record }
 import ./saves { first_record, stuck_save }
 
 with test_tabs
-
-const bunnys_turn = "Bunny's turn. No peeking, Bear!"
 
 fn expect_as_dealt(tab: BrowserTab) {
   if tab.is_visible("Show my cards") { tab.click("Show my cards") }

@@ -2,8 +2,8 @@ import json
 import test_tabs { css, open_tab, wait }
 import ./game { Game }
 import ./pages {
-  cards, click_all, crack, eggs, equation, miss_a_move, news, open_after_three_moves, open_game,
-  open_saved, prompt, saved_in, scores, take_back, take_turn,
+  bunnys_turn, cards, click_all, crack, eggs, equation, miss_a_move, news, open_after_three_moves,
+  open_game, open_saved, prompt, saved_in, scores, take_back, take_covered_turn, take_turn,
 }
 import ./saves { first_record }
 import ./strategy { choose_move }
@@ -15,7 +15,7 @@ test "another tab follows, with its cards covered and nothing picked, and can pl
   click_all(other, ["Show my cards", "Egg 4"])
   one.click("Take back")
   for tab in [one, other] {
-    expect eggs(tab) == "2 3 3 3 5 6" and prompt(tab) == "Bunny's turn. No peeking, Bear!"
+    expect eggs(tab) == "2 3 3 3 5 6" and prompt(tab) == bunnys_turn
     expect cards(tab) == "" and tab.count(css(`[aria-pressed="true"]`)) == 0
   }
 
@@ -79,7 +79,7 @@ test "a tab that slept through a move and its undoing takes the turn afresh too"
   awake.reload()
   click_all(asleep, ["Show my cards", "Card 18", "Egg 9"])
   asleep.hide()
-  take_turn(awake, ["Show my cards", "Card 9", "Egg 9", "Capture"])
+  take_covered_turn(awake, ["Card 9", "Egg 9", "Capture"])
   awake.click("Take back")
   asleep.store(:local, "game", json.encode(saved_in(awake)), is_heard: false)
   asleep.show()

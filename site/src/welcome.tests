@@ -3,7 +3,8 @@ import test_tabs { css, open_blank_tab, open_tab, role, wait }
 import ./cast { Rival }
 import ./levels { mixed_levels }
 import ./pages {
-  cards, click_all, eggs, equation, news, open_game, read_and_click, saved_in, take_turn,
+  cards, click_all, eggs, equation, news, open_game, read_and_click, right_9_2, saved_in,
+  take_covered_turn, take_turn,
 }
 import ./record { Record }
 import ./saves { illegal_save }
@@ -31,7 +32,7 @@ test "each new game has a new deal" {
 
 test "the page waits while the menu is open" {
   tab = open_game(:fox)
-  click_all(tab, ["Card 18", "Egg 9", "Prime egg 2", "Capture", "Menu", "Dot"])
+  click_all(tab, right_9_2 + ["Menu", "Dot"])
   wait(1m)
   tab.click("Carry on")
   expect tab.texts(css(".score")) == ["1 chick", "0 chicks"]
@@ -41,7 +42,7 @@ test "the page waits while the menu is open" {
 
 test "no move from an old game lands in a new one" {
   tab = open_game(:fox)
-  click_all(tab, ["Card 18", "Egg 9", "Prime egg 2", "Capture"])
+  click_all(tab, right_9_2)
   delay = each(100ms, 2s, 3s, 4500ms)
   wait(delay)
   click_all(tab, ["Menu", "New game"])
@@ -62,7 +63,7 @@ test "a damaged save leads to the menu" {
 test "a game goes on when it can't be saved, and the page says so until it can" {
   tab = open_game(:fox)
   tab.set_storage_full(true)
-  take_turn(tab, ["Card 18", "Egg 9", "Prime egg 2", "Capture"])
+  take_turn(tab, right_9_2)
   wait(10s)
   expect tab.texts(css(".score")) == ["1 chick", "2 chicks"]
   expect tab.texts(role(:alert)) == ["Couldn't save"]
@@ -79,7 +80,7 @@ test "the page says that it couldn't save until the very thing that failed is sa
   tab.click("Turn sound on")
   expect tab.texts(role(:alert)) == ["Couldn't save"]
   tab.set_storage_full(false)
-  take_turn(tab, ["Card 18", "Egg 9", "Prime egg 2", "Capture"])
+  take_turn(tab, right_9_2)
   expect saved_in(tab).moves.size == 1 and tab.texts(role(:alert)) == ["Couldn't save"]
   tab.click("Turn sound off")
   expect tab.count(role(:alert)) == 0
@@ -98,7 +99,7 @@ test "Carry on keeps the game and the picks, and the menu forgets its choices" {
 
 test "Enter on a choice in the menu doesn't throw the game away" {
   tab = open_game(:person)
-  take_turn(tab, ["Show my cards", "Card 18", "Egg 9", "Prime egg 2", "Capture"])
+  take_covered_turn(tab, right_9_2)
   tab.click("Menu")
   tab.press_in("Small", "enter")
   expect tab.texts(css(".score")) == ["1 chick", "0 chicks"]
