@@ -22,16 +22,6 @@ test "moves are made with the sound on, and it stays off once it's turned off" {
   expect tab.is_visible("Turn sound on")
 }
 
-test "the whole board fits a phone, a tablet and a laptop" {
-  (width, height) = each((360, 640), (740, 360), (820, 1180), (1366, 650))
-  tab = open_game(:fox)
-  tab.resize(width, height)
-  wait(1s)
-  for box in tab.bounding_boxes(css(".board button, .pile, .coop")) {
-    expect box.x >= 0.0 and box.x + box.width <= F64(width) and box.y + box.height <= F64(height)
-  }
-}
-
 test "an egg can be cracked from the keyboard" {
   tab = open_game(:fox)
   tab.press_in("Egg 6", "space")

@@ -1,12 +1,9 @@
-import json
 import test_tabs { css, open_tab, wait }
-import ./facts { Fact }
-import ./helpers { chart_with }
 import ./pages {
   click_all, news, open_game, open_saved, right_9_2, saved_in, scores, squares, take_turn, tally_at,
   wrong_9_3,
 }
-import ./saves { finished_game, first_record }
+import ./saves { finished_game }
 
 with test_tabs
 
@@ -107,24 +104,4 @@ test "the chart works by keyboard" {
   expect tab.texts(css(".tally")) == ["3 × 11 = 33: 0 right, 0 wrong"]
   tab.press("tab")
   expect tab.is_focused("Back")
-}
-
-test "the chart and the ways to it fit 360 pixels across" {
-  set_time_limit(120s)
-  ended = first_record(:fox, :one_table(12), game => game.is_over())
-  tab = open_saved(ended)
-  tab.store(:local, "chart/bunny", json.encode(chart_with([(Fact(12, 12), false)])))
-  tab.resize(360, 640)
-  for target in ["Chart", "Back", "Play again", "Menu", "Chart"] {
-    tab.click(target)
-    wait(600ms)
-    for box in tab.bounding_boxes(css("button, label, th, h1")) {
-      expect box.x >= 0.0 and box.x + box.width <= 360.0
-    }
-  }
-
-  expect tab.is_visible("Practise the 12s")
-  expect not tab.overflows_horizontally(css("html, table, .square"))
-  tally = tab.bounding_box(css(".tally"))
-  expect tally.y + tally.height <= 640.0
 }

@@ -1,9 +1,11 @@
 import json
 import test_tabs { BoundingBox, BrowserTab, css, role, wait }
-import ./game { Seat }
+import ./facts { Fact }
+import ./helpers { chart_with }
+import ./measuring { Phone, expect_fit, expect_in_view, expect_within_width, is_inside, window_of }
 import ./pages {
-  cards, click_all, eggs, follow_hint, open_game, open_saved, open_stuck, right_9_2, saved_game,
-  scores, take_covered_turn, take_turn,
+  cards, click_all, eggs, follow_hint, open_game, open_saved, open_stuck, right_9_2, scores,
+  take_covered_turn, take_turn,
 }
 import ./record { Record }
 import ./saves {
@@ -13,56 +15,19 @@ import ./saves {
 
 with test_tabs
 
-table Phone | width: Int | height: Int {
-  sideways  | 740        | 360
-  upright   | 360        | 640
-}
-
-fn is_inside(inner: BoundingBox, outer: BoundingBox) -> Bool {
-  outer.x <= inner.x
-    and outer.y <= inner.y
-    and inner.x + inner.width <= outer.x + outer.width
-    and inner.y + inner.height <= outer.y + outer.height
-}
-
-fn are_apart(boxes: [BoundingBox]) -> Bool {
-  boxes.all(box => boxes.count(other => other.overlaps(box)) == 1)
-}
-
-// A coop shows whole chicks, under the line below its score, until there's no room for another.
-fn expect_chicks(tab: BrowserTab, seat: Seat) {
-  coop = tab.bounding_box(css(".coop.{seat.name}"))
-  expect coop.height - tab.bounding_box(css(".coop.{seat.name} header")).height > 24.0
-  hatched = saved_game(tab).brood(seat).size
-  if hatched == 0 { return }
-
-  shown = tab.bounding_boxes(css(".coop.{seat.name} .chick")).filter(chick => chick.overlaps(coop))
-  expect shown.all(chick => is_inside(chick, coop) and chick.width >= 18.0) and are_apart(shown)
-  expect shown.size == hatched or F64(shown.size + 1) * shown[0].width > coop.width
-}
-
-// Nothing has to be scrolled to, nothing covers anything else, and a finger can press each control.
-fn expect_fit(tab: BrowserTab, phone: Phone) {
-  tab.resize(phone.width, phone.height)
-  wait(600ms)
-  window = BoundingBox { x: 0.0, y: 0.0, width: F64(phone.width), height: F64(phone.height) }
-  expect tab.bounding_box(css(".farm")) == window
-  parts = tab.bounding_boxes(css(".board button, .coop, .speech, .equation, .playing-card"))
-  for part in parts { expect is_inside(part, window) }
-  expect are_apart(parts)
-  for control in tab.bounding_boxes(css(".board button")) {
-    expect control.width >= 36.0 and control.height >= 36.0
-  }
-
-  for seat in Seat.all { expect_chicks(tab, seat) }
-  expect not tab.overflows_horizontally(css(".coop header"))
-}
-
 fn press_and_fit(tab: BrowserTab, phone: Phone, targets: [Str]) {
   for target in targets {
     tab.click(target)
     expect_fit(tab, phone)
   }
+}
+
+test "the whole board fits a phone, a tablet and a laptop" {
+  (width, height) = each((360, 640), (740, 360), (820, 1180), (1366, 650))
+  tab = open_game(:fox)
+  tab.resize(width, height)
+  wait(1s)
+  expect_in_view(tab, ".board button, .pile, .coop", window_of(width, height))
 }
 
 test "a crowded nest fits a phone, however many of its eggs are picked" {
@@ -145,10 +110,10 @@ test "the results' buttons stay in view, and the rest can be scrolled clear of t
   tab.resize(width, height)
   wait(1s)
   expect scores(tab) == "17 to 29" and tab.texts(css("button")) == ["Play again", "Chart", "Menu"]
-  window = BoundingBox { x: 0.0, y: 0.0, width: F64(width), height: F64(height) }
+  window = window_of(width, height)
   var has_been_seen = [false; 17 + 29 + 13 + 16]
   for _ in 0..8 {
-    for button in tab.bounding_boxes(css("button")) { expect is_inside(button, window) }
+    expect_in_view(tab, "button", window)
     above_buttons = BoundingBox { ..window, height: tab.bounding_box(css(".again")).y }
     for index, item in tab.bounding_boxes(css(".chick, .facts li")) {
       if is_inside(item, above_buttons) { has_been_seen[index] = true }
@@ -161,13 +126,30 @@ test "the results' buttons stay in view, and the rest can be scrolled clear of t
   expect not has_been_seen.has(false)
 }
 
+test "the chart and the ways to it fit 360 pixels across" {
+  set_time_limit(120s)
+  ended = first_record(:fox, :one_table(12), game => game.is_over())
+  tab = open_saved(ended)
+  tab.store(:local, "chart/bunny", json.encode(chart_with([(Fact(12, 12), false)])))
+  tab.resize(360, 640)
+  for target in ["Chart", "Back", "Play again", "Menu", "Chart"] {
+    tab.click(target)
+    wait(600ms)
+    expect_within_width(tab, "button, label, th, h1", window_of(360, 640))
+  }
+
+  expect tab.is_visible("Practise the 12s")
+  expect not tab.overflows_horizontally(css("html, table, .square"))
+  expect_in_view(tab, ".tally", window_of(360, 640))
+}
+
 // The page says once that it couldn't save, in view and clear of all that a player reads or
 // presses.
 fn expect_notice(tab: BrowserTab, width: Int, height: Int) {
   tab.resize(width, height)
   wait(600ms)
   expect tab.count(role(:alert)) == 1 and tab.has_text(role(:alert), "save")
-  window = BoundingBox { x: 0.0, y: 0.0, width: F64(width), height: F64(height) }
+  window = window_of(width, height)
   notice = tab.bounding_box(role(:alert))
   expect is_inside(notice, window) and not tab.overflows_horizontally(role(:alert))
   parts = "main :is(button, label, h2, li, .coop, .speech, .equation, .playing-card, .tally)"

@@ -2,6 +2,7 @@
 // in proportion, and 240 × 427 stands for 360 × 640 with 24-pixel text.
 import json
 import test_tabs { BrowserTab, css, open_tab }
+import ./measuring { expect_within_width, window_of }
 import ./pages {
   clear_question, click_all, open_game, open_saved, open_stuck, right_9_2, take_covered_turn,
   wrong_9_3,
@@ -11,17 +12,12 @@ import ./saves { fullest_save, largest_egg_save, long_twelves_save }
 
 with test_tabs
 
-fn expect_within(tab: BrowserTab, parts: Str, width: Int) {
-  for box in tab.bounding_boxes(css(parts)) {
-    expect box.x >= 0.0 and box.x + box.width <= F64(width)
-  }
-}
-
 test "with 24-pixel text, a phone cuts off no button, choice or count of chicks" {
   set_time_limit(120s)
   tab = open_game(:person)
   take_covered_turn(tab, right_9_2)
   tab.resize(240, 427)
+  window = window_of(240, 427)
   steps: List<List<Str>> = [
     ["Show my cards"],
     [css(".egg:last-child"), "Crack"],
@@ -30,19 +26,19 @@ test "with 24-pixel text, a phone cuts off no button, choice or count of chicks"
   ]
   for presses in steps {
     click_all(tab, presses)
-    expect_within(tab, "button, label, .score", 240)
+    expect_within_width(tab, "button, label, .score", window)
   }
 
   questions: List<List<Str>> = [["Clear"], ["Back", "New game"]]
   for asking in questions {
     click_all(tab, asking)
-    expect_within(tab, ".answers button", 240)
+    expect_within_width(tab, ".answers button", window)
     tab.press("escape")
   }
 
   ended = open_saved(json.decode<Record>(long_twelves_save))
   ended.resize(240, 427)
-  expect_within(ended, "button, .score", 240)
+  expect_within_width(ended, "button, .score", window)
 }
 
 type Screen =
@@ -91,10 +87,12 @@ const boxes_of_text = "h1, h2, h3, p, li, legend, small, footer, th, .coop heade
 test "with text of any size up to 24 pixels, everything lies within either phone's width" {
   set_time_limit(120s)
   tab = open_screen(Screen.all[each(0..Screen.all.size)])
+  parts = "button, label, .playing-card, {boxes_of_text}"
   for (width, height) in [(360, 640), (740, 360)] {
     for text_size in 16..=24 {
-      tab.resize(width * 16 / text_size, height * 16 / text_size)
-      expect_within(tab, "button, label, .playing-card, {boxes_of_text}", width * 16 / text_size)
+      (across, down) = (width * 16 / text_size, height * 16 / text_size)
+      tab.resize(across, down)
+      expect_within_width(tab, parts, window_of(across, down))
       expect not tab.overflows_horizontally(css(boxes_of_text))
     }
   }
