@@ -1,14 +1,15 @@
 // Drawn runs of quick presses, on the buttons that appear when another is pressed.
 import json
 import random
-import test_tabs { BrowserTab, css, open_tab, wait }
+import test_tabs { BrowserTab, css, wait }
 import ./facts { Fact }
 import ./helpers { chart_with }
 import ./pages {
-  cards, click_all, eggs, equation, open_after_three_moves, open_game, open_saved, prompt,
+  cards, click_all, eggs, equation, open_after_three_moves, open_and_press, open_game, prompt,
   wait_out_double_press,
 }
-import ./saves { finished_game, under_way }
+import ./record { Record }
+import ./saves { finished_game, under_way, usual_deal }
 
 with test_tabs
 
@@ -24,18 +25,22 @@ fn press(tab: BrowserTab, target: Str, way: Way) {
   }
 }
 
-// A game is under way and 6 × 7 is tricky, so the button that's wanted will ask.
-fn open_before_question(asker: Str) -> BrowserTab {
-  tab = match asker {
-    "Let's play!" => open_tab("/")
-    "Play again" => open_saved(finished_game(:fox))
-    else => open_saved(under_way)
+// Goes to where this button shows. 6 × 7 is tricky, so the chart offers Practise.
+fn open_before(button: Str, saved: Record?) -> BrowserTab {
+  presses: List<Str> = match button {
+    "Crack" => ["Show my cards", "Egg 15"]
+    "Carry on" | "New game" | "Let's play!" if saved is not none => ["Menu"]
+    "Keep playing" | "Start over" => ["Menu", "New game"]
+    "Practise the 7s" | "Clear" => ["Menu", "Chart"]
+    "Back" => ["Chart"]
+    else => []
   }
 
-  tab.store(:local, "game", json.encode(under_way), is_heard: false)
+  tab = open_and_press(saved, presses)
   tab.store(:local, "chart/bunny", json.encode(chart_with([(Fact(6, 7), false)])))
-  if asker == "New game" { tab.click("Menu") }
-  if asker is "Practise the 7s" | "Clear" { click_all(tab, ["Menu", "Chart"]) }
+
+  // Back leads to the board only if another tab has dealt since the results.
+  if button == "Back" { tab.store(:local, "game", json.encode(under_way)) }
   wait(1s)
   tab
 }
@@ -45,7 +50,15 @@ fn saves(tab: BrowserTab) -> List<Text?> {
 }
 
 fn expect_answer_after_pause(asker: Str, ways: [Way], seed: Int) {
-  tab = open_before_question(asker)
+  saved: Record? = match asker {
+    "Let's play!" => none
+    "Play again" => finished_game(:fox)
+    else => under_way
+  }
+
+  // Whatever this tab shows, the saved game is under way, so the button will ask.
+  tab = open_before(asker, saved)
+  tab.store(:local, "game", json.encode(under_way), is_heard: false)
   (before, answers) = (saves(tab), [css(".answers .go"), css(".answers .bold")])
   var rng = random.new(seed)
   press(tab, asker, ways[rng.below(ways.size)])
@@ -73,32 +86,6 @@ test "that holds with fingers too" {
   expect_answer_after_pause(asker, [:finger, :finger, :mouse, :enter], seed)
 }
 
-// Two people are playing, and the button that's wanted is showing.
-fn open_before(button: Str) -> BrowserTab {
-  finished = finished_game(:person)
-  tab = match button {
-    "Let's play!" | "Play again" | "Back" => open_saved(finished)
-    "Keep playing" | "Start over" => open_saved(under_way)
-    else => open_game(:person)
-  }
-
-  tab.store(:local, "chart/bunny", json.encode(chart_with([(Fact(6, 7), false)])))
-  match button {
-    "Crack" => click_all(tab, ["Show my cards", "Egg 15"])
-    "Keep playing" | "Start over" => click_all(tab, ["Menu", "New game"])
-    "Practise the 7s" => click_all(tab, ["Menu", "Chart"])
-    "Back" => {
-      tab.click("Chart")
-      tab.store(:local, "game", json.encode(under_way))
-    }
-    "Play again" => {}
-    else => tab.click("Menu")
-  }
-
-  wait(1s)
-  tab
-}
-
 // The button brings up Show my cards or a way to crack, which is the bench's first.
 fn expect_pause_after(tab: BrowserTab, button: Str, way: Way) {
   press(tab, button, way)
@@ -116,18 +103,19 @@ fn expect_pause_after(tab: BrowserTab, button: Str, way: Way) {
 
 test "whatever brings up a covered hand or a crack, the next half second chooses nothing" {
   set_time_limit(120s)
-  button = each(
-    "Crack",
-    "Carry on",
-    "Keep playing",
-    "Start over",
-    "New game",
-    "Let's play!",
-    "Play again",
-    "Practise the 7s",
-    "Back",
+  (dealt, finished) = (usual_deal(:person), finished_game(:person))
+  (button, saved) = each(
+    ("Crack", dealt),
+    ("Carry on", dealt),
+    ("Keep playing", under_way),
+    ("Start over", under_way),
+    ("New game", dealt),
+    ("Let's play!", finished),
+    ("Play again", finished),
+    ("Practise the 7s", dealt),
+    ("Back", finished),
   )
-  expect_pause_after(open_before(button), button, each(Way.mouse, Way.enter, Way.space))
+  expect_pause_after(open_before(button, saved), button, each(Way.mouse, Way.enter, Way.space))
 }
 
 test "that holds when a crack was left half chosen, and for Enter on one of the menu's choices" {
@@ -139,7 +127,7 @@ test "that holds when a crack was left half chosen, and for Enter on one of the 
 
 test "a press that begins within the half second chooses nothing, however late it ends" {
   button = each("Crack", "Carry on")
-  tab = open_before(button)
+  tab = open_before(button, usual_deal(:person))
   tab.press_in(button, "enter")
   (before, choice) = (tab.screen(), css(".bench button:first-child"))
   wait(450ms)
@@ -202,7 +190,7 @@ test "a run of quick presses on Take back counts as one, however long it lasts" 
 }
 
 test "Escape from a question holds nothing back, so the cards can be shown at once" {
-  tab = open_before("Keep playing")
+  tab = open_before("Keep playing", under_way)
   tab.press("escape")
   tab.click("Show my cards")
   expect cards(tab) == "15 6 12 8"

@@ -1,14 +1,14 @@
 // A test can't enlarge the browser's text. The page is measured in rems, so these shrink the window
 // in proportion, and 240 × 427 stands for 360 × 640 with 24-pixel text.
 import json
-import test_tabs { BrowserTab, css, open_tab }
+import test_tabs { BrowserTab, css }
 import ./measuring { expect_within_width, window_of }
 import ./pages {
-  clear_question, click_all, open_game, open_saved, open_stuck, right_9_2, take_covered_turn,
+  clear_question, click_all, open_and_press, open_game, open_saved, right_9_2, take_covered_turn,
   wrong_9_3,
 }
 import ./record { Record }
-import ./saves { fullest_save, largest_egg_save, long_twelves_save }
+import ./saves { fullest_save, largest_egg_save, long_twelves_save, stuck_game, usual_deal }
 
 with test_tabs
 
@@ -55,38 +55,31 @@ type Screen =
   | results
 
 // Each screen has the widest things that it can hold.
-fn open_screen(screen: Screen) -> BrowserTab {
-  tab = match screen {
-    :first_menu => open_tab("/")
-    :deal | :chart | :clear_question => open_game(:fox)
-    :covered | :menu | :question => open_stuck(:person, :first)
-    :lay => open_stuck(:fox, :first)
-    :fullest_nest => open_saved(json.decode<Record>(fullest_save))
-    :seven_ways => open_saved(json.decode<Record>(largest_egg_save))
-    :results => open_saved(json.decode<Record>(long_twelves_save))
-  }
-
+fn open_widest(screen: Screen) -> BrowserTab {
+  (dealt, stuck) = (usual_deal(:fox), stuck_game(:person, :first))
+  to_chart = wrong_9_3[..] + ["Menu", "Chart"]
+  every_egg = List.filled_by(24, index => css(".egg:nth-child({index + 1})"))
   match screen {
-    :lay => tab.click("Card 132")
-    :fullest_nest => for egg in 1..=24 { tab.click(css(".egg:nth-child({egg})")) }
-    :seven_ways => click_all(tab, ["Egg 144", "Crack"])
-    :menu => click_all(tab, ["Menu", "One table", "12"])
-    :question => click_all(tab, ["Menu", "New game"])
-    :chart | :clear_question => {
-      click_all(tab, wrong_9_3 + ["Menu", "Chart"])
-      tab.click(if screen == :chart { css("#square-12-12") } else { "Clear" })
-    }
-    :first_menu | :deal | :covered | :results => {}
+    :first_menu => open_and_press(none, [])
+    :deal => open_and_press(dealt, [])
+    :covered => open_and_press(stuck, [])
+    :lay => open_and_press(stuck_game(:fox, :first), ["Card 132"])
+    :fullest_nest =>
+      open_and_press(json.decode<Record>(fullest_save), every_egg.map(egg => egg[..]))
+    :seven_ways => open_and_press(json.decode<Record>(largest_egg_save), ["Egg 144", "Crack"])
+    :menu => open_and_press(stuck, ["Menu", "One table", "12"])
+    :question => open_and_press(stuck, ["Menu", "New game"])
+    :chart => open_and_press(dealt, to_chart + [css("#square-12-12")])
+    :clear_question => open_and_press(dealt, to_chart + ["Clear"])
+    :results => open_and_press(json.decode<Record>(long_twelves_save), [])
   }
-
-  tab
 }
 
 const boxes_of_text = "h1, h2, h3, p, li, legend, small, footer, th, .coop header, .chunky, .square"
 
 test "with text of any size up to 24 pixels, everything lies within either phone's width" {
   set_time_limit(120s)
-  tab = open_screen(Screen.all[each(0..Screen.all.size)])
+  tab = open_widest(Screen.all[each(0..Screen.all.size)])
   parts = "button, label, .playing-card, {boxes_of_text}"
   for (width, height) in [(360, 640), (740, 360)] {
     for text_size in 16..=24 {

@@ -1,6 +1,6 @@
 // Helpers for the page tests.
 import json
-import test_tabs { BrowserTab, css, open_blank_tab, wait }
+import test_tabs { BrowserTab, css, open_blank_tab, open_tab, wait }
 import ./cast { Rival }
 import ./chart { Chart }
 import ./facts { Fact, Tally }
@@ -30,6 +30,13 @@ pub fn open_saved(saved: Record) -> BrowserTab {
 
 pub fn open_game(rival: Rival) -> BrowserTab { open_saved(usual_deal(rival)) }
 pub fn open_stuck(rival: Rival, seat: Seat) -> BrowserTab { open_saved(stuck_game(rival, seat)) }
+
+// Opens a saved game, or else a page that has none, and makes these presses.
+pub fn open_and_press(saved: Record?, targets: [Str]) -> BrowserTab {
+  tab = if saved is some(record) { open_saved(record) } else { open_tab("/") }
+  click_all(tab, targets)
+  tab
+}
 
 pub fn saved_in(tab: BrowserTab) -> Record {
   json.decode<Record>(tab.stored(:local, "game") else "")
