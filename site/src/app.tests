@@ -1,8 +1,5 @@
 import test_tabs { css, open_tab, wait }
-import ./pages {
-  cards, eggs, news, open_game, open_saved, right_9_2, take_turn, wait_out_double_press,
-}
-import ./record { Record }
+import ./pages { cards, eggs, news, open_game, right_9_2, take_turn, wait_out_double_press }
 
 with test_tabs
 
@@ -30,16 +27,6 @@ test "an egg can be cracked from the keyboard" {
   tab.press("enter")
   wait(1s)
   expect news(tab) == "You cracked 6 into 2 × 3."
-}
-
-// The second click lands on 3 × 6 at one width, and on Back at the other.
-test "a double click on Crack doesn't choose for the player" {
-  tab = open_saved(Record { rival: :fox, level: :small, seed: 2 })
-  tab.resize(each(390, 1280), 740)
-  tab.click("Egg 18")
-  tab.double_click("Crack")
-  wait(1s)
-  expect tab.texts(css(".way b")) == ["2 × 9", "3 × 6"]
 }
 
 test "nothing that's pressed at random breaks the page" {

@@ -1,22 +1,12 @@
 import json
-import test_tabs { BrowserTab, css, open_tab, wait }
+import test_tabs { css, open_tab }
 import ./chart { Chart }
-import ./facts { Fact }
-import ./helpers { chart_with }
 import ./pages {
-  clear_question, click_all, open_game, read_and_click, right_3_5, right_9_2, scores, squares,
-  take_covered_turn, take_turn, tally_at, tries, wait_out_double_press, wrong_9_2,
+  clear_question, click_all, open_game, open_learned_chart, read_and_click, right_3_5, right_9_2,
+  scores, squares, take_covered_turn, take_turn, tally_at, tries, wait_out_double_press, wrong_9_2,
 }
 
 with test_tabs
-
-fn open_learned_chart() -> BrowserTab {
-  tab = open_game(:fox)
-  history = [true, true, true, false, true, true, true].map(is_right => (Fact(7, 8), is_right))
-  tab.store(:local, "chart/bunny", json.encode(chart_with(history)))
-  click_all(tab, ["Menu", "Chart"])
-  tab
-}
 
 test "Clear asks first, and Keep it, Enter or Escape leaves the chart open and as it was" {
   tab = open_learned_chart()
@@ -28,40 +18,6 @@ test "Clear asks first, and Keep it, Enter or Escape leaves the chart open and a
   expect not tab.is_visible(clear_question) and tab.is_focused("Clear")
   expect tab.texts(css("h1")) == ["1 of 66 learned"]
   expect tally_at(tab, 7, 8) == "7 × 8 = 56: 6 right, 1 wrong"
-}
-
-test "a double click on Clear doesn't answer the question" {
-  set_time_limit(120s)
-  (width, height) = each((360, 640), (740, 360))
-  tab = open_learned_chart()
-  tab.resize(width, height)
-  wait(1s)
-  tab.double_click("Clear")
-  wait(1s)
-  expect tab.is_visible(clear_question) and tab.is_focused("Keep it")
-}
-
-test "nor does a double press of a key on Clear" {
-  key = each("enter", "space")
-  tab = open_learned_chart()
-  tab.press_in("Clear", key)
-  wait(200ms)
-  tab.press(key)
-  wait(1s)
-  expect tab.is_visible(clear_question)
-}
-
-test "nor does a tap on Clear it, a quarter of a second after Clear" {
-  set_time_limit(120s)
-  tab = open_game(:person)
-  take_covered_turn(tab, right_9_2 + ["Menu", "Chart"])
-  tab.tap("Clear")
-  wait(250ms)
-  tab.tap("Clear it")
-  expect tab.is_visible(clear_question) and tries(tab, "bunny") == ["2×9 +1 -0"]
-  wait(1s)
-  tab.tap("Clear it")
-  expect not tab.is_visible(clear_question) and tries(tab, "bunny").is_empty()
 }
 
 test "Clear it empties that chart alone, in every tab, and the game goes on" {

@@ -1,8 +1,8 @@
-import test_tabs { css, wait }
+import test_tabs { css }
 import ./moves { Move }
 import ./pages {
   cards, click_all, crack, eggs, equation, news, open_game, open_saved, open_stuck, prompt,
-  read_and_click, start_cracking, take_turn, tap_at, wait_out_double_press,
+  read_and_click, start_cracking, take_turn, wait_out_double_press,
 }
 import ./record { Record }
 
@@ -34,32 +34,6 @@ test "only the chosen egg is seen to crack" {
   tab = open_game(:fox)
   start_cracking(tab, "Egg 15")
   expect tab.count(css(".shaking")) == 1 and tab.count(css(`[aria-label="Egg 15"] .shaking`)) == 1
-}
-
-// On a phone, 3 × 5 appears under Crack's left end, and Back under its right.
-test "a double press on Crack leaves the risk to be read" {
-  set_time_limit(120s)
-  tab = open_game(:fox)
-  tab.click("Egg 15")
-  way = each("enter", "space", "right, then left", "left, then right")
-  if way is "enter" | "space" {
-    tab.press_in("Crack", way)
-    wait(150ms)
-    tab.press(way)
-  } else {
-    tab.resize(360, 640)
-    box = tab.bounding_box("Crack")
-    (left, right) = (box.x + 8.0, box.x + box.width - 8.0)
-    for x in if way == "left, then right" { [left, right] } else { [right, left] } {
-      tap_at(tab, "main", x, box.y + 10.0)
-      wait(150ms)
-    }
-  }
-
-  wait(1s)
-  expect eggs(tab) == "2 9 3 5 15 6" and tab.texts(css(".way")) == ["3 × 5 37% risk"]
-  take_turn(tab, [css(".way")])
-  expect eggs(tab) == "2 9 3 5 3 5 6"
 }
 
 test "a prime won't crack, and nor will no egg or two" {

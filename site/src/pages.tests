@@ -5,8 +5,9 @@ import ./cast { Rival }
 import ./chart { Chart }
 import ./facts { Fact, Tally }
 import ./game { Game, Seat }
+import ./helpers { chart_with }
 import ./record { Record }
-import ./saves { stuck_game, usual_deal }
+import ./saves { stuck_game, under_way, usual_deal }
 import ./strategy { choose_move }
 
 // These are the presses for a try at two eggs in the usual deal. The last is the second player's.
@@ -170,4 +171,26 @@ pub fn follow_hint(tab: BrowserTab) {
   } else {
     tab.click(css(".actions .go"))
   }
+}
+
+// The question has gone, and the game that was under way is as it was.
+pub fn is_back_at_game(tab: BrowserTab) -> Bool {
+  not tab.is_visible(start_over_question) and scores(tab) == "1 to 0" and saved_in(tab) == under_way
+}
+
+// 7 × 8 has been learned, with six right tries and one wrong.
+pub fn open_learned_chart() -> BrowserTab {
+  tab = open_game(:fox)
+  history = [true, true, true, false, true, true, true].map(is_right => (Fact(7, 8), is_right))
+  tab.store(:local, "chart/bunny", json.encode(chart_with(history)))
+  click_all(tab, ["Menu", "Chart"])
+  tab
+}
+
+// 3 × 9 is tricky, and the game is under way.
+pub fn open_chart_in_game() -> BrowserTab {
+  tab = open_game(:fox)
+  click_all(tab, wrong_9_3)
+  take_turn(tab, ["Card 18", "Prime egg 3", "Prime egg 2", "Capture", "Menu", "Chart"])
+  tab
 }

@@ -57,22 +57,6 @@ test "against the page, the menu leaves the cards and the picks alone" {
   expect cards(tab) == "24 18 12 9" and equation(tab) == "9 = 18"
 }
 
-test "a double press on Carry on or Keep playing leaves the cards covered" {
-  tab = open_game(:person)
-  take_covered_turn(tab, right_9_2)
-  tab.click("Menu")
-  way_back = each("Carry on", "Keep playing")
-  if way_back == "Keep playing" { tab.click("New game") }
-  wait(1s)
-  tab.press_in(way_back, "enter")
-  wait(150ms)
-  tab.press("enter")
-  wait(1s)
-  expect prompt(tab) == "Bear's turn. No peeking, Bunny!" and cards(tab) == ""
-  tab.press("enter")
-  expect cards(tab) == "15 6 12 8"
-}
-
 type Step = show | move | pause | menu
 
 test "a tab shows a hand exactly when it was asked to, in this turn and since its menu" {

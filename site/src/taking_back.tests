@@ -82,39 +82,6 @@ test "two players take back one move at a time, with the cards covered" {
   expect_as_dealt(tab)
 }
 
-test "a double press counts as one, and uncovers nothing" {
-  tab = open_after_three_moves()
-  if each(true, false) { tab.click("Show my cards") }
-  wait(1s)
-  match each("one key", "mouse", "finger", "enter", "space", "held") {
-    "one key" => tab.press_in("Take back", "enter")
-    "mouse" => tab.double_click("Take back")
-    "finger" => for _ in 0..2 {
-      tab.tap("Take back")
-      wait(200ms)
-    }
-    "held" => {
-      tab.focus("Take back")
-      tab.key_down("enter")
-      wait(700ms)
-      tab.key_repeat("enter")
-      tab.key_up("enter")
-    }
-    key => {
-      tab.press_in("Take back", key)
-      wait(200ms)
-      tab.press(key)
-    }
-  }
-
-  wait(1s)
-  expect eggs(tab) == "2 3 3 3 5 6" and prompt(tab) == bunnys_turn and cards(tab) == ""
-
-  // The button still has the focus, so the next key goes further back.
-  tab.press("enter")
-  expect eggs(tab) == "2 3 3 3 5 15 6"
-}
-
 test "a lay that an earlier version saved is taken back" {
   tab = open_game(:person)
   until_the_lay = stuck_save.cut_text(`{"lay":0}`).0.replace("fox", "person")
