@@ -1,5 +1,5 @@
-import test_tabs { css, open_tab, wait }
-import ./pages { cards, eggs, news, open_game, right_9_2, take_turn, wait_out_double_press }
+import test_tabs { css, open_tab }
+import ./pages { cards, eggs, open_game, right_9_2, take_turn }
 
 with test_tabs
 
@@ -17,16 +17,6 @@ test "moves are made with the sound on, and it stays off once it's turned off" {
   tab.click("Turn sound off")
   tab.reload()
   expect tab.is_visible("Turn sound on")
-}
-
-test "an egg can be cracked from the keyboard" {
-  tab = open_game(:fox)
-  tab.press_in("Egg 6", "space")
-  tab.press_in("Crack", "enter")
-  wait_out_double_press()
-  tab.press("enter")
-  wait(1s)
-  expect news(tab) == "You cracked 6 into 2 × 3."
 }
 
 test "nothing that's pressed at random breaks the page" {

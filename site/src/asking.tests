@@ -32,7 +32,7 @@ test "Start over deals the rival and level that were chosen" {
   expect saved_in(tab).level == :jumbo and not tab.is_visible(start_over_question)
 }
 
-test "a tab that hasn't heard of the game under way still asks" {
+test "a tab that hasn't heard of the game under way still asks before it deals" {
   control = each("Let's play!", "New game", "Play again")
   tab = match control {
     "New game" => open_game(:fox)
@@ -48,7 +48,7 @@ test "a tab that hasn't heard of the game under way still asks" {
   expect is_back_at_game(tab)
 }
 
-test "a game that only this tab has is asked about too" {
+test "New game asks first even if only this tab has the game" {
   tab = open_game(:person)
   is_full = each(true, false)
   tab.set_storage_full(is_full)

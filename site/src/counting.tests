@@ -37,7 +37,7 @@ test "a refused try is saved at once, and the right answer can't replace it in t
   expect scores(tab) == "1 to 0" and tries(tab, "bunny") == ["2×9 +0 -1"]
 }
 
-test "another fact still counts in that turn, and Fennel's capture counts for nobody" {
+test "another fact still counts after a wrong try, and Fennel's capture counts for nobody" {
   tab = open_game(:fox)
   click_all(tab, wrong_9_2)
   tab.reload()

@@ -1,8 +1,8 @@
-import test_tabs { css }
+import test_tabs { css, wait }
 import ./moves { Move }
 import ./pages {
-  cards, click_all, crack, eggs, equation, news, open_game, open_saved, open_stuck, prompt,
-  read_and_click, start_cracking, take_turn, wait_out_double_press,
+  click_all, crack, eggs, equation, news, open_game, open_saved, prompt, read_and_click,
+  start_cracking, take_turn, wait_out_double_press,
 }
 import ./record { Record }
 
@@ -36,6 +36,16 @@ test "only the chosen egg is seen to crack" {
   expect tab.count(css(".shaking")) == 1 and tab.count(css(`[aria-label="Egg 15"] .shaking`)) == 1
 }
 
+test "an egg can be cracked from the keyboard" {
+  tab = open_game(:fox)
+  tab.press_in("Egg 6", "space")
+  tab.press_in("Crack", "enter")
+  wait_out_double_press()
+  tab.press("enter")
+  wait(1s)
+  expect news(tab) == "You cracked 6 into 2 × 3."
+}
+
 test "a prime won't crack, and nor will no egg or two" {
   tab = open_game(:fox)
   tab.click("Crack")
@@ -55,17 +65,6 @@ test "a player can think better of a crack" {
   tab.press("escape")
   click_all(tab, ["Crack", "Prime egg 2"])
   expect equation(tab) == "6 × 2 = ?" and eggs(tab) == "2 9 3 5 15 6"
-}
-
-test "a player who is stuck lays a card as an egg" {
-  tab = open_stuck(:fox, :first)
-  expect eggs(tab) == "3 5 5 2 3 3 3 3 7 3" and cards(tab) == "60 28 132 108"
-  expect prompt(tab) == "Nothing to capture or crack! Pick a card to lay as an egg."
-  tab.click("Lay an egg")
-  expect prompt(tab) == "First pick a card from your hand."
-  take_turn(tab, ["Card 132", "Lay an egg"])
-  expect eggs(tab) == "3 5 5 2 3 3 3 3 7 3 132"
-  expect news(tab) == "You laid the 132 card as a new egg."
 }
 
 // A 15 has been played, so Bear hasn't seen 19 cards. A 2 helps one 10, three 12s, two 18s and two

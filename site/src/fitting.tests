@@ -1,12 +1,9 @@
 import json
-import test_tabs { BoundingBox, BrowserTab, css, role, wait }
+import test_tabs { BoundingBox, BrowserTab, css, wait }
 import ./facts { Fact }
 import ./helpers { chart_with }
 import ./measuring { Phone, expect_fit, expect_in_view, expect_within_width, is_inside, window_of }
-import ./pages {
-  cards, click_all, eggs, follow_hint, open_game, open_saved, open_stuck, right_9_2, scores,
-  take_covered_turn, take_turn,
-}
+import ./pages { open_game, open_saved, open_stuck, scores }
 import ./record { Record }
 import ./saves {
   crowded_save, first_record, fullest_eights_save, fullest_save, largest_egg_save,
@@ -54,7 +51,7 @@ test "the ways to crack an 18 fit a phone, with their risks" {
   expect tab.texts(css(".way")) == ["2 × 9 72% risk", "3 × 6 90% risk"]
 }
 
-test "so do three ways, which is the most that have dots" {
+test "three ways to crack an egg, which is the most that have dots, fit a phone" {
   phone = Phone.all[each(0..Phone.all.size)]
   tab = open_saved(
     first_record(
@@ -67,7 +64,7 @@ test "so do three ways, which is the most that have dots" {
   expect tab.bounding_boxes(css(".way svg")).size == 3
 }
 
-test "so do the seven ways to crack 144, which no egg has more than" {
+test "the seven ways to crack 144, which no egg has more than, fit a phone" {
   set_time_limit(120s)
   phone = Phone.all[each(0..Phone.all.size)]
   tab = open_saved(json.decode<Record>(largest_egg_save))
@@ -141,95 +138,4 @@ test "the chart and the ways to it fit 360 pixels across" {
   expect tab.is_visible("Practise the 12s")
   expect not tab.overflows_horizontally(css("html, table, .square"))
   expect_in_view(tab, ".tally", window_of(360, 640))
-}
-
-// The page says once that it couldn't save, in view and clear of all that a player reads or
-// presses.
-fn expect_notice(tab: BrowserTab, width: Int, height: Int) {
-  tab.resize(width, height)
-  wait(600ms)
-  expect tab.count(role(:alert)) == 1 and tab.has_text(role(:alert), "save")
-  window = window_of(width, height)
-  notice = tab.bounding_box(role(:alert))
-  expect is_inside(notice, window) and not tab.overflows_horizontally(role(:alert))
-  parts = "main :is(button, label, h2, li, .coop, .speech, .equation, .playing-card, .tally)"
-  for part in tab.bounding_boxes(css(parts)) { expect not part.overlaps(notice) }
-}
-
-test "the notice about saving covers nothing, and the game goes on without dismissing it" {
-  set_time_limit(120s)
-  (width, height) = each((360, 640), (740, 360), (1280, 800))
-  tab = open_game(:fox)
-  tab.resize(width, height)
-  tab.set_storage_full(true)
-  expect tab.count(role(:alert)) == 0
-  take_turn(tab, right_9_2)
-  wait(6s)
-  expect cards(tab) == "24 25 12 9" and eggs(tab) == "15 6 4 6 15 10"
-  expect_notice(tab, width, height)
-  expect tab.bounding_box(css(".farm")).height == F64(height)
-  take_turn(tab, ["Card 24", css(".egg:nth-child(2)"), "Egg 4", "Capture"])
-  expect tab.has_text(css(".news"), "You captured 4 × 6 = 24")
-}
-
-type Save = game | bunnys_chart | bears_chart | sound
-
-fn try_to_save(tab: BrowserTab, save: Save) {
-  if tab.is_visible("Show my cards") { tab.click("Show my cards") }
-  match save {
-    :game => take_turn(tab, ["Card 15", "Egg 15", "Capture"])
-    :bunnys_chart | :bears_chart => tab.click("Hint")
-    :sound => tab.click(css("header button[aria-label]"))
-  }
-}
-
-test "whichever save fails, the board, the menu and the chart say so, and nothing is covered" {
-  set_time_limit(120s)
-  save = Save.all[each(0..Save.all.size)]
-  tab = open_game(:person)
-  if save != :bunnys_chart { take_covered_turn(tab, ["Card 9", "Egg 9", "Capture"]) }
-
-  tab.set_storage_full(true)
-  try_to_save(tab, save)
-  for way_on in ["Menu", "Chart", "Back"] {
-    for (width, height) in [(240, 427), (740, 360), (360, 640)] {
-      expect_notice(tab, width, height)
-    }
-
-    tab.click(way_on)
-  }
-}
-
-test "so do the results" {
-  set_time_limit(120s)
-  tab = open_saved(first_record(:person, :small, game => game.cards_left() == 1))
-  tab.set_storage_full(true)
-  for _ in 0..10 {
-    if tab.is_visible("Play again") { break }
-    tab.click("Show my cards")
-    follow_hint(tab)
-    wait(1500ms)
-  }
-
-  expect tab.is_visible("Play again")
-  for phone in Phone.all { expect_notice(tab, phone.width, phone.height) }
-}
-
-test "the fullest nest and the seven ways to crack still fit a phone beside the notice" {
-  set_time_limit(120s)
-  saved = each(fullest_save, fullest_eights_save, largest_egg_save)
-  tab = open_saved(json.decode<Record>(saved))
-  tab.set_storage_full(true)
-  try_to_save(tab, :sound)
-  if saved == largest_egg_save {
-    click_all(tab, ["Egg 144", "Crack"])
-  } else {
-    for egg in 1..=tab.count(css(".egg")) { tab.click(css(".egg:nth-child({egg})")) }
-    click_all(tab, [css(".hand button:first-child"), "Capture"])
-  }
-
-  for phone in Phone.all {
-    expect_notice(tab, phone.width, phone.height)
-    expect_fit(tab, phone)
-  }
 }

@@ -4,6 +4,17 @@ import ./pages { cards, click_all, eggs, equation, news, open_stuck, pile, promp
 
 with test_tabs
 
+test "a player who is stuck lays a card as an egg" {
+  tab = open_stuck(:fox, :first)
+  expect eggs(tab) == "3 5 5 2 3 3 3 3 7 3" and cards(tab) == "60 28 132 108"
+  expect prompt(tab) == "Nothing to capture or crack! Pick a card to lay as an egg."
+  tab.click("Lay an egg")
+  expect prompt(tab) == "First pick a card from your hand."
+  take_turn(tab, ["Card 132", "Lay an egg"])
+  expect eggs(tab) == "3 5 5 2 3 3 3 3 7 3 132"
+  expect news(tab) == "You laid the 132 card as a new egg."
+}
+
 test "a hint picks a card to lay" {
   tab = open_stuck(:fox, :first)
   tab.click("Hint")

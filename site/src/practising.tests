@@ -28,7 +28,7 @@ test "Practise goes by the chart that's shown, and the rival that's chosen in th
   expect tab.texts(css("h1, .coop h2")) == ["The 7s", "Bunny", "Bear"]
 }
 
-test "from the results it's the rival just played, whatever another tab has dealt since" {
+test "Practise from the results keeps the rival just played, whatever another tab has dealt since" {
   (one, other) = (open_saved(finished_game(:fox)), open_tab("/"))
   one.store(:local, "chart/bunny", json.encode(chart_with([(Fact(6, 7), false)])))
   one.click("Chart")

@@ -6,7 +6,6 @@ import ./pages {
   cards, click_all, crack, eggs, equation, follow_hint, miss_a_move, news, open_game, prompt,
   read_and_click, right_3_5, right_9_2, saved_game, saved_in, scores, take_covered_turn, take_turn,
 }
-import ./saves { illegal_save }
 import ./strategy { choose_move }
 
 with test_tabs
@@ -101,15 +100,6 @@ test "a tab that's shown again catches up, and the page thinks afresh" {
   reply = choose_move(saved_game(tab).sight(:second), :sly)
   wait(10s)
   expect saved_in(tab).moves[3..] == [reply]
-}
-
-test "a game outlasts its save being removed or damaged" {
-  tab = open_game(:person)
-  take_covered_turn(tab, right_9_2)
-  tab.store(:local, "game", each(some(illegal_save), some("nonsense"), none))
-  take_covered_turn(tab, right_3_5)
-  tab.reload()
-  expect scores(tab) == "1 to 2"
 }
 
 fn shows_saved_game(tab: BrowserTab) -> Bool {

@@ -31,7 +31,7 @@ test "a crack is taken back along with Fennel's reply" {
   expect_as_dealt(tab)
 }
 
-test "Fennel stops thinking, and the same move draws the same card and egg" {
+test "Take back stops Fennel thinking, and the same move draws the same card and egg" {
   tab = open_game(:fox)
   take_turn(tab, ["Card 9", "Egg 9", "Capture"])
   expect eggs(tab) == "2 3 5 15 6 4" and cards(tab) == "24 18 12 25"

@@ -10,7 +10,7 @@ import ./strategy { choose_move }
 
 with test_tabs
 
-test "another tab follows, with its cards covered and nothing picked, and can play on" {
+test "another tab follows Take back, with its cards covered and nothing picked, and can play on" {
   (one, other) = (open_after_three_moves(), open_tab("/"))
   click_all(other, ["Show my cards", "Egg 4"])
   one.click("Take back")
@@ -28,7 +28,7 @@ test "another tab follows, with its cards covered and nothing picked, and can pl
   }
 }
 
-test "a move that's playing out in another tab is dropped" {
+test "Take back drops a move that's playing out in another tab" {
   (one, other) = (open_after_three_moves(), open_tab("/"))
   click_all(other, ["Show my cards", "Card 12", "Prime egg 3", "Egg 4", "Capture"])
   expect prompt(other) == "It's a match!"
@@ -39,7 +39,7 @@ test "a move that's playing out in another tab is dropped" {
   }
 }
 
-test "Fennel stops in every tab" {
+test "Take back stops Fennel in every tab" {
   (one, other) = (open_game(:fox), open_tab("/"))
   take_turn(one, ["Card 9", "Egg 9", "Capture"])
   click_all(one, ["Menu"])
@@ -72,7 +72,7 @@ test "a finished game stays finished, even for a tab that missed its end" {
   expect saved_in(tab) == saved and tab.texts(css("button")) == ["Play again", "Chart", "Menu"]
 }
 
-test "a tab that slept through a move and its undoing takes the turn afresh too" {
+test "a tab that slept through a move and its undoing takes the turn afresh" {
   (asleep, awake) = (open_game(:person), open_tab("/", browser: "other"))
   awake.store(:local, "game", json.encode(saved_in(asleep)))
   awake.store(:local, "muted", "true")

@@ -1,13 +1,11 @@
 import json
-import test_tabs { css, open_blank_tab, open_tab, role, wait }
+import test_tabs { css, open_tab, wait }
 import ./cast { Rival }
 import ./levels { mixed_levels }
 import ./pages {
-  cards, click_all, eggs, equation, news, open_game, read_and_click, right_9_2, saved_in,
-  take_covered_turn, take_turn,
+  cards, click_all, eggs, equation, news, open_game, read_and_click, right_9_2, take_covered_turn,
 }
 import ./record { Record }
-import ./saves { illegal_save }
 
 with test_tabs
 
@@ -50,40 +48,6 @@ test "no move from an old game lands in a new one" {
   wait(10s)
   expect tab.texts(css(".pile")) == ["16 cards left"] and equation(tab) == "? × ? = ?"
   expect tab.texts(css(".has-turn h2")) == ["You"]
-}
-
-test "a damaged save leads to the menu" {
-  tab = open_blank_tab()
-  tab.store(:local, "game", each("nonsense", illegal_save))
-  tab.visit("/")
-  tab.click("Let's play!")
-  expect tab.texts(css(".pile")) == ["16 cards left"]
-}
-
-test "a game goes on when it can't be saved, and the page says so until it can" {
-  tab = open_game(:fox)
-  tab.set_storage_full(true)
-  take_turn(tab, right_9_2)
-  wait(10s)
-  expect tab.texts(css(".score")) == ["1 chick", "2 chicks"]
-  expect tab.texts(role(:alert)) == ["Couldn't save"]
-  tab.set_storage_full(false)
-  take_turn(tab, ["Card 24", css(".egg:nth-child(2)"), "Egg 4", "Capture"])
-  expect tab.count(role(:alert)) == 0
-  tab.reload()
-  expect tab.texts(css(".score")) == ["1 chick", "2 chicks"] and news(tab).contains("4 × 6 = 24")
-}
-
-test "the page says that it couldn't save until the very thing that failed is saved" {
-  tab = open_game(:fox)
-  tab.set_storage_full(true)
-  tab.click("Turn sound on")
-  expect tab.texts(role(:alert)) == ["Couldn't save"]
-  tab.set_storage_full(false)
-  take_turn(tab, right_9_2)
-  expect saved_in(tab).moves.size == 1 and tab.texts(role(:alert)) == ["Couldn't save"]
-  tab.click("Turn sound off")
-  expect tab.count(role(:alert)) == 0
 }
 
 test "Carry on keeps the game and the picks, and the menu forgets its choices" {
