@@ -1,3 +1,5 @@
+// The turn that's being taken: what has been picked so far, what the page says about it, and the
+// move that it ends in.
 import ./charts
 import ./double_press
 import ./game { Deed }
